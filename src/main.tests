@@ -1,0 +1,79 @@
+// These tests run the real server on a simulated network, disk and clock.
+import json
+import server/access_test { Customer }
+import server/request_search
+import server/scenarios { TestClient, anonymous, as_user, kill, start }
+import server/two_worlds
+
+fn with_server(scenario: fn()) { scenarios.run(main, scenario) }
+
+fn login_body(name: Str) -> Text {
+  json.object().put("name", name).put("password", "{name} password").finish()
+}
+
+fn sign_up(name: Str) -> TestClient {
+  as_user(name).with_login(anonymous().post("/join", login_body(name)))
+}
+
+fn log_in(name: Str) -> TestClient {
+  as_user(name).with_login(anonymous().post("/login", login_body(name)))
+}
+
+// Returns the new trip's path.
+fn start_trip(organizer: TestClient) -> Text {
+  reply = organizer.post("/trips", json.object().put("title", "{organizer.name}'s loan").finish())
+  expect reply.status() == 201
+  "/trips/{reply.text_at("id")}"
+}
+
+test "a trip survives a crash, and only its people see it" with scenarios {
+  with_server(() => {
+    (ann, bo) = (sign_up("ann"), sign_up("bo"))
+    trip = start_trip(ann)
+
+    kill()
+    start([])
+    expect ann.get(trip).text_at("title") == "ann's loan"
+    expect ann.get(trip).json_at("people") == `["ann"]`
+    expect bo.get(trip).status() == 404
+    expect anonymous().get(trip).status() == 401
+  })
+}
+
+test "a name has one spelling" with scenarios {
+  with_server(() => {
+    _ = sign_up("ann")
+    expect anonymous().post("/join", login_body("ann")).status() == 409
+    for name in ["Ann", "ann:1", "ann@example.com", ""] {
+      expect anonymous().post("/join", login_body(name)).status() == 400
+    }
+  })
+}
+
+// Creates the people of one trip, for the next three tests, which find each route by themselves.
+fn set_up_customer(name: Str) -> Customer {
+  (organizer, spare) = (sign_up(name), log_in(name))
+  _ = start_trip(organizer)
+  Customer { people: [organizer], leavers: [(spare, spare.new_request("POST", "/logout", ""))] }
+}
+
+test "each route keeps trips apart" with scenarios {
+  set_time_limit(5m)
+  access_test.run(with_server, set_up_customer)
+}
+
+// This fails if a generated request breaks a rule in state.stet, causes a panic or gets a 500.
+test "no sequence of requests breaks a rule" (seed: request_search.Seed) with scenarios {
+  request_search.run(with_server, seed, set_up_customer)
+}
+
+test "nobody else can tell that Ann has a trip" with scenarios {
+  two_worlds.run(with_server, worlds => {
+    (ann, bo) = (set_up_customer("ann").people[0], set_up_customer("bo").people[0])
+    _ = worlds.secretly(
+      owner: ann,
+      outsiders: [bo, anonymous()],
+      () => ann.post("/trips", `{"title":"Vermeer to Vienna"}`),
+    )
+  })
+}

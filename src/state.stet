@@ -1,0 +1,40 @@
+// The stored data, and the rules that it follows. Rows are kept in memory, and each change is
+// synced to a log on disk before its response is sent.
+import server/private_rows { Private }
+import server/saved_state { Tx }
+import server/store
+import ./names { Name }
+
+pub type Title = Text where 1 <= it.char_count() <= 200
+
+// One journey of an artwork, with its own people, messages and plan.
+pub data Trip {
+  title: Title,
+  organizer: Text,          // a member's id
+  people: Map<Text, Name>,  // by member's id, including the organizer
+}
+
+pub type State {
+  // Each row is private to its trip, so only access.stet can look inside it.
+  pub trips: store.Table<Text, Private<Trip>> = store.Table(),
+}
+
+pub State is store.Tables
+
+pub const database = saved_state.Database<State>.new()
+
+pub State is saved_state.Stored {
+  keeps_members = true
+
+  // This runs after every change. If a rule is broken, nothing is saved.
+  fn rules(before: State, after: State, edit tx: Tx) {
+    State { trips } = after  // A new table won't compile until it's listed here.
+
+    only_organizer = trips.all_changes(before.trips, (id, old_row, new_row) => {
+      stored = (old_row else new_row) else return true
+      stored.read(private_rows.read_as(id))?.organizer == tx.user_id
+    })
+
+    tx.guard_rule("only its organizer changes a trip", only_organizer)
+  }
+}

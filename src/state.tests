@@ -1,0 +1,26 @@
+// These tests break each rule in `State.rules` on purpose. The routes never do, so nothing else
+// would notice if a rule were weakened or removed.
+
+// Returns whether the rules let `user_id` make this edit, starting from a State with the trip
+// "vienna", which Ann organizes and Bo is on.
+fn is_allowed(user_id: Str, make_edit: fn(edit State)) -> Bool {
+  var before = State {}
+  put_trip(edit before, "vienna", "ann", ["ann", "bo"])
+  var after = copy before, tx = saved_state.fake_tx(user_id, Moment.epoch())
+  make_edit(edit after)
+  saved_state.run_rules(before, after, edit tx)
+  tx.broken_rule is none
+}
+
+// In these tests, a member's id is their name.
+fn put_trip(edit state: State, id: Str, organizer: Str, names: [Str]) {
+  people = Map.of(names, name => (Text(name), Name(name)))
+  state.trips.put(id, Private(id, Trip { title: "A loan", organizer, people }))
+}
+
+test "only its organizer changes a trip" {
+  expect is_allowed("ann", state => put_trip(edit state, "vienna", "ann", ["ann"]))
+  expect not is_allowed("bo", state => put_trip(edit state, "vienna", "bo", ["bo"]))
+  expect is_allowed("bo", state => put_trip(edit state, "oslo", "bo", ["bo"]))
+  expect not is_allowed("bo", state => put_trip(edit state, "oslo", "ann", ["ann"]))
+}
