@@ -20,10 +20,15 @@ fn log_in(name: Str) -> TestClient {
 }
 
 // Returns the new trip's path.
-fn start_trip(organizer: TestClient) -> Text {
+fn start_trip(organizer: TestClient, others: [TestClient] = []) -> Text {
   reply = organizer.post("/trips", json.object().put("title", "{organizer.name}'s loan").finish())
   expect reply.status() == 201
-  "/trips/{reply.text_at("id")}"
+  trip = "/trips/{reply.text_at("id")}"
+  for other in others {
+    expect organizer.put("{trip}/people/{other.name}", "").status() == 204
+  }
+
+  trip
 }
 
 test "a trip survives a crash, and only its people see it" with scenarios {
@@ -50,16 +55,57 @@ test "a name has one spelling" with scenarios {
   })
 }
 
+test "only the organizer adds and removes people" with scenarios {
+  with_server(() => {
+    (ann, bo, cy) = (sign_up("ann"), sign_up("bo"), sign_up("cy"))
+    trip = start_trip(ann, [bo])
+    expect bo.get(trip).json_at("people") == `["ann","bo"]`
+    expect bo.get("/trips").int_at("trips.size") == 1
+    expect bo.put("{trip}/people/cy", "").status() == 403
+    expect bo.delete("{trip}/people/ann").status() == 403
+    expect cy.put("{trip}/people/cy", "").status() == 404
+    expect ann.put("{trip}/people/nobody", "").status() == 404
+    expect ann.delete("{trip}/people/ann").status() == 409
+
+    expect ann.delete("{trip}/people/bo").status() == 204
+    expect bo.get(trip).status() == 404
+    expect bo.get("/trips").int_at("trips.size") == 0
+  })
+}
+
+test "trips are listed in pages" with scenarios {
+  with_server(() => {
+    ann = sign_up("ann")
+    for _ in 0..3 { _ = start_trip(ann) }
+    first = ann.get("/trips?limit=2")
+    last = ann.get("/trips?limit=2&from={first.text_at("next")}")
+    expect first.int_at("trips.size") == 2 and last.int_at("trips.size") == 1
+    expect last.json_at("next") == "null"
+  })
+}
+
 // Creates the people of one trip, for the next three tests, which find each route by themselves.
 fn set_up_customer(name: Str) -> Customer {
-  (organizer, spare) = (sign_up(name), log_in(name))
-  _ = start_trip(organizer)
-  Customer { people: [organizer], leavers: [(spare, spare.new_request("POST", "/logout", ""))] }
+  (organizer, courier, spare) = (sign_up(name), sign_up("{name}-courier"), sign_up("{name}-spare"))
+  trip = start_trip(organizer, [courier, spare])
+  second_session = log_in(name)
+  Customer {
+    people: [organizer, courier],
+    refused: [(courier, "PUT DELETE /trips/:trip/people/:name")],
+    leavers: [
+      (spare, organizer.new_request("DELETE", "{trip}/people/{spare.name}", "")),
+      (second_session, second_session.new_request("POST", "/logout", "")),
+    ],
+  }
 }
 
 test "each route keeps trips apart" with scenarios {
   set_time_limit(5m)
-  access_test.run(with_server, set_up_customer)
+
+  // An organizer may name any account, since a courier travels for many museums.
+  access_test.run(with_server, set_up_customer, [
+    :shared_input("PUT /trips/:trip/people/:name", "name"),
+  ])
 }
 
 // This fails if a generated request breaks a rule in state.stet, causes a panic or gets a 500.

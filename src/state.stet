@@ -5,6 +5,9 @@ import server/saved_state { Tx }
 import server/store
 import ./names { Name }
 
+pub const max_people = 100
+pub const max_trips_organized = 10_000
+
 pub type Title = Text where 1 <= it.char_count() <= 200
 
 // One journey of an artwork, with its own people, messages and plan.
@@ -14,9 +17,18 @@ pub data Trip {
   people: Map<Text, Name>,  // by member's id, including the organizer
 }
 
+pub data TripIndexes { organizer: store.Index<Text>, person: store.Index<Text> }
+
+pub TripIndexes is store.Indexes<Text, Private<Trip>> {
+  fn add_keys(edit self, _id: Text, stored: Private<Trip>) {
+    @organizer.add(stored.read_for_index(@organizer).organizer)
+    for member_id in stored.read_for_index(@person).people.keys() { @person.add(member_id) }
+  }
+}
+
 pub type State {
   // Each row is private to its trip, so only access.stet can look inside it.
-  pub trips: store.Table<Text, Private<Trip>> = store.Table(),
+  pub trips: store.Table<Text, Private<Trip>, store.InMemory, TripIndexes> = store.Table(),
 }
 
 pub State is store.Tables
@@ -36,5 +48,12 @@ pub State is saved_state.Stored {
     })
 
     tx.guard_rule("only its organizer changes a trip", only_organizer)
+
+    organized = trips.count_by(it => it.organizer, tx.user_id)
+    tx.guard_rule(
+      "a member organizes a limited number of trips",
+      organized <= max_trips_organized,
+      message: "You organize too many trips.",
+    )
   }
 }

@@ -24,3 +24,11 @@ test "only its organizer changes a trip" {
   expect is_allowed("bo", state => put_trip(edit state, "oslo", "bo", ["bo"]))
   expect not is_allowed("bo", state => put_trip(edit state, "oslo", "ann", ["ann"]))
 }
+
+test "a member organizes at most 10,000 trips" {
+  expect is_allowed("ann", state => for i in 1..10_000 { put_trip(edit state, "{i}", "ann", []) })
+  expect not is_allowed(
+    "ann",
+    state => for i in 0..10_000 { put_trip(edit state, "{i}", "ann", []) },
+  )
+}

@@ -1,4 +1,5 @@
 // The routes for trips and the people on them.
+import error
 import json { Json }
 import server/http { Created, Reply, Request, Response, SignedIn }
 import server/private_rows { Private }
@@ -6,11 +7,14 @@ import server/verbs { Verbs }
 import ./access
 import ./accounts
 import ./names { Name }
-import ./state { database, Title, Trip }
+import ./state { database, max_people, Title, Trip }
 
 pub fn add_routes(edit router: http.Router<Text>) {
   router.write("POST /trips", create)
   router.read("GET /trips/:trip", show)
+  router.read("GET /trips", list)
+  router.write("PUT /trips/:trip/people/:name", add_person)
+  router.write("DELETE /trips/:trip/people/:name", remove_person)
 }
 
 data TripView is Json { id: Text, title: Text, organizer: Name, people: List<Name> }
@@ -34,4 +38,51 @@ fn create(caller: SignedIn<Text>, request: Request, new: NewTrip) -> Response {
 
 fn show(caller: SignedIn<Text>, request: Request, trip: Str) -> TripView {
   database.read(request, state => trip_view(trip, access.viewer_for(state, caller.id, trip).trip))
+}
+
+type PageSize = Int where 1 <= it <= 200
+data Wanted is http.Query { from: Text = "", limit: PageSize = 50 }
+
+data TripPage { trips: List<TripView>, next: Text? }
+TripPage is Json { writes_null = true }
+
+fn list(caller: SignedIn<Text>, request: Request, wanted: Wanted) -> TripPage {
+  database.read(request, state => {
+    rows = state.trips.all_with_key(it => it.person, caller.id)
+    page = rows.page(wanted.from, wanted.limit, (id, _) => {
+      trip_view(id, access.viewer_for(state, caller.id, id).trip)
+    })
+
+    TripPage { trips: page.items, next: page.next }
+  })
+}
+
+fn add_person(caller: SignedIn<Text>, request: Request, trip: Str, name: Name) -> Response {
+  database.write(request, caller, (state, tx) => {
+    var changed = access.viewer_for(state, tx.user_id, trip).trip_to_organize()
+    member = tx.members.by_name(name) else fail error.not_found("Nobody has that name.")
+    changed.people[member.id] = name
+    if changed.people.size > max_people {
+      fail error.conflict("A trip has at most {max_people} people.", code: "too_many_people")
+    }
+
+    state.trips.put(trip, Private(trip, changed))
+    http.empty(204)
+  })
+}
+
+fn remove_person(caller: SignedIn<Text>, request: Request, trip: Str, name: Name) -> Response {
+  database.write(request, caller, (state, tx) => {
+    var changed = access.viewer_for(state, tx.user_id, trip).trip_to_organize()
+    member = error.found(tx.members.by_name(name))
+    if not changed.people.has(member.id) { fail error.not_found() }
+    if member.id == changed.organizer {
+      fail error.conflict("The organizer stays on the trip.", code: "is_organizer")
+    }
+
+    _ = changed.people.swap_remove(member.id)
+    state.trips.put(trip, Private(trip, changed))
+    tx.withhold_stored_responses(member.id)
+    http.empty(204)
+  })
 }
