@@ -12,3 +12,18 @@ pub type Name = Text where is_word(it), "must be 1 to 40 of a-z, 0-9, _ and -"
 
 expect Name.of("handover_time") is not none
 expect Name.of(each("", "Truck", "a b", "a:b", "é", "a".repeat(41))) is none
+
+fn is_message_id(text: Str) -> Bool {
+  (writer, label) = text.cut(':')
+  is_word(writer) and is_word(label else return false)
+}
+
+// The writer's name and a label of their choice, as in "ann:7". So a courier can number messages
+// while offline, and never takes an id that someone else will need.
+pub type MessageId = Text
+  where is_message_id(it), "must be a name, a colon and a label, as in ann:7"
+
+pub fn writer_of(id: Str) -> Str { id.cut(':').0 }
+
+expect MessageId.of("ann:7") is not none and writer_of("ann:7") == "ann"
+expect MessageId.of(each("", "ann", "ann:", ":7", "ann:7:8", "Ann:7")) is none

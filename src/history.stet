@@ -1,0 +1,165 @@
+// Who had seen what. A History is worked out afresh from a trip's messages, and knows nothing of
+// when each one arrived.
+import ./message { Message }
+import ./names { MessageId }
+
+pub data Entry { id: MessageId, message: Message }
+
+// Messages, each after all that its writer had seen. The rest of the program refers to one by its
+// position in `entries`.
+pub type History {
+  pub readonly entries: List<Entry> = [],
+  positions: Map<MessageId, Size> = Map(),
+  seen: List<List<Bool>> = [],  // For each entry, which of those before it its writer had seen.
+}
+  claim @seen.size == @entries.size and every at, row in @seen { row.size == at }
+  claim every at, entry in @entries { @positions.get(entry.id) == at }
+  claim every id, at in @positions { at < @entries.size and @entries[at].id == id }
+
+  // No message comes before one that it cites, or without it.
+  claim every at, entry in @entries {
+    every id in entry.message.saw { @positions.get(id) is some(cited) and cited < at }
+  }
+
+  // A writer had seen just the messages that they cite, and whatever those had seen.
+  claim every later in 0..@entries.size {
+    every earlier in 0..later {
+      @seen[later][earlier] == any cited in 0..later {
+        @entries[later].message.saw.has(@entries[cited].id) and is_or_saw(@seen, cited, earlier)
+      }
+    }
+  }
+
+  claim is_transitive(@seen)
+
+spec fn is_or_saw(seen: [List<Bool>], later: Int, earlier: Int) -> Bool {
+  later == earlier
+    or (0 <= later < seen.size and 0 <= earlier < seen[later].size and seen[later][earlier])
+}
+
+spec fn is_transitive(seen: [List<Bool>]) -> Bool {
+  every a in 0..seen.size {
+    every b in 0..a {
+      every c in 0..b {
+        if is_or_saw(seen, a, b) and is_or_saw(seen, b, c) { is_or_saw(seen, a, c) }
+      }
+    }
+  }
+}
+
+// Whether the writer of the message at `later` had seen the one at `earlier`.
+pub fn History.had_seen(self, later: Size, earlier: Size) -> Bool {
+  earlier < later < @seen.size and @seen[later][earlier]
+}
+
+// Whether two messages were written without knowledge of each other.
+pub fn History.crossed(self, a: Size, b: Size) -> Bool {
+  a != b and not @had_seen(a, b) and not @had_seen(b, a)
+}
+
+pub fn History.position(self, id: MessageId) -> Size? { @positions.get(id) }
+
+// The messages that this one cites and that aren't in the history.
+pub fn History.missing_for(self, message: Message) -> List<MessageId> {
+  message.saw.keys().filter(id => not @positions.has(id)).sorted()
+}
+
+// The messages that no other has seen. To cite these is to cite the whole history.
+pub fn History.latest(self) -> List<MessageId> {
+  var cited = Set<MessageId>()
+  for entry in @entries { cited.add_all(entry.message.saw) }
+  @entries.filter(entry => not cited.has(entry.id)).map(entry => entry.id)
+}
+
+// For each entry, whether someone who cites `saw` has seen it.
+fn History.seen_through(self, saw: Set<MessageId>) -> List<Bool> {
+  claim result.size == @entries.size
+  claim every earlier in 0..@entries.size {
+    result[earlier] == any cited in 0..@entries.size {
+      saw.has(@entries[cited].id) and is_or_saw(@seen, cited, earlier)
+    }
+  }
+
+  var row = List.filled(@entries.size, false)
+  for at in reverse 0..@entries.size {
+    invariant row.size == @entries.size
+    invariant every earlier in 0..row.size {
+      row[earlier] == any cited in at..row.size {
+        saw.has(@entries[cited].id) and is_or_saw(@seen, cited, earlier)
+      }
+    }
+
+    // If it's already marked, so is all that it had seen.
+    if not row[at] and saw.has(@entries[at].id) {
+      mark_all(edit row, @seen[at])
+      row[at] = true
+    }
+  }
+
+  row
+}
+
+fn mark_all(edit row: [Bool], marks: [Bool]) {
+  require marks.size <= row.size
+  claim every i in 0..row.size { row[i] == ((old row)[i] or (i < marks.size and marks[i])) }
+
+  for i, is_marked in marks { row[i] = row[i] or is_marked }
+}
+
+fn History.add(edit self, take entry: Entry) {
+  require not @positions.has(entry.id)
+  require entry.message.saw.all(id => @positions.has(id))
+  claim @entries == old @entries + [old entry]
+
+  row = @seen_through(entry.message.saw)
+  @positions[entry.id] = @entries.size
+  @seen.push(row)
+  @entries.push(entry)
+}
+
+// Leaves out each message that cites one that isn't here, directly or through others. Until that
+// one arrives, nobody can tell what its writer had seen.
+pub fn History.of(messages: Map<MessageId, Message>) -> History { place(in_id_order(messages)) }
+
+// This is the only step that sees the order of the Map, and it leaves no trace of it.
+fn in_id_order(messages: Map<MessageId, Message>) -> List<Entry> {
+  messages.keys().sorted().map(id => Entry { id, message: messages[id] })
+}
+
+pub proof fn arrival_order_is_ignored(a: Map<MessageId, Message>, b: Map<MessageId, Message>) {
+  require every id: MessageId { identical(a.get(id), b.get(id)) }
+  claim if History.of(a) returns first {
+    if History.of(b) returns second { identical(first, second) }
+  }
+
+  spec (ids_a, ids_b) = (a.keys().sorted(), b.keys().sorted())
+  prove every id in ids_a { b.has(id) }
+  prove every id in ids_b { a.has(id) }
+  prove identical(ids_a, ids_b) by { same_members_sorted(ids_a, ids_b, (x, y) => x < y) }
+  prove identical(in_id_order(a), in_id_order(b))
+}
+
+fn place(entries: [Entry]) -> History {
+  claim every placed in result.entries {
+    any entry in entries { identical(entry, placed) }
+  }
+
+  var ready = Deque<Size>(), cited_by = Map<MessageId, List<Size>>()
+  var missing_count = entries.map(entry => entry.message.saw.size)
+  for at, entry in entries {
+    if entry.message.saw.is_empty() { ready.push_back(at) }
+    for cited in entry.message.saw { cited_by.get_or_insert(cited, []).push(at) }
+  }
+
+  var history = History {}
+  while ready.pop_front() is some(at) {
+    // allow(slow-guard): it looks at each of the message's citations once.
+    history.add(entries[at])
+    for next in cited_by.swap_remove(entries[at].id) else [] {
+      missing_count[next] -= 1
+      if missing_count[next] == 0 { ready.push_back(next) }
+    }
+  }
+
+  history
+}

@@ -1,0 +1,58 @@
+import random
+import ./samples { complete, Draft, seen_by, written, wrote }
+
+fn ids(history: History) -> List<MessageId> { history.entries.map(entry => entry.id) }
+
+test "a writer has seen what they cite, and what that had seen" {
+  history = History.of(Map.of_pairs([
+    wrote("ann:1"),
+    wrote("bo:1", "ann:1"),
+    wrote("bo:2", "bo:1"),
+    wrote("cy:1", "ann:1"),
+  ]))
+
+  expect ids(history) == ["ann:1", "bo:1", "cy:1", "bo:2"]
+  expect history.had_seen(3, 0) and not history.had_seen(0, 3)
+  expect history.crossed(2, 3) and not history.crossed(0, 3) and not history.crossed(1, 1)
+  expect history.latest() == ["cy:1", "bo:2"]
+}
+
+test "a message waits for all that its writer had seen" {
+  var messages = Map.of_pairs([wrote("ann:1", "bo:1"), wrote("bo:1", "cy:1")])
+  expect ids(History.of(messages)).is_empty()
+
+  (id, message) = wrote("cy:1")
+  messages[id] = message
+  expect ids(History.of(messages)) == ["cy:1", "bo:1", "ann:1"]
+}
+
+test "messages that cite each other never count" {
+  messages = Map.of_pairs([
+    wrote("ann:1", "bo:1"),
+    wrote("bo:1", "ann:1"),
+    wrote("cy:1", "cy:1"),
+    wrote("cy:2"),
+  ])
+
+  expect ids(History.of(messages)) == ["cy:2"]
+}
+
+test "a history agrees with the model" (drafts: List<Draft>) {
+  messages = written(drafts)
+  history = History.of(messages)
+  placed = ids(history)
+  expect placed.sorted() == complete(messages)
+  for later, id in placed {
+    seen = seen_by(messages, id)
+    for earlier, other in placed { expect history.had_seen(later, earlier) == seen.has(other) }
+    expect history.latest().has(id) == not placed.any(other => seen_by(messages, other).has(id))
+  }
+}
+
+test "a history is the same in any order of arrival" (drafts: List<Draft>, seed: u64) {
+  messages = written(drafts)
+  var arrivals = messages.keys(), rng = random.new(seed)
+  rng.shuffle(edit arrivals)
+  shuffled = Map.of(arrivals, id => (id, messages[id]))
+  expect History.of(shuffled).entries == History.of(messages).entries
+}

@@ -1,0 +1,23 @@
+// A message, as its writer sends it.
+import json { Json }
+import ./names { MessageId, Name }
+
+pub const max_cited = 100
+pub const max_details = 10
+
+pub type Value = Text where 1 <= it.char_count() <= 200
+pub type Words = Text where it.char_count() <= 4_000
+
+pub type Cited = Set<MessageId> where it.size <= max_cited, "can name at most 100 messages"
+pub type Details = Map<Name, Value> where it.size <= max_details, "can have at most 10 details"
+
+pub data Message {
+  // What the writer had seen: these messages, and all that their writers had seen. It has no
+  // default, so that a client can't forget it.
+  saw: Cited,
+  text: Words = "",
+  set: Details = Map(),
+  written_at: Moment? = none,  // By the writer's clock. It's shown, and decides nothing.
+}
+
+pub Message is Json
