@@ -2,6 +2,8 @@
 // caller themselves.
 import error
 import server/private_rows { Reader }
+import ./message { Message }
+import ./names { MessageId, writer_of }
 import ./state { State, Trip }
 
 // Someone who is on a trip. The reader is private, so that handlers can't read a row themselves.
@@ -9,6 +11,15 @@ pub check Viewer { reader: Reader, member_id: Text, pub readonly trip: Trip }
 
 // Anyone who isn't on the trip gets 404, as if it didn't exist.
 pub fn viewer_for(state: State, member_id: Str, trip_id: Str) -> Viewer {
+  claim if succeeds {
+    result.reader.owner == trip_id
+      and result.member_id == member_id
+      and state.trips.row(trip_id) is some(stored)
+      and stored.read(result.reader) is some(saved)
+      and saved.people.has(member_id)
+      and identical(saved, result.trip)
+  }
+
   reader = private_rows.read_as(trip_id)
   stored = error.found(state.trips.get(trip_id))
   trip = error.found(stored.read(reader))
@@ -26,4 +37,27 @@ pub fn Viewer.trip_to_organize(self) -> Trip {
   }
 
   @trip
+}
+
+pub fn Viewer.permit_writing(self, id: MessageId) {
+  if not (@trip.people.get(@member_id) is some(name) and name == writer_of(id)) {
+    fail error.forbidden("A message's id has to start with your own name.", code: "not_your_id")
+  }
+}
+
+pub fn Viewer.message(self, state: State, id: MessageId) -> Message? {
+  stored = try state.messages.get((@reader.owner, id))
+  stored.read(@reader) else panic("a message belongs to the trip in its key")
+}
+
+// All that has been uploaded to the trip.
+pub fn Viewer.messages(self, state: State) -> Map<MessageId, Message> {
+  var messages = Map<MessageId, Message>()
+  for row in state.messages.all().under(@reader.owner) {
+    (_, id) = row.key()
+    messages[MessageId(id)] =
+      row.value().read(@reader) else panic("a message belongs to the trip in its key")
+  }
+
+  messages
 }

@@ -1,5 +1,6 @@
 // Who had seen what. A History is worked out afresh from a trip's messages, and knows nothing of
 // when each one arrived.
+import json { Json }
 import ./message { Message }
 import ./names { MessageId }
 
@@ -59,9 +60,17 @@ pub fn History.crossed(self, a: Size, b: Size) -> Bool {
 
 pub fn History.position(self, id: MessageId) -> Size? { @positions.get(id) }
 
-// The messages that this one cites and that aren't in the history.
-pub fn History.missing_for(self, message: Message) -> List<MessageId> {
-  message.saw.keys().filter(id => not @positions.has(id)).sorted()
+// A message that's left out of the history, and those that it cites which aren't there either.
+pub data Waiting is Json { id: MessageId, waits_for: List<MessageId> }
+
+// It doesn't give what they say. Someone who answered one would be taken to have seen its past too.
+pub fn History.waiting(self, messages: Map<MessageId, Message>) -> List<Waiting> {
+  messages.keys().filter(id => not @positions.has(id)).sorted().map(id => {
+    Waiting {
+      id,
+      waits_for: messages[id].saw.keys().filter(cited => not @positions.has(cited)).sorted(),
+    }
+  })
 }
 
 // The messages that no other has seen. To cite these is to cite the whole history.

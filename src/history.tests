@@ -42,6 +42,9 @@ test "a history agrees with the model" (drafts: List<Draft>) {
   history = History.of(messages)
   placed = ids(history)
   expect placed.sorted() == complete(messages)
+  waiting = history.waiting(messages)
+  expect (placed + waiting.map(held => held.id)).sorted() == messages.keys().sorted()
+  expect waiting.all(held => not held.waits_for.is_empty())
   for later, id in placed {
     seen = seen_by(messages, id)
     for earlier, other in placed { expect history.had_seen(later, earlier) == seen.has(other) }

@@ -13,6 +13,7 @@ import server/saved_state
 import ./access
 import ./accounts
 import ./state { database }
+import ./thread
 import ./trips
 
 // A trip's rows can be read only for someone who is on it, or by the rules on stored data.
@@ -21,6 +22,7 @@ claim never uses private_rows.read_as except [access.viewer_for, state.State.rul
 fn add_routes(edit router: http.Router<Text>) {
   accounts.add_routes(edit router)
   trips.add_routes(edit router)
+  thread.add_routes(edit router)
   router.health("/healthz", () => true)
 }
 
@@ -34,7 +36,7 @@ fn main() {
   host = settings.host("HOST") else "127.0.0.1"
   port = settings.port("PORT") else 8080
 
-  http_config = http.Config { max_body: 65_536, logged_params: ["trip"] }
+  http_config = http.Config { max_body: 65_536, logged_params: ["trip", "id"] }
 
   // Check the settings first, since opening the data may upgrade it, and that can't be undone.
   http_config.validate(host)

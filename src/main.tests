@@ -1,8 +1,9 @@
 // These tests run the real server on a simulated network, disk and clock.
 import json
+import tasks
 import server/access_test { Customer }
 import server/request_search
-import server/scenarios { TestClient, anonymous, as_user, kill, start }
+import server/scenarios { Reply, TestClient, anonymous, as_user, kill, start }
 import server/two_worlds
 
 fn with_server(scenario: fn()) { scenarios.run(main, scenario) }
@@ -84,10 +85,114 @@ test "trips are listed in pages" with scenarios {
   })
 }
 
+// Uploads a message under the writer's name and this label.
+fn send(writer: TestClient, trip: Str, label: Str, body: Str) -> Reply {
+  writer.put("{trip}/messages/{writer.name}:{label}", body)
+}
+
+test "a message is saved once, and its id can't be used again" with scenarios {
+  with_server(() => {
+    ann = sign_up("ann")
+    trip = start_trip(ann)
+    body = `{"saw":[],"text":"Packed.","set":{"a":"1","b":"2"},"written_at":"2027-03-01T10:00:00.123456+01:00"}`
+    expect send(ann, trip, "1", body).status() == 201
+
+    kill()
+    start([])
+    expect send(ann, trip, "1", body.replace(`"a":"1","b":"2"`, `"b":"2","a":"1"`)).status() == 200
+    expect send(ann, trip, "1", body.replace("Packed", "Unpacked")).text_at("error") == "id_used"
+    thread = ann.get("{trip}/messages")
+    expect thread.int_at("messages.size") == 1 and thread.text_at("messages.0.text") == "Packed."
+    expect thread.text_at("messages.0.writer") == "ann" and thread.json_at("latest") == `["ann:1"]`
+  })
+}
+
+test "a bad message is refused" with scenarios {
+  with_server(() => {
+    (ann, bo, cy) = (sign_up("ann"), sign_up("bo"), sign_up("cy"))
+    trip = start_trip(ann, [bo])
+    expect bo.put("{trip}/messages/ann:1", `{"saw":[]}`).status() == 403
+    expect send(cy, trip, "1", `{"saw":[]}`).status() == 404
+    for body in [
+      `{"text":"It doesn't say what I saw."}`,
+      `{"saw":["ann:1"]}`,
+      `{"saw":["nobody"]}`,
+      `{"saw":[],"set":{"Truck":"A"}}`,
+      `{"saw":[],"set":{"truck":""}}`,
+      `{"saw":[],"set":{"truck":"A","truck":"B"}}`,
+      `{"saw":[],"sets":{"truck":"A"}}`,
+    ] {
+      expect send(ann, trip, "1", body).status() == 400
+    }
+
+    expect ann.get("{trip}/messages").body == `{"messages":[],"waiting":[],"latest":[]}`
+  })
+}
+
+test "a message that arrives early waits, unread, for what its writer had seen" with scenarios {
+  with_server(() => {
+    (ann, bo) = (sign_up("ann"), sign_up("bo"))
+    trip = start_trip(ann, [bo])
+    expect send(bo, trip, "2", `{"saw":["bo:1"],"text":"Landed."}`).json_at("missing") == `["bo:1"]`
+    expect ann.get("{trip}/messages").body
+      == `{"messages":[],"waiting":[{"id":"bo:2","waits_for":["bo:1"]}],"latest":[]}`
+
+    expect send(bo, trip, "1", `{"saw":[],"text":"Boarded."}`).json_at("missing") == "[]"
+    thread = ann.get("{trip}/messages")
+    expect thread.text_at("messages.1.text") == "Landed." and thread.json_at("waiting") == "[]"
+  })
+}
+
+test "of two messages that race for one id, one is saved" with scenarios {
+  with_server(() => {
+    ann = sign_up("ann")
+    trip = start_trip(ann)
+    statuses = simulate(only: [], () => {
+      tasks.map_index(
+        2,
+        i => send(ann, trip, "1", `{"saw":[],"text":"N"}`.replace("N", "{i}")).status(),
+      )
+    })
+
+    expect statuses.has(201) and statuses.has(409)
+    expect statuses[ann.get("{trip}/messages").text_at("messages.0.text").to_int() else -1] == 201
+  })
+}
+
+// This runs many times, with a crash, a power loss or a disk fault at each write and sync in turn.
+test "whatever fails, an accepted message is kept and a retry doesn't save it twice"
+    with scenarios {
+  with_server(() => {
+    ann = sign_up("ann")
+    trip = start_trip(ann)
+    replies = simulate(() => tasks.map_index(3, i => send(ann, trip, "{i}", `{"saw":[]}`)))
+    saved = ann.get("{trip}/messages")
+    for i, reply in replies {
+      if reply.end is :status(201) { expect saved.contains("ann:{i}") }
+      retry = send(ann, trip, "{i}", `{"saw":[]}`)
+      expect retry.status() == if saved.contains("ann:{i}") { 200 } else { 201 }
+    }
+
+    expect ann.get("{trip}/messages").int_at("messages.size") == 3
+  })
+}
+
 // Creates the people of one trip, for the next three tests, which find each route by themselves.
 fn set_up_customer(name: Str) -> Customer {
   (organizer, courier, spare) = (sign_up(name), sign_up("{name}-courier"), sign_up("{name}-spare"))
   trip = start_trip(organizer, [courier, spare])
+  for writer in [organizer, courier, spare] {
+    body =
+      `{"saw":[],"text":"From NAME","set":{"truck":"NAME's truck"}}`.replace("NAME", writer.name)
+    expect send(writer, trip, "1", body).status() == 201
+  }
+
+  answer = json.object()
+    .put("saw", ["{name}:1", "{name}-courier:1"])
+    .object("set", json.object().put("truck", "{name}'s truck").put("receiver", "{name}'s porter"))
+    .put("written_at", "2027-03-01T09:00:00Z")
+
+  expect send(organizer, trip, "2", answer.finish()).status() == 201
   second_session = log_in(name)
   Customer {
     people: [organizer, courier],

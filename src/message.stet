@@ -5,8 +5,8 @@ import ./names { MessageId, Name }
 pub const max_cited = 100
 pub const max_details = 10
 
-pub type Value = Text where 1 <= it.char_count() <= 200
-pub type Words = Text where it.char_count() <= 4_000
+pub type Value = Text where 1 <= it.size <= 200
+pub type Words = Text where it.size <= 4_000
 
 pub type Cited = Set<MessageId> where it.size <= max_cited, "can name at most 100 messages"
 pub type Details = Map<Name, Value> where it.size <= max_details, "can have at most 10 details"

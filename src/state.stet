@@ -3,8 +3,10 @@
 import server/private_rows { Private }
 import server/saved_state { Tx }
 import server/store
-import ./names { Name }
+import ./message { Message }
+import ./names { Name, writer_of }
 
+pub const max_messages = 2_000
 pub const max_people = 100
 pub const max_trips_organized = 10_000
 
@@ -26,9 +28,12 @@ pub TripIndexes is store.Indexes<Text, Private<Trip>> {
   }
 }
 
+// Each row is private to its trip, so only access.stet can look inside it.
 pub type State {
-  // Each row is private to its trip, so only access.stet can look inside it.
   pub trips: store.Table<Text, Private<Trip>, store.InMemory, TripIndexes> = store.Table(),
+
+  // By trip and message id. Nothing says when a message arrived, so no plan can depend on that.
+  pub messages: store.Table<(Text, Text), Private<Message>> = store.Table(),
 }
 
 pub State is store.Tables
@@ -40,7 +45,7 @@ pub State is saved_state.Stored {
 
   // This runs after every change. If a rule is broken, nothing is saved.
   fn rules(before: State, after: State, edit tx: Tx) {
-    State { trips } = after  // A new table won't compile until it's listed here.
+    State { trips, messages } = after  // A new table won't compile until it's listed here.
 
     only_organizer = trips.all_changes(before.trips, (id, old_row, new_row) => {
       stored = (old_row else new_row) else return true
@@ -55,5 +60,19 @@ pub State is saved_state.Stored {
       organized <= max_trips_organized,
       message: "You organize too many trips.",
     )
+
+    messages_are_fixed = messages.all_old_rows(before.messages, _ => false)
+    kept_fixed = tx.keeps_rule("a message is never changed or removed", messages_are_fixed)
+    proved require kept_fixed
+
+    signed_by_writer = messages.all_changes(before.messages, ((trip_id, id), _, _) => {
+      stored = before.trips.get(trip_id) else return false
+      trip = stored.read(private_rows.read_as(trip_id)) else return false
+      trip.people.get(tx.user_id) is some(name) and name == writer_of(id)
+    })
+
+    kept_signed =
+      tx.keeps_rule("people write to their own trips, in their own name", signed_by_writer)
+    proved require kept_signed
   }
 }

@@ -2,10 +2,11 @@
 // would notice if a rule were weakened or removed.
 
 // Returns whether the rules let `user_id` make this edit, starting from a State with the trip
-// "vienna", which Ann organizes and Bo is on.
+// "vienna", which Ann organizes, Bo is on and has the message ann:1.
 fn is_allowed(user_id: Str, make_edit: fn(edit State)) -> Bool {
   var before = State {}
   put_trip(edit before, "vienna", "ann", ["ann", "bo"])
+  put_message(edit before, "ann:1", "Packed.")
   var after = copy before, tx = saved_state.fake_tx(user_id, Moment.epoch())
   make_edit(edit after)
   saved_state.run_rules(before, after, edit tx)
@@ -16,6 +17,10 @@ fn is_allowed(user_id: Str, make_edit: fn(edit State)) -> Bool {
 fn put_trip(edit state: State, id: Str, organizer: Str, names: [Str]) {
   people = Map.of(names, name => (Text(name), Name(name)))
   state.trips.put(id, Private(id, Trip { title: "A loan", organizer, people }))
+}
+
+fn put_message(edit state: State, id: Str, text: Str) {
+  state.messages.put(("vienna", id), Private("vienna", Message { saw: Set(), text }))
 }
 
 test "only its organizer changes a trip" {
@@ -31,4 +36,15 @@ test "a member organizes at most 10,000 trips" {
     "ann",
     state => for i in 0..10_000 { put_trip(edit state, "{i}", "ann", []) },
   )
+}
+
+test "a message is never changed or removed" {
+  expect not is_allowed("ann", state => put_message(edit state, "ann:1", "Not packed."))
+  expect not is_allowed("ann", state => state.messages.remove(("vienna", "ann:1")))
+}
+
+test "people write to their own trips, in their own name" {
+  expect is_allowed("bo", state => put_message(edit state, "bo:1", "Hello."))
+  expect not is_allowed("bo", state => put_message(edit state, "ann:2", "Hello."))
+  expect not is_allowed("cy", state => put_message(edit state, "cy:1", "Hello."))
 }

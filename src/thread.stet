@@ -1,0 +1,80 @@
+// The routes that upload a trip's messages and read them back.
+import error
+import format
+import json { Json }
+import server/http { Request, Response, SignedIn }
+import server/private_rows { Private }
+import server/verbs { Verbs }
+import ./access
+import ./history { Entry, History, Waiting }
+import ./message { Message }
+import ./names { MessageId, writer_of }
+import ./state { database, max_messages }
+
+pub fn add_routes(edit router: http.Router<Text>) {
+  // allow(mass-assignment): a Message is just what its writer sent. The writer is in its key.
+  router.write("PUT /trips/:trip/messages/:id", upload)
+  router.read("GET /trips/:trip/messages", list)
+}
+
+// `missing` is the messages that this one cites and that haven't been uploaded.
+data Receipt is Json { id: MessageId, missing: List<MessageId> }
+
+// Whether a message is accepted mustn't depend on what it cites having arrived, or the order of
+// uploads could change the plan.
+fn upload(
+  caller: SignedIn<Text>,
+  request: Request,
+  trip: Str,
+  id: MessageId,
+  sent: Message,
+) -> Response {
+  database.write(request, caller, (state, tx) => {
+    viewer = access.viewer_for(state, tx.user_id, trip)
+    viewer.permit_writing(id)
+    if sent.saw.has(id) {
+      fail error.bad_request("A message can't cite itself.", code: "cites_itself")
+    }
+
+    missing = sent.saw.keys().filter(cited => not state.messages.has((trip, cited))).sorted()
+    if viewer.message(state, id) is some(saved) {
+      if saved != sent {
+        fail error.conflict("Another message has that id.", code: "id_used")
+      }
+
+      return http.json_of(200, Receipt { id, missing })
+    }
+
+    if state.messages.count_under(trip) >= max_messages {
+      fail error.conflict("A trip has at most {max_messages} messages.", code: "trip_full")
+    }
+
+    state.messages.insert((trip, id), Private(trip, sent))
+    http.json_of(201, Receipt { id, missing })
+  })
+}
+
+data MessageView is Json { id: MessageId, writer: Text, message: format.Flat<Message> }
+
+fn message_view(entry: Entry) -> MessageView {
+  MessageView { id: entry.id, writer: writer_of(entry.id), message: format.Flat(entry.message) }
+}
+
+data ThreadView is Json {
+  messages: List<MessageView>,
+  waiting: List<Waiting>,
+  latest: List<MessageId>,
+}
+
+// This isn't in pages, so that whoever cites `latest` has really been sent all that it stands for.
+fn list(caller: SignedIn<Text>, request: Request, trip: Str) -> ThreadView {
+  database.read(request, state => {
+    messages = access.viewer_for(state, caller.id, trip).messages(state)
+    history = History.of(messages)
+    ThreadView {
+      messages: history.entries.map(message_view),
+      waiting: history.waiting(messages),
+      latest: history.latest(),
+    }
+  })
+}
