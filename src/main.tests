@@ -143,6 +143,47 @@ test "a message that arrives early waits, unread, for what its writer had seen" 
   })
 }
 
+// The museum changes the truck during the flight, and so does the courier, whose clock is wrong.
+const flight: List<(Text, Text)> = [
+  ("museum:1", `{"saw":[],"set":{"truck":"A","receiver":"Kim"}}`),
+  ("museum:2", `{"saw":["museum:1"],"set":{"truck":"B"}}`),
+  (
+    "courier:1",
+    `{"saw":["museum:1"],"set":{"receiver":"Lee"},"written_at":"1999-01-01T00:00:00Z"}`,
+  ),
+  ("courier:2", `{"saw":["courier:1"],"set":{"truck":"C"},"written_at":"2099-01-01T00:00:00Z"}`),
+]
+
+test "messages that upload all at once give one plan, whose clash stays until it's settled"
+    with scenarios {
+  with_server(() => {
+    (museum, courier) = (sign_up("museum"), sign_up("courier"))
+    trip = start_trip(museum, [courier])
+    statuses = simulate(only: [], () => tasks.map_index(flight.size, i => {
+      (id, body) = flight[i]
+      writer = if id.starts_with("museum") { museum } else { courier }
+      writer.put("{trip}/messages/{id}", body).status()
+    }))
+
+    expect statuses.all(status => status == 201)
+    plan = courier.get("{trip}/plan")
+    expect plan.body == museum.get("{trip}/plan").body
+    expect plan.json_at("agreed") == `{"receiver":{"value":"Lee","set_by":["courier:1"]}}`
+    expect plan.json_at("clashes.truck.0")
+      == `{"value":"B","set_by":"museum:2","is_replaced":false}`
+    expect plan.json_at("clashes.truck.1")
+      == `{"value":"C","set_by":"courier:2","is_replaced":false}`
+    expect plan.json_at("latest") == `["museum:2","courier:2"]`
+
+    _ = send(museum, trip, "3", `{"saw":["museum:2"],"set":{"truck":"C"}}`)
+    expect courier.get("{trip}/plan").int_at("clashes.truck.size") == 3
+
+    _ = send(courier, trip, "3", `{"saw":["museum:3","courier:2"],"set":{"truck":"C"}}`)
+    settled = museum.get("{trip}/plan")
+    expect settled.json_at("clashes") == "\{}" and settled.text_at("agreed.truck.value") == "C"
+  })
+}
+
 test "of two messages that race for one id, one is saved" with scenarios {
   with_server(() => {
     ann = sign_up("ann")

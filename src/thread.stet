@@ -1,4 +1,4 @@
-// The routes that upload a trip's messages and read them back.
+// The routes that upload a trip's messages and show what comes of them.
 import error
 import format
 import json { Json }
@@ -9,12 +9,14 @@ import ./access
 import ./history { Entry, History, Waiting }
 import ./message { Message }
 import ./names { MessageId, writer_of }
+import ./plan { Plan }
 import ./state { database, max_messages }
 
 pub fn add_routes(edit router: http.Router<Text>) {
   // allow(mass-assignment): a Message is just what its writer sent. The writer is in its key.
   router.write("PUT /trips/:trip/messages/:id", upload)
   router.read("GET /trips/:trip/messages", list)
+  router.read("GET /trips/:trip/plan", show_plan)
 }
 
 // `missing` is the messages that this one cites and that haven't been uploaded.
@@ -77,4 +79,11 @@ fn list(caller: SignedIn<Text>, request: Request, trip: Str) -> ThreadView {
       latest: history.latest(),
     }
   })
+}
+
+fn show_plan(caller: SignedIn<Text>, request: Request, trip: Str) -> Plan {
+  database.read(
+    request,
+    state => Plan.of(access.viewer_for(state, caller.id, trip).messages(state)),
+  )
 }
