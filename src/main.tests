@@ -184,6 +184,20 @@ test "messages that upload all at once give one plan, whose clash stays until it
   })
 }
 
+test "everyone sees that an approved detail has changed" with scenarios {
+  with_server(() => {
+    (ann, ivy) = (sign_up("ann"), sign_up("ivy"))
+    trip = start_trip(ann, [ivy])
+    _ = send(ann, trip, "1", `{"saw":[],"set":{"truck":"A"}}`)
+    _ = send(ivy, trip, "1", `{"saw":["ann:1"],"approve":{"truck":"A"}}`)
+    expect ann.get("{trip}/plan").text_at("approvals.0.status") == "holds"
+
+    _ = send(ann, trip, "2", `{"saw":["ann:1"],"set":{"truck":"B"}}`)
+    expect ivy.get("{trip}/plan").json_at("approvals.0")
+      == `{"detail":"truck","value":"A","given_in":"ivy:1","status":"changed","changed_by":"ann:2"}`
+  })
+}
+
 test "of two messages that race for one id, one is saved" with scenarios {
   with_server(() => {
     ann = sign_up("ann")
@@ -231,6 +245,10 @@ fn set_up_customer(name: Str) -> Customer {
   answer = json.object()
     .put("saw", ["{name}:1", "{name}-courier:1"])
     .object("set", json.object().put("truck", "{name}'s truck").put("receiver", "{name}'s porter"))
+    .object(
+      "approve",
+      json.object().put("truck", "{name}'s truck").put("receiver", "{name}'s porter"),
+    )
     .put("written_at", "2027-03-01T09:00:00Z")
 
   expect send(organizer, trip, "2", answer.finish()).status() == 201

@@ -17,6 +17,7 @@ pub data Message {
   saw: Cited,
   text: Words = "",
   set: Details = Map(),
+  approve: Details = Map(),
   written_at: Moment? = none,  // By the writer's clock. It's shown, and decides nothing.
 }
 

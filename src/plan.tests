@@ -1,5 +1,5 @@
 import random
-import ./samples { Draft, written, wrote }
+import ./samples { complete, Draft, seen_by, written, wrote }
 
 test "a clash shows each side, and leaves the other details agreed" {
   plan = Plan.of(Map.of_pairs([
@@ -58,4 +58,71 @@ test "a clash outlasts every message that cites none of it" (
   (id, message) = wrote("late:1", "", "truck={value.name}")
   messages[id] = message
   if before.clashes.has("truck") { expect Plan.of(messages).clashes.has("truck") }
+}
+
+// The status of each approval, once Ann has set truck A, Ivy has approved it, and these follow.
+fn statuses_after(more: [(MessageId, Message)]) -> List<Status> {
+  start: List<(MessageId, Message)> = [
+    wrote("ann:1", "", "truck=A"),
+    wrote("ivy:1", "ann:1", approve: "truck=A"),
+  ]
+  Plan.of(Map.of_pairs(start + more)).approvals.map(approval => approval.status)
+}
+
+test "an approval holds until its own detail changes" {
+  expect statuses_after([]) == [:holds]
+  expect statuses_after([wrote("ann:2", "ivy:1", "truck=A receiver=Kim")]) == [:holds]
+  expect statuses_after([wrote("ann:2", "ivy:1", "truck=B")]) == [:changed]
+}
+
+test "an approval doesn't cover a change that it crossed" {
+  expect statuses_after([wrote("ann:2", "ann:1", "truck=B")]) == [:changed]
+  expect statuses_after([wrote("bo:1", "", "truck=B")]) == [:changed]
+}
+
+test "a detail that changes back has to be approved again" {
+  back: List<(MessageId, Message)> = [
+    wrote("ann:2", "ivy:1", "truck=B"),
+    wrote("ann:3", "ann:2", "truck=A"),
+  ]
+  expect statuses_after(back) == [:changed]
+  expect statuses_after(back + [wrote("ivy:2", "ann:3", approve: "truck=A")]) == [:changed, :holds]
+}
+
+test "approving one side doesn't settle a clash, but counts once that side is chosen" {
+  clash: List<(MessageId, Message)> = [
+    wrote("bo:1", "", "truck=B"),
+    wrote("ivy:2", "ivy:1 bo:1", approve: "truck=B"),
+  ]
+  expect statuses_after(clash) == [:changed, :not_agreed]
+  expect statuses_after(clash + [wrote("ann:2", "ivy:2", "truck=B")]) == [:changed, :holds]
+}
+
+test "one message can set a detail and approve it, and nothing else is approved with it" {
+  expect statuses_after([wrote("ivy:2", "ivy:1", "truck=B", "truck=B")]) == [:changed, :holds]
+  expect statuses_after([wrote("ivy:2", "ivy:1", approve: "receiver=Kim")]) == [:holds, :not_agreed]
+}
+
+test "approvals match the model" (drafts: List<Draft>) {
+  messages = written(drafts)
+  plan = Plan.of(messages)
+  approvers = complete(messages).filter(id => messages[id].approve.has("truck"))
+  expect plan.approvals.map(approval => approval.given_in).sorted() == approvers
+  for approval in plan.approvals {
+    id = approval.given_in
+    expect approval.value == messages[id].approve["truck"]
+    unseen_changes = complete(messages).filter(other => {
+      other != id
+        and not seen_by(messages, id).has(other)
+        and messages[other].set.get("truck") is some(value)
+        and value != approval.value
+    })
+
+    is_agreed = plan.agreed.get("truck")?.value == approval.value
+    match approval.status {
+      :holds => expect is_agreed and unseen_changes.is_empty()
+      :changed => expect approval.changed_by is some(change) and unseen_changes.has(change)
+      :not_agreed => expect not is_agreed and unseen_changes.is_empty()
+    }
+  }
 }

@@ -4,10 +4,10 @@ import ./names { MessageId, Name }
 
 pub type Messages = Map<MessageId, Message>
 
-// A message that cites `saw` and sets `set`, as in `wrote("ann:2", "ann:1 bo:1", "truck=A")`.
-pub fn wrote(id: Str, saw: Str = "", set: Str = "") -> (MessageId, Message) {
+// A message that cites, sets and approves these, as in `wrote("ann:2", "ann:1 bo:1", "truck=A")`.
+pub fn wrote(id: Str, saw: Str = "", set: Str = "", approve: Str = "") -> (MessageId, Message) {
   cited = Set.of(saw.words().map(word => MessageId(word)))
-  (MessageId(id), Message { saw: cited, set: details(set) })
+  (MessageId(id), Message { saw: cited, set: details(set), approve: details(approve) })
 }
 
 fn details(text: Str) -> Map<Name, message.Value> {
@@ -18,8 +18,16 @@ fn details(text: Str) -> Map<Name, message.Value> {
 }
 
 // A generated message. Bit n of `saw` cites the one that was written n + 1 before it, and `truck`
-// and `receiver` choose among three values, or leave the detail alone.
-pub data Draft { writer: Choice, saw: u8, truck: Choice?, receiver: Choice?, is_lost: Rare }
+// and `receiver` choose among three values, or leave the detail alone. `approves` is a truck.
+pub data Draft {
+  writer: Choice,
+  saw: u8,
+  truck: Choice?,
+  receiver: Choice?,
+  approves: Choice?,
+  is_lost: Rare,
+}
+
 pub type Choice = a | b | c
 pub type Rare = Int where 0 <= it <= 15
 
@@ -27,15 +35,16 @@ pub type Rare = Int where 0 <= it <= 15
 pub fn written(drafts: [Draft]) -> Messages {
   var messages = Messages(), ids = List<Text>()
   for at, draft in drafts.first_items(14) {
-    var saw = "", set = ""
+    var saw = "", set = "", approve = ""
     for back in 0..min(at, 8) {
       if ((draft.saw >> back) & 1) == 1 { saw += "{ids[at - 1 - back]} " }
     }
 
     if draft.truck is some(choice) { set += "truck={choice.name} " }
     if draft.receiver is some(choice) { set += "receiver={choice.name} " }
+    if draft.approves is some(choice) { approve = "truck={choice.name}" }
     ids.push("{draft.writer.name}:{at}")
-    (id, message) = wrote(ids[at], saw, set)
+    (id, message) = wrote(ids[at], saw, set, approve)
     if draft.is_lost != 7 { messages[id] = message }
   }
 
