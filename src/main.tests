@@ -136,6 +136,8 @@ test "a message that arrives early waits, unread, for what its writer had seen" 
     expect send(bo, trip, "2", `{"saw":["bo:1"],"text":"Landed."}`).json_at("missing") == `["bo:1"]`
     expect ann.get("{trip}/messages").body
       == `{"messages":[],"waiting":[{"id":"bo:2","waits_for":["bo:1"]}],"latest":[]}`
+    expect ann.get("{trip}/messages/bo:2/crossed").text_at("error") == "waiting"
+    expect ann.get("{trip}/messages/bo:1/crossed").status() == 404
 
     expect send(bo, trip, "1", `{"saw":[],"text":"Boarded."}`).json_at("missing") == "[]"
     thread = ann.get("{trip}/messages")
@@ -174,6 +176,8 @@ test "messages that upload all at once give one plan, whose clash stays until it
     expect plan.json_at("clashes.truck.1")
       == `{"value":"C","set_by":"courier:2","is_replaced":false}`
     expect plan.json_at("latest") == `["museum:2","courier:2"]`
+    expect museum.get("{trip}/messages/museum:2/crossed").json_at("crossed")
+      == `[{"id":"courier:1","disagrees_on":[]},{"id":"courier:2","disagrees_on":["truck"]}]`
 
     _ = send(museum, trip, "3", `{"saw":["museum:2"],"set":{"truck":"C"}}`)
     expect courier.get("{trip}/plan").int_at("clashes.truck.size") == 3

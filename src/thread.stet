@@ -6,6 +6,7 @@ import server/http { Request, Response, SignedIn }
 import server/private_rows { Private }
 import server/verbs { Verbs }
 import ./access
+import ./crossings { Crossing, crossings_of }
 import ./history { Entry, History, Waiting }
 import ./message { Message }
 import ./names { MessageId, writer_of }
@@ -16,6 +17,7 @@ pub fn add_routes(edit router: http.Router<Text>) {
   // allow(mass-assignment): a Message is just what its writer sent. The writer is in its key.
   router.write("PUT /trips/:trip/messages/:id", upload)
   router.read("GET /trips/:trip/messages", list)
+  router.read("GET /trips/:trip/messages/:id/crossed", list_crossings)
   router.read("GET /trips/:trip/plan", show_plan)
 }
 
@@ -78,6 +80,25 @@ fn list(caller: SignedIn<Text>, request: Request, trip: Str) -> ThreadView {
       waiting: history.waiting(messages),
       latest: history.latest(),
     }
+  })
+}
+
+data CrossedView is Json { crossed: List<Crossing> }
+
+fn list_crossings(
+  caller: SignedIn<Text>,
+  request: Request,
+  trip: Str,
+  id: MessageId,
+) -> CrossedView {
+  database.read(request, state => {
+    messages = access.viewer_for(state, caller.id, trip).messages(state)
+    if not messages.has(id) { fail error.not_found() }
+
+    history = History.of(messages)
+    at = history.position(id)
+      else fail error.conflict("It's waiting for other messages.", code: "waiting")
+    CrossedView { crossed: crossings_of(history, at) }
   })
 }
 
