@@ -71,15 +71,17 @@ data ThreadView is Json {
 }
 
 // This isn't in pages, so that whoever cites `latest` has really been sent all that it stands for.
-fn list(caller: SignedIn<Text>, request: Request, trip: Str) -> ThreadView {
+fn list(caller: SignedIn<Text>, request: Request, trip: Str) -> Response {
   database.read(request, state => {
     messages = access.viewer_for(state, caller.id, trip).messages(state)
     history = History.of(messages)
-    ThreadView {
+    thread = ThreadView {
       messages: history.entries.map(message_view),
       waiting: history.waiting(messages),
       latest: history.latest(),
     }
+
+    http.json_of(200, thread)  // A long one is slow to encode, and in here that holds nobody up.
   })
 }
 
@@ -102,9 +104,9 @@ fn list_crossings(
   })
 }
 
-fn show_plan(caller: SignedIn<Text>, request: Request, trip: Str) -> Plan {
-  database.read(
-    request,
-    state => Plan.of(access.viewer_for(state, caller.id, trip).messages(state)),
-  )
+fn show_plan(caller: SignedIn<Text>, request: Request, trip: Str) -> Response {
+  database.read(request, state => {
+    messages = access.viewer_for(state, caller.id, trip).messages(state)
+    http.json_of(200, Plan.of(messages))
+  })
 }

@@ -1,0 +1,114 @@
+// Fills trips to their limits on the built server, in the shapes that cost the most, and reads each
+// one back by every route.
+import exec
+import json { Json }
+import settings
+import tasks
+import web
+
+const max_messages = 2_000
+const max_cited = 100
+
+data Login is Json { name: Text, password: Text }
+data Joined is Json { token: Text }
+data Trip is Json { id: Text }
+data Sent is Json { saw: List<Text>, text: Text, set: Map<Text, Text>, approve: Map<Text, Text> }
+
+type Shape =
+  | unanimous  // Every message crosses every other, and they all agree.
+  | divided    // The same, but they all disagree.
+  | layered    // Each cites a layer of 100 that crossed, and disagrees with the rest of its own.
+  // Each cites the 100 before it, and has new details and texts that JSON has to escape.
+  | sprawling
+
+const writer = "w".repeat(40)
+
+fn message_id(n: Int) -> Text { "{writer}:{n.zero_pad(40)}" }
+
+fn message(shape: Shape, n: Int) -> Sent {
+  layer = n - n % max_cited
+  (first_cited, end) = match shape {
+    :unanimous | :divided => (0, 0)
+    :layered => (max(layer - max_cited, 0), layer)
+    :sprawling => (max(n - max_cited, 0), n)
+  }
+
+  filler = if shape is :sprawling { "\u{1}" } else { "x" }
+  value = filler.repeat(196) + (if shape is :unanimous { 0 } else { n }).zero_pad(4)
+  var details = Map<Text, Text>()
+  for i in 0..10 {
+    details[(if shape is :sprawling { n * 10 + i } else { i }).zero_pad(40)] = value
+  }
+
+  saw = List.filled_by(end - first_cited, i => message_id(first_cited + i))
+  Sent { saw, text: filler.repeat(4_000), set: details, approve: details }
+}
+
+fn put(api: web.Client, trip: Str, id: Str, sent: Sent) -> Int {
+  request = web.Request {
+    method: "PUT",
+    body: :bytes("application/json", json.encode(sent).into_bytes()),
+  }
+
+  :response(response) = api.send("/trips/{trip}/messages/{id}", request) else panic("no response")
+  response.status
+}
+
+fn read(api: web.Client, path: Url) -> json.Doc {
+  started = Clock.monotonic()
+  response = api.request(path, web.Request { max_body: 200 << 20 })
+  Console.print("  {response.body.size.with_commas()} bytes in {Clock.monotonic() - started}")
+  json.parse(response.body)
+}
+
+fn expect_count(what: Str, count: Int, expected: Int) {
+  if count != expected { panic("{what}: {count}, and not {expected}") }
+}
+
+fn fill_and_read(api: web.Client, shape: Shape) {
+  Console.print(shape.name)
+  trip = api.post_json<Trip>("/trips", `{"title":"The largest"}`).id
+
+  // The last is sent first, so that messages have to wait.
+  _ = tasks.map_index(8, lane => {
+    for i in 0..max_messages / 8 {
+      n = max_messages - 1 - (i * 8 + lane)
+      expect_count("an upload's status", put(api, trip, message_id(n), message(shape, n)), 201)
+    }
+  })
+
+  expect_count("one too many", put(api, trip, message_id(max_messages), message(shape, 0)), 409)
+  expect_count("a retry on a full trip", put(api, trip, message_id(0), message(shape, 0)), 200)
+
+  (agreed, clashes, crossed) = match shape {
+    :unanimous => (10, 0, max_messages - 1)
+    :divided => (0, 10, max_messages - 1)
+    :layered => (0, 10, max_cited - 1)
+    :sprawling => (max_messages * 10, 0, 0)
+  }
+
+  plan = read(api, "/trips/{trip}/plan")
+  expect_count("agreed", plan.at("agreed").entries().count(), agreed)
+  expect_count("clashes", plan.at("clashes").entries().count(), clashes)
+  expect_count("approvals", plan.at("approvals").items().count(), max_messages * 10)
+
+  thread = read(api, "/trips/{trip}/messages")
+  expect_count("messages", thread.at("messages").items().count(), max_messages)
+
+  crossings = read(api, "/trips/{trip}/messages/{message_id(0)}/crossed")
+  expect_count("crossed", crossings.at("crossed").items().count(), crossed)
+}
+
+fn main() {
+  program = settings.program("PROGRAM") else panic("PROGRAM isn't set")
+  options = exec.Start { output: :pipe, overrides: exec.any_environment() }
+  :started(server) = exec.start(program, options) else panic("the server didn't start")
+  if Exec.stream(server, :output)?.next() is none { panic("the server didn't start") }
+
+  url = settings.url("URL") else panic("URL isn't set")
+  var api = web.Client { site: web.site(url) }
+  login = Login { name: writer, password: "a long password" }
+  api.auth = web.bearer_from_secret(api.post_json<Joined>("/join", json.encode(login)).token, url)
+  for shape in Shape.all { fill_and_read(api, shape) }
+  _ = exec.stop(server, :term, 10s)
+}
