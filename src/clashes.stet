@@ -56,6 +56,34 @@ spec fn is_open_clash(
   }
 }
 
+pub spec fn has_open_clash(history: History, instructions: [Instruction]) -> Bool {
+  any a in instructions {
+    any b in instructions { is_open_clash(history, instructions, a, b) }
+  }
+}
+
+// Whoever asked for another value was seen by someone who asked for this one.
+pub spec fn overrules_nobody_unheard(
+  history: History,
+  instructions: [Instruction],
+  value: Value,
+) -> Bool {
+  every given in instructions {
+    given.value == value or any later in instructions {
+      later.value == value and history.had_seen(later.at, given.at)
+    }
+  }
+}
+
+// No message gives two values.
+pub spec fn is_one_each(instructions: [Instruction]) -> Bool {
+  every a in instructions {
+    every b in instructions {
+      if a.at == b.at { a.value == b.value }
+    }
+  }
+}
+
 spec fn stands(history: History, instructions: [Instruction], given: Instruction) -> Bool {
   instructions.has(given) and not any later in instructions { history.had_seen(later.at, given.at) }
 }
@@ -75,29 +103,19 @@ spec fn last_word(
 }
 
 pub fn judge(history: History, instructions: [Instruction]) -> Outcome {
-  proved require every a in instructions {
-    every b in instructions {
-      if a.at == b.at { a.value == b.value }
-    }
-  }
+  proved require is_one_each(instructions)
 
   // An instruction is replaced just when the writer of another had seen it.
   claim every given: Instruction {
     result.standing.has(given) == stands(history, instructions, given)
   }
 
-  claim result.is_clash() == any a in instructions {
-    any b in instructions { is_open_clash(history, instructions, a, b) }
-  }
+  claim result.is_clash() == has_open_clash(history, instructions)
 
   // A detail never drops out of sight, and nobody is overruled by someone who hadn't heard them.
   claim (result.agreed_value() is none) == (instructions.size == 0 or result.is_clash())
-  claim if result.agreed_value() is some(agreed) {
-    every given in instructions {
-      given.value == agreed or any later in instructions {
-        later.value == agreed and history.had_seen(later.at, given.at)
-      }
-    }
+  claim if result.agreed_value() is some(value) {
+    overrules_nobody_unheard(history, instructions, value)
   }
 
   standing = instructions.filter(given => {

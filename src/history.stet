@@ -53,6 +53,15 @@ pub fn History.had_seen(self, later: Size, earlier: Size) -> Bool {
   earlier < later < @seen.size and @seen[later][earlier]
 }
 
+pub proof fn seeing_goes_by_citations(history: History, later: Size, earlier: Size) {
+  require later < history.entries.size
+
+  claim history.had_seen(later, earlier) == any cited in 0..history.entries.size {
+    history.entries[later].message.saw.has(history.entries[cited].id)
+      and (cited == earlier or history.had_seen(cited, earlier))
+  }
+}
+
 // Whether two messages were written without knowledge of each other.
 pub fn History.crossed(self, a: Size, b: Size) -> Bool {
   a != b and not @had_seen(a, b) and not @had_seen(b, a)

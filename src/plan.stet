@@ -1,7 +1,10 @@
 // A trip's plan, as everyone on it sees it.
 import json { Json }
 import ./approvals { Approval, verdict }
-import ./clashes { Instruction, instructions_by_detail, judge, Outcome }
+import ./clashes {
+  has_open_clash, Instruction, instructions_by_detail, is_one_each, judge, Outcome,
+  overrules_nobody_unheard,
+}
 import ./history { History, Waiting }
 import ./message { Message, Value }
 import ./names { MessageId, Name }
@@ -31,21 +34,57 @@ pub data Plan is Json {
 pub fn Plan.of(messages: Map<MessageId, Message>) -> Plan {
   history = History.of(messages)
   by_detail = instructions_by_detail(history)
+  (agreed, clashes) = sort_out(history, by_detail)
+  approvals = list_approvals(history, by_detail, agreed)
+  Plan { agreed, clashes, approvals, waiting: history.waiting(messages), latest: history.latest() }
+}
+
+// Puts each detail among the agreed ones or the clashes.
+fn sort_out(
+  history: History,
+  by_detail: Map<Name, List<Instruction>>,
+) -> (Map<Name, Agreed>, Map<Name, List<Side>>) {
+  proved require every _, instructions in by_detail {
+    instructions.size > 0 and is_one_each(instructions)
+  }
+
+  claim every detail, instructions in by_detail {
+    is_shown_right(history, instructions, result.0.get(detail), result.1.has(detail))
+  }
+
   var agreed = Map<Name, Agreed>(), clashes = Map<Name, List<Side>>()
-  for detail in by_detail.keys().sorted() {
+  details = by_detail.keys().sorted()
+  for done, detail in details {
+    invariant every name: Name {
+      if details[..done].has(name) {
+        is_shown_right(history, by_detail.get(name) else [], agreed.get(name), clashes.has(name))
+      } else {
+        not agreed.has(name) and not clashes.has(name)
+      }
+    }
+
     outcome = judge(history, by_detail[detail])
     if outcome.agreed_value() is some(value) {
-      agreed[detail] = Agreed {
-        value,
-        set_by: outcome.standing.map(given => history.entries[given.at].id),
-      }
+      set_by = outcome.standing.map(given => history.entries[given.at].id)
+      agreed[detail] = Agreed { value, set_by }
     } else {
       clashes[detail] = sides(history, outcome)
     }
   }
 
-  approvals = list_approvals(history, by_detail, agreed)
-  Plan { agreed, clashes, approvals, waiting: history.waiting(messages), latest: history.latest() }
+  (agreed, clashes)
+}
+
+spec fn is_shown_right(
+  history: History,
+  instructions: [Instruction],
+  agreed: Agreed?,
+  is_clash: Bool,
+) -> Bool {
+  is_clash == has_open_clash(history, instructions) and match agreed {
+    none => is_clash
+    some(shown) => not is_clash and overrules_nobody_unheard(history, instructions, shown.value)
+  }
 }
 
 // The instructions that stand, and then the replaced ones that are still in dispute.
@@ -64,6 +103,11 @@ fn list_approvals(
   by_detail: Map<Name, List<Instruction>>,
   agreed: Map<Name, Agreed>,
 ) -> List<ApprovalView> {
+  // An approval is never shown to hold for anything but the agreed value.
+  claim every view in result {
+    if view.status is :holds { agreed.get(view.detail)?.value == view.value }
+  }
+
   var views = List<ApprovalView>()
   for at, entry in history.entries {
     for detail in entry.message.approve.keys().sorted() {
