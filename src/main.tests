@@ -145,6 +145,50 @@ test "a message that arrives early waits, unread, for what its writer had seen" 
   })
 }
 
+// A message with this many citations and details, and a text and values of these sizes.
+fn sized_body(cited: Size, details: Size, text: Size, value: Size) -> Text {
+  json.object()
+    .put("saw", List.filled_by(cited, i => "bo:{i}"))
+    .put("text", "a".repeat(text))
+    .put("set", Map.of_pairs(List.filled_by(details, i => ("detail{i}", "a".repeat(value)))))
+    .finish()
+}
+
+test "a message may reach each limit, but not pass it" with scenarios {
+  with_server(() => {
+    ann = sign_up("ann")
+    trip = start_trip(ann)
+    expect send(ann, trip, "1", sized_body(100, 10, 4_000, 200)).status() == 201
+    expect send(ann, trip, "2", sized_body(101, 10, 4_000, 200)).status() == 400
+    expect send(ann, trip, "2", sized_body(100, 11, 4_000, 200)).status() == 400
+    expect send(ann, trip, "2", sized_body(100, 10, 4_001, 200)).status() == 400
+    expect send(ann, trip, "2", sized_body(100, 10, 4_000, 201)).status() == 400
+  })
+}
+
+test "a trip has at most 100 people" with scenarios {
+  with_server(() => {
+    ann = sign_up("ann")
+    trip = start_trip(ann, List.filled_by(99, i => sign_up("person{i}")))
+    _ = sign_up("bo")
+    expect ann.put("{trip}/people/bo", "").text_at("error") == "too_many_people"
+    expect ann.put("{trip}/people/person0", "").status() == 204
+  })
+}
+
+test "removing someone shuts them out, but doesn't end their clash" with scenarios {
+  with_server(() => {
+    (ann, bo) = (sign_up("ann"), sign_up("bo"))
+    trip = start_trip(ann, [bo])
+    _ = send(ann, trip, "1", `{"saw":[],"set":{"truck":"A"}}`)
+    _ = send(bo, trip, "1", `{"saw":[],"set":{"truck":"B"}}`)
+    expect ann.delete("{trip}/people/bo").status() == 204
+    expect send(bo, trip, "2", `{"saw":["ann:1","bo:1"],"set":{"truck":"B"}}`).status() == 404
+    expect bo.get("{trip}/plan").status() == 404
+    expect ann.get("{trip}/plan").int_at("clashes.truck.size") == 2
+  })
+}
+
 // The museum changes the truck during the flight, and so does the courier, whose clock is wrong.
 const flight: List<(Text, Text)> = [
   ("museum:1", `{"saw":[],"set":{"truck":"A","receiver":"Kim"}}`),
