@@ -100,7 +100,6 @@ fn History.seen_through(self, saw: Set<MessageId>) -> List<Bool> {
 
   var row = List.filled(@entries.size, false)
   for at in reverse 0..@entries.size {
-    invariant row.size == @entries.size
     invariant every earlier in 0..row.size {
       row[earlier] == any cited in at..row.size {
         saw.has(@entries[cited].id) and is_or_saw(@seen, cited, earlier)
