@@ -4,6 +4,8 @@
 - **Should a clash end when the two sides come to agree by chance?** The courier writes "truck A" and then "truck B", both offline, while the museum writes "truck B". Nobody saw both sides, so the spec's words keep the clash open, and that's what the service does. Anyone can end it by setting the truck again.
 - **Should an approval come back when its detail does?** Here it doesn't. If the truck goes from A to B and back to A, whoever approved A without knowing of B has to approve it again.
 - **Who may set, settle or approve a detail?** The spec gives no roles, so everyone on a trip may do all three.
+- **Can `saw` be trusted?** The service takes a writer's word for it. It can't tell if a client cites a message that nobody read, or guesses the id of one that isn't written yet. Random labels stop the guessing.
+- **Are 2,000 messages enough for a trip?** The spec gives no size. A full trip refuses more, even one that would settle a clash, so only there does the order of uploads decide which messages get in. Its people then have to start a new trip.
 
 ## What must always hold
 1. My instruction is replaced only by one whose writer had seen it, whatever the clocks say.
@@ -12,3 +14,15 @@
 4. My approval never counts for a value that I didn't approve, or after a change that I hadn't seen.
 5. Once my message is accepted, it's never lost, changed or counted twice.
 6. Only the people on a trip can read it or write to it, and nobody can write in my name.
+
+## Other rules
+- Values are compared exactly, so "10:00" and "10.00" clash. A detail can't be unset, but can be given a value such as "none".
+- Crossed messages that give a detail the same value agree.
+- A message that cites both sides but doesn't set the detail leaves the clash open, even if it approves one side.
+- Your own earlier messages count as seen only if you cite them, since two desks may share an account.
+- A message that cites itself is refused. One that cites an id that never arrives, or is in a circle of citations, waits for good. Its writer can send it again under a new id.
+- If `latest` has over 100 ids, cite them through several messages, each of which also cites the one before.
+- An approval that has changed stays in the list, beside any newer one.
+- Someone who is added to a trip sees all of its past. Someone who is removed can't read or upload any more, but their messages still count.
+- The organizer adds people without asking them, and can't leave or be replaced.
+- Trips and accounts are never deleted, and names never change.

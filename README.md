@@ -1,3 +1,96 @@
 # Messages That Crossed in Transit
 
-An HTTP messaging service for art couriers. SPEC.md says what it's for.
+An HTTP messaging service for art couriers. Each message says which messages its writer had seen, and may set or approve details such as the truck or the receiver. The service works out which messages crossed, and shows everyone on the trip the agreed plan, the open clashes and the approvals that no longer hold.
+
+## Running it
+
+    stet build
+    tmp/main
+
+It listens on 127.0.0.1:8080 and saves its data in data/. Set `HOST`, `PORT` and `DATA` to change those.
+
+## An example
+The museum books a truck, which the courier approves before boarding. During the flight, both change it.
+
+```sh
+api=http://127.0.0.1:8080
+call() { curl -s -w '\n' -H "Authorization: Bearer $1" -X "$2" "$api$3" ${4:+--json} ${4:+"$4"}; }
+field() { sed "s/.*\"$1\":\"\([^\"]*\)\".*/\1/"; }
+
+museum=$(curl -s $api/join --json '{"name": "museum", "password": "a long password"}' | field token)
+courier=$(curl -s $api/join --json '{"name": "courier", "password": "another password"}' | field token)
+trip=/trips/$(call $museum POST /trips '{"title": "Vermeer to Vienna"}' | field id)
+call $museum PUT $trip/people/courier
+
+call $museum PUT $trip/messages/museum:1 '{"saw": [], "set": {"truck": "A", "receiver": "Kim"}}'
+call $courier PUT $trip/messages/courier:1 '{"saw": ["museum:1"], "approve": {"truck": "A"}}'
+call $museum PUT $trip/messages/museum:2 '{"saw": ["courier:1"], "set": {"truck": "B"}}'
+call $courier PUT $trip/messages/courier:2 '{"saw": ["courier:1"], "set": {"truck": "C"}, "text": "A is too low."}'
+call $courier GET $trip/plan
+```
+```json
+{"agreed": {"receiver": {"value": "Kim", "set_by": ["museum:1"]}},
+ "clashes": {"truck": [{"value": "C", "set_by": "courier:2", "is_replaced": false},
+                       {"value": "B", "set_by": "museum:2", "is_replaced": false}]},
+ "approvals": [{"detail": "truck", "value": "A", "given_in": "courier:1", "status": "changed", "changed_by": "courier:2"}],
+ "waiting": [],
+ "latest": ["courier:2", "museum:2"]}
+```
+To settle the clash, cite both sides, which `latest` always does, and set the detail:
+```sh
+call $museum PUT $trip/messages/museum:3 '{"saw": ["courier:2", "museum:2"], "set": {"truck": "C"}}'
+```
+
+## Routes
+All but `/join`, `/login` and `/healthz` need `Authorization: Bearer TOKEN`. An error is `{"error": CODE, "message": WORDS}`, and a trip that you aren't on is a 404.
+
+| Route | What it does |
+|-|-|
+| `POST /join`, `POST /login` | Take a `name` and a `password`, and return a `token` |
+| `POST /logout` | Ends the token |
+| `POST /trips` | Starts a trip with this `title`. You're its organizer |
+| `GET /trips`, `GET /trips/:trip` | Your trips, in pages (`?limit=`, and `?from=` the last page's `next`), or one of them |
+| `PUT`, `DELETE /trips/:trip/people/:name` | The organizer adds or removes someone |
+| `PUT /trips/:trip/messages/:id` | Uploads a message: 201, or 200 for a repeat, or 409 if the id has another message. The reply's `missing` lists those it cites that haven't been uploaded |
+| `GET /trips/:trip/messages` | The whole thread, each message after those its writer had seen, with `waiting` and `latest` |
+| `GET /trips/:trip/messages/:id/crossed` | The messages that crossed this one, and the details that each disagrees on, even if they've been settled since |
+| `GET /trips/:trip/plan` | The plan, as above |
+
+**A message's id** is your name, a colon and a label of your choice, so you can make one offline. Names, labels and details' names are 1 to 40 of `a-z`, `0-9`, `_` and `-`.
+
+| A message's field | Meaning |
+|-|-|
+| `saw` | Required. Up to 100 ids. Citing a message also cites all that it had seen, so send the `latest` of your last download, or your own last message if you've written one since |
+| `set` | Up to 10 details, each with a value of 1 to 200 bytes |
+| `approve` | Up to 10 details, each with the value that you approve |
+| `text` | Up to 4,000 bytes |
+| `written_at` | An RFC 3339 time, which is only shown |
+
+**A message that arrives before one that it cites** is saved and listed in `waiting`. It's read and counted only once all that its writer had seen has arrived.
+
+**A clash** lists the instructions that stand, and any replaced one that's still in dispute (`is_replaced`).
+
+**An approval's status** is `holds`, `changed` or `not_agreed`. It's `changed` once the detail is given another value by a message that the approver hadn't seen. It's `not_agreed` if nothing has changed, but the plan doesn't give that value, as during a clash.
+
+A trip has at most 100 people and 2,000 messages, and a member organizes at most 10,000 trips. Each read works the plan out afresh. On a full trip of the largest messages, that took 0.3 s, or 2 s if every message crossed every other and agreed.
+
+## What's proved, and what's tested
+**Proved,** for the messages that aren't waiting:
+- A writer counts as having seen just the messages that they cite, and whatever those had seen. An instruction is replaced just when the writer of another for that detail had seen it, so clocks play no part.
+- A detail that has been set is among the clashes just when two instructions for it crossed and disagree, and none was written after seeing both. Otherwise it's agreed, and whoever asked for a different value was seen by someone who asked for the agreed one.
+- An approval is judged to hold just when its value is the agreed one and the approver knew of every instruction that differs. It's judged to be changed just when one that differs came after it or crossed it. The plan never shows one as holding for anything but the agreed value.
+
+**Also proved:**
+- The same messages, in any order, give the same history of who had seen what, which the agreed details, clashes and approvals are worked out from.
+- No route changes or removes a message, or adds one unless its writer is on the trip and its id has their name.
+- A trip's contents are read only for a member who is on it, or by the rules on stored data.
+
+The proofs trust the library's store and sign-in.
+
+**Checked on every call:** no message is counted before all that it cites.
+
+**Only tested:**
+- Against a slow model: that a message stops waiting once its past has arrived, `latest`, the list of crossings, and that every approval is listed with its status.
+- The sides that a clash lists, how the proved parts are put together into a reply, and that shuffling the uploads and the clocks changes no byte of the plan.
+- That the routes pass on the right caller and messages, that only the organizer changes who is on a trip (which is also checked on every write), and the limits.
+- That an accepted message survives crashes, power losses and disk faults, and is saved once when uploads race or repeat.
