@@ -1,6 +1,6 @@
 import ./message { Message }
 import ./names { MessageId }
-import ./samples { complete, Draft, Messages, seen_by, written, wrote }
+import ./samples { Draft, model_value, written, wrote }
 
 // The agreed truck, or the ids of the disputed messages, as in "clash: ann:1 bo:1".
 fn truck(messages: [(MessageId, Message)]) -> Text {
@@ -48,22 +48,6 @@ test "settlements that cross clash in their turn, unless they agree" {
 test "a third side that arrives after a settlement opens a clash" {
   settled = crossing() + [wrote("ann:2", "ann:1 bo:1", "truck=A")]
   expect truck(settled + [wrote("cy:1", "", "truck=C")]) == "clash: ann:1 ann:2 bo:1 cy:1"
-}
-
-// The agreed value, straight from the spec's words.
-fn model_value(messages: Messages, detail: Name) -> Value? {
-  setters = complete(messages).filter(id => messages[id].set.has(detail))
-  for a in setters {
-    for b in setters {
-      crossed = a != b and not seen_by(messages, a).has(b) and not seen_by(messages, b).has(a)
-      disagree = messages[a].set[detail] != messages[b].set[detail]
-      settled = setters.any(id => seen_by(messages, id).has(a) and seen_by(messages, id).has(b))
-      if crossed and disagree and not settled { return none }
-    }
-  }
-
-  last = try setters.first_where(id => not setters.any(other => seen_by(messages, other).has(id)))
-  messages[last].set[detail]
 }
 
 test "agreed values match the model" (drafts: List<Draft>) {

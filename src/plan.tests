@@ -1,5 +1,5 @@
 import random
-import ./samples { complete, Draft, seen_by, written, wrote }
+import ./samples { complete, Draft, Messages, model_value, seen_by, written, wrote }
 
 test "a clash shows each side, and leaves the other details agreed" {
   plan = Plan.of(Map.of_pairs([
@@ -103,26 +103,109 @@ test "one message can set a detail and approve it, and nothing else is approved 
   expect statuses_after([wrote("ivy:2", "ivy:1", approve: "receiver=Kim")]) == [:holds, :not_agreed]
 }
 
-test "approvals match the model" (drafts: List<Draft>) {
-  messages = written(drafts)
-  plan = Plan.of(messages)
-  approvers = complete(messages).filter(id => messages[id].approve.has("truck"))
-  expect plan.approvals.map(approval => approval.given_in).sorted() == approvers
+test "each detail that a message approves is listed, with a status of its own" {
+  plan = Plan.of(Map.of_pairs([
+    wrote("ann:1", "", "truck=A receiver=Kim"),
+    wrote("ivy:1", "ann:1", approve: "truck=A receiver=Kim time=9"),
+    wrote("ann:2", "ivy:1", "receiver=Lee"),
+  ]))
+
+  expect plan.approvals.map(view => "{view.detail} {view.status.name} {view.changed_by else "-"}")
+    == ["receiver changed ann:2", "time not_agreed -", "truck holds -"]
+}
+
+fn expect_approvals_match_model(messages: Messages, plan: Plan) {
+  given = complete(messages).flat_map(id => {
+    messages[id].approve.map((detail, value) => (id, detail, value))
+  })
+
+  expect plan.approvals.map(view => (view.given_in, view.detail, view.value)).sorted()
+    == given.sorted()
   for approval in plan.approvals {
     id = approval.given_in
-    expect approval.value == messages[id].approve["truck"]
     unseen_changes = complete(messages).filter(other => {
       other != id
         and not seen_by(messages, id).has(other)
-        and messages[other].set.get("truck") is some(value)
+        and messages[other].set.get(approval.detail) is some(value)
         and value != approval.value
     })
 
-    is_agreed = plan.agreed.get("truck")?.value == approval.value
+    is_agreed = plan.agreed.get(approval.detail)?.value == approval.value
+    expect (approval.changed_by is none) == unseen_changes.is_empty()
     match approval.status {
       :holds => expect is_agreed and unseen_changes.is_empty()
       :changed => expect approval.changed_by is some(change) and unseen_changes.has(change)
       :not_agreed => expect not is_agreed and unseen_changes.is_empty()
+    }
+  }
+}
+
+test "approvals match the model" (drafts: List<Draft>) {
+  messages = written(drafts)
+  expect_approvals_match_model(messages, Plan.of(messages))
+}
+
+fn expect_details_match_model(messages: Messages, plan: Plan) {
+  for detail in [Name("truck"), Name("receiver")] {
+    setters = complete(messages).filter(id => messages[id].set.has(detail))
+    standing = setters.filter(id => not setters.any(other => seen_by(messages, other).has(id)))
+    var agreed: Agreed? = none, sides = List<Side>()
+    if model_value(messages, detail) is some(value) {
+      agreed = Agreed { value, set_by: standing }
+    } else {
+      for id in setters {
+        value = messages[id].set[detail]
+        is_disputed = standing.any(other => {
+          messages[other].set[detail] != value and not seen_by(messages, other).has(id)
+        })
+
+        if standing.has(id) or is_disputed {
+          sides.push(Side { value, set_by: id, is_replaced: not standing.has(id) })
+        }
+      }
+    }
+
+    expect plan.agreed.get(detail).map(shown => Agreed { ..shown, set_by: shown.set_by.sorted() })
+      == agreed
+    expect plan.clashes.has(detail) == not sides.is_empty()
+    expect (plan.clashes.get(detail) else []).sorted_by(side => side.set_by[..]) == sides
+  }
+}
+
+test "agreed details and the sides of each clash match the model" (drafts: List<Draft>) {
+  messages = written(drafts)
+  expect_details_match_model(messages, Plan.of(messages))
+}
+
+test "a message that cites just the sides of a clash settles it" (drafts: List<Draft>) {
+  messages = written(drafts)
+  for detail, sides in Plan.of(messages).clashes {
+    var more = copy messages
+    (id, message) = wrote("boss:1", sides.map(side => side.set_by).join(" "), "{detail}=Z")
+    more[id] = message
+    expect Plan.of(more).agreed.get(detail) == Agreed { value: "Z", set_by: [id] }
+  }
+}
+
+// Drawn messages may miss a rare shape, so this tries every one that's small.
+test "the plan matches the model for every way that four messages can cite and set a truck" {
+  trucks: List<samples.Choice?> = [none, :a, :b]
+  for citations in 0..64 {
+    saw = [0, citations & 1, (citations >> 1) & 3, citations >> 3]
+    for choices in 0..81 {
+      messages = written(List.filled_by(4, at => Draft {
+        writer: samples.Choice.all[2 - at % 3],
+        saw: u8(saw[at]),
+        truck: trucks[choices / Int(3).pow(at) % 3],
+        receiver: none,
+        approves_truck: :a,
+        approves_receiver: none,
+        is_lost: 0,
+      }))
+
+      plan = Plan.of(messages)
+      expect_details_match_model(messages, plan)
+      expect_approvals_match_model(messages, plan)
     }
   }
 }

@@ -17,14 +17,15 @@ fn details(text: Str) -> Map<Name, message.Value> {
   })
 }
 
-// A generated message. Bit n of `saw` cites the one that was written n + 1 before it, and `truck`
-// and `receiver` choose among three values, or leave the detail alone. `approves` is a truck.
+// A generated message. Bit n of `saw` cites the one that was written n + 1 before it. Each of the
+// two details is set to one of three values or left alone, and is approved in the same way.
 pub data Draft {
   writer: Choice,
   saw: u8,
   truck: Choice?,
   receiver: Choice?,
-  approves: Choice?,
+  approves_truck: Choice?,
+  approves_receiver: Choice?,
   is_lost: Rare,
 }
 
@@ -42,7 +43,8 @@ pub fn written(drafts: [Draft]) -> Messages {
 
     if draft.truck is some(choice) { set += "truck={choice.name} " }
     if draft.receiver is some(choice) { set += "receiver={choice.name} " }
-    if draft.approves is some(choice) { approve = "truck={choice.name}" }
+    if draft.approves_truck is some(choice) { approve += "truck={choice.name} " }
+    if draft.approves_receiver is some(choice) { approve += "receiver={choice.name} " }
     ids.push("{draft.writer.name}:{at}")
     (id, message) = wrote(ids[at], saw, set, approve)
     if draft.is_lost != 7 { messages[id] = message }
@@ -68,4 +70,20 @@ pub fn seen_by(messages: Messages, id: MessageId) -> Set<MessageId> {
 // The messages whose whole past has arrived.
 pub fn complete(messages: Messages) -> List<MessageId> {
   messages.keys().filter(id => seen_by(messages, id).all(seen => messages.has(seen))).sorted()
+}
+
+// The agreed value, straight from the spec's words.
+pub fn model_value(messages: Messages, detail: Name) -> message.Value? {
+  setters = complete(messages).filter(id => messages[id].set.has(detail))
+  for a in setters {
+    for b in setters {
+      crossed = a != b and not seen_by(messages, a).has(b) and not seen_by(messages, b).has(a)
+      disagree = messages[a].set[detail] != messages[b].set[detail]
+      settled = setters.any(id => seen_by(messages, id).has(a) and seen_by(messages, id).has(b))
+      if crossed and disagree and not settled { return none }
+    }
+  }
+
+  last = try setters.first_where(id => not setters.any(other => seen_by(messages, other).has(id)))
+  messages[last].set[detail]
 }
