@@ -81,16 +81,15 @@ A trip has at most 100 people and 2,000 messages, and a member organizes at most
 - An approval is judged to hold just when its value is the agreed one and the approver knew of every instruction that differs. It's judged to be changed just when one that differs came after it or crossed it. The plan never shows one as holding for anything but the agreed value.
 
 **Also proved:**
+- A message counts once all that its writer had seen has arrived, and never before.
 - The same messages, in any order, give the same history of who had seen what, which the agreed details, clashes and approvals are worked out from.
 - No route changes or removes a message, or adds one unless its writer is on the trip and its id has their name.
 - A trip's contents are read only for a member who is on it, or by the rules on stored data.
 
 The proofs trust the library's store and sign-in.
 
-**Checked on every call:** no message is counted before all that it cites.
-
 **Only tested:**
-- Against a slow model: that a message stops waiting once its past has arrived, `latest`, the list of crossings, and that every approval is listed with its status.
+- Against a slow model: `latest`, the list of crossings, and that every approval is listed with its status.
 - The sides that a clash lists, how the proved parts are put together into a reply, and that shuffling the uploads and the clocks changes no byte of the plan.
 - That the routes pass on the right caller and messages, that only the organizer changes who is on a trip (which is also checked on every write), and the limits.
 - That an accepted message survives crashes, power losses and disk faults, and is saved once when uploads race or repeat.

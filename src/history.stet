@@ -1,5 +1,7 @@
 // Who had seen what. A History is worked out afresh from a trip's messages, and knows nothing of
 // when each one arrived.
+part placing
+
 import json { Json }
 import ./message { Message }
 import ./names { MessageId }
@@ -67,6 +69,20 @@ pub fn History.crossed(self, a: Size, b: Size) -> Bool {
   a != b and not @had_seen(a, b) and not @had_seen(b, a)
 }
 
+pub spec fn History.has(self, id: MessageId) -> Bool { @positions.has(id) }
+
+pub spec fn History.has_all(self, ids: Set<MessageId>) -> Bool {
+  every id in ids { @has(id) }
+}
+
+// Whether this is the history of these messages: none is made up or altered, and a message is here
+// once all that it cites are.
+pub spec fn History.follows_from(self, messages: Map<MessageId, Message>) -> Bool {
+  every entry in @entries {
+    messages.get(entry.id) is some(sent) and identical(sent, entry.message)
+  } and every id, sent in messages { @has(id) == @has_all(sent.saw) }
+}
+
 pub fn History.position(self, id: MessageId) -> Size? { @positions.get(id) }
 
 // A message that's left out of the history, and those that it cites which aren't there either.
@@ -124,8 +140,8 @@ fn mark_all(edit row: [Bool], marks: [Bool]) {
 }
 
 fn History.add(edit self, take entry: Entry) {
-  require not @positions.has(entry.id)
-  require entry.message.saw.all(id => @positions.has(id))
+  proved require not @has(entry.id) and @has_all(entry.message.saw)
+  claim every id: MessageId { @has(id) == ((old self).has(id) or id == (old entry).id) }
   claim @entries == old @entries + [old entry]
 
   row = @seen_through(entry.message.saw)
@@ -136,10 +152,23 @@ fn History.add(edit self, take entry: Entry) {
 
 // Leaves out each message that cites one that isn't here, directly or through others. Until that
 // one arrives, nobody can tell what its writer had seen.
-pub fn History.of(messages: Map<MessageId, Message>) -> History { place(in_id_order(messages)) }
+pub fn History.of(messages: Map<MessageId, Message>) -> History {
+  claim result.follows_from(messages)
+
+  place(in_id_order(messages))
+}
 
 // This is the only step that sees the order of the Map, and it leaves no trace of it.
 fn in_id_order(messages: Map<MessageId, Message>) -> List<Entry> {
+  claim has_distinct_ids(result)
+  claim every entry in result {
+    messages.get(entry.id) is some(sent) and identical(sent, entry.message)
+  }
+
+  claim every id, _ in messages {
+    any entry in result { entry.id == id }
+  }
+
   messages.keys().sorted().map(id => Entry { id, message: messages[id] })
 }
 
@@ -156,27 +185,23 @@ pub proof fn arrival_order_is_ignored(a: Map<MessageId, Message>, b: Map<Message
   prove identical(in_id_order(a), in_id_order(b))
 }
 
-fn place(entries: [Entry]) -> History {
-  claim every placed in result.entries {
-    any entry in entries { identical(entry, placed) }
+// Take any messages that have arrived, along with all that their writers had seen, in the order
+// they were written. They all count, whatever else is lost, late or in a circle of citations.
+pub proof fn counts_once_its_past_has_arrived(
+  messages: Map<MessageId, Message>,
+  history: History,
+  written: [MessageId],
+) {
+  require history.follows_from(messages)
+  require every at, id in written {
+    messages.get(id) is some(sent) and every cited in sent.saw { written[..at].has(cited) }
   }
 
-  var ready = Deque<Size>(), cited_by = Map<MessageId, List<Size>>()
-  var missing_count = entries.map(entry => entry.message.saw.size)
-  for at, entry in entries {
-    if entry.message.saw.is_empty() { ready.push_back(at) }
-    for cited in entry.message.saw { cited_by.get_or_insert(cited, []).push(at) }
-  }
+  claim every id in written { history.has(id) }
+  decreases written.size
 
-  var history = History {}
-  while ready.pop_front() is some(at) {
-    // allow(slow-guard): it looks at each of the message's citations once.
-    history.add(entries[at])
-    for next in cited_by.swap_remove(entries[at].id) else [] {
-      missing_count[next] -= 1
-      if missing_count[next] == 0 { ready.push_back(next) }
-    }
+  if written.last() is some(last) {
+    counts_once_its_past_has_arrived(messages, history, written[..written.size - 1])
+    prove history.has(last)
   }
-
-  history
 }

@@ -1,5 +1,5 @@
 import random
-import ./samples { complete, Draft, seen_by, written, wrote }
+import ./samples { complete, Draft, Messages, seen_by, written, wrote }
 
 fn ids(history: History) -> List<MessageId> { history.entries.map(entry => entry.id) }
 
@@ -37,8 +37,7 @@ test "messages that cite each other never count" {
   expect ids(History.of(messages)) == ["cy:2"]
 }
 
-test "a history agrees with the model" (drafts: List<Draft>) {
-  messages = written(drafts)
+fn expect_history_matches_model(messages: Messages) {
   history = History.of(messages)
   placed = ids(history)
   expect placed.sorted() == complete(messages)
@@ -52,10 +51,32 @@ test "a history agrees with the model" (drafts: List<Draft>) {
   }
 }
 
+test "a history agrees with the model" (drafts: List<Draft>) {
+  expect_history_matches_model(written(drafts))
+}
+
 test "a history is the same in any order of arrival" (drafts: List<Draft>, seed: u64) {
   messages = written(drafts)
   var arrivals = messages.keys(), rng = random.new(seed)
   rng.shuffle(edit arrivals)
   shuffled = Map.of(arrivals, id => (id, messages[id]))
   expect History.of(shuffled).entries == History.of(messages).entries
+}
+
+// Drawn messages cite only earlier ones. These also cite later ones, themselves and a lost one.
+test "a history agrees with the model for every way that three messages can cite" {
+  names = ["ann:1", "bo:1", "cy:1", "lost:1"]
+  for citations in 0..1 << 12 {
+    messages = Map.of_pairs(List.filled_by(3, at => {
+      saw = List.filled_by(4, i => if ((citations >> (at * 4 + i)) & 1) == 1 {
+        names[i]
+      } else {
+        ""
+      })
+
+      wrote(names[at], saw.join(" "))
+    }))
+
+    expect_history_matches_model(messages)
+  }
 }

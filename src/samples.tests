@@ -67,9 +67,11 @@ pub fn seen_by(messages: Messages, id: MessageId) -> Set<MessageId> {
   seen
 }
 
-// The messages whose whole past has arrived.
+// The messages whose whole past has arrived, and has no circle of citations.
 pub fn complete(messages: Messages) -> List<MessageId> {
-  messages.keys().filter(id => seen_by(messages, id).all(seen => messages.has(seen))).sorted()
+  messages.keys().sorted().filter(id => {
+    seen_by(messages, id).all(seen => messages.has(seen) and not seen_by(messages, seen).has(seen))
+  })
 }
 
 // The agreed value, straight from the spec's words.
