@@ -88,20 +88,111 @@ pub fn History.position(self, id: MessageId) -> Size? { @positions.get(id) }
 // A message that's left out of the history, and those that it cites which aren't there either.
 pub data Waiting is Json { id: MessageId, waits_for: List<MessageId> }
 
+// Whether these are the messages that don't count, each once and with just what it waits for.
+pub spec fn History.is_waiting(
+  self,
+  messages: Map<MessageId, Message>,
+  waiting: [Waiting],
+) -> Bool {
+  @are_absent(messages.keys(), waiting.map(held => held.id)) and every held in waiting {
+    messages.get(held.id) is some(sent) and @are_absent(sent.saw.keys(), held.waits_for)
+  }
+}
+
+// Whether `absent` is those of the ids that aren't in the history, in order.
+spec fn History.are_absent(self, ids: [MessageId], absent: [MessageId]) -> Bool {
+  absent.strictly_sorted((a, b) => a < b)
+    and every id: MessageId { absent.has(id) == (ids.has(id) and not @has(id)) }
+}
+
 // It doesn't give what they say. Someone who answered one would be taken to have seen its past too.
 pub fn History.waiting(self, messages: Map<MessageId, Message>) -> List<Waiting> {
-  messages.keys().filter(id => not @positions.has(id)).sorted().map(id => {
-    Waiting {
-      id,
-      waits_for: messages[id].saw.keys().filter(cited => not @positions.has(cited)).sorted(),
+  claim @is_waiting(messages, result)
+
+  ids = @absent(messages.keys())
+  waiting = ids.map(id => Waiting { id, waits_for: @absent(messages[id].saw.keys()) })
+  prove identical(waiting.map(held => held.id), ids)
+  waiting
+}
+
+fn History.absent(self, ids: [MessageId]) -> List<MessageId> {
+  proved require every j in 0..ids.size {
+    every i in 0..j { ids[i] != ids[j] }
+  }
+
+  claim @are_absent(ids, result)
+
+  ids.filter(id => not @positions.has(id)).sorted()
+}
+
+// Whether these are the messages that no other has seen.
+pub spec fn History.is_latest(self, ids: [MessageId]) -> Bool {
+  every id in ids { @has(id) } and every at, entry in @entries {
+    ids.has(entry.id) == not any later in 0..@entries.size { @had_seen(later, at) }
+  }
+}
+
+// Whether someone who cites these messages has seen the one at `at`.
+pub spec fn History.is_covered_by(self, ids: [MessageId], at: Size) -> Bool {
+  any cited in 0..@entries.size {
+    ids.has(@entries[cited].id) and (cited == at or @had_seen(cited, at))
+  }
+}
+
+pub proof fn latest_covers_everything(history: History, latest: [MessageId], at: Size) {
+  require history.is_latest(latest) and at < history.entries.size
+  claim history.is_covered_by(latest, at)
+  decreases history.entries.size - at
+
+  if latest.has(history.entries[at].id) { return }
+  prove every later in 0..history.entries.size {
+    if history.had_seen(later, at) { history.is_covered_by(latest, at) }
+  } by {
+    latest_covers_everything(history, latest, later)
+  }
+}
+
+proof fn seen_is_cited(history: History, later: Size, at: Size) {
+  require history.had_seen(later, at)
+  claim any entry in history.entries { entry.message.saw.has(history.entries[at].id) }
+  decreases later
+
+  prove every cited in 0..later {
+    if history.had_seen(cited, at) {
+      any entry in history.entries { entry.message.saw.has(history.entries[at].id) }
     }
-  })
+  } by {
+    seen_is_cited(history, cited, at)
+  }
 }
 
 // The messages that no other has seen. To cite these is to cite the whole history.
 pub fn History.latest(self) -> List<MessageId> {
+  claim @is_latest(result)
+
   var cited = Set<MessageId>()
-  for entry in @entries { cited.add_all(entry.message.saw) }
+  for done, entry in @entries {
+    invariant every id: MessageId {
+      cited.has(id) == any i in 0..done { @entries[i].message.saw.has(id) }
+    }
+
+    cited.add_all(entry.message.saw)
+  }
+
+  prove every at in 0..@entries.size {
+    every later in 0..@entries.size {
+      if @had_seen(later, at) { cited.has(@entries[at].id) }
+    }
+  } by {
+    seen_is_cited(self, later, at)
+  }
+
+  prove every at in 0..@entries.size {
+    every later in 0..@entries.size {
+      if @entries[later].message.saw.has(@entries[at].id) { @had_seen(later, at) }
+    }
+  }
+
   @entries.filter(entry => not cited.has(entry.id)).map(entry => entry.id)
 }
 

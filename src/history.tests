@@ -43,7 +43,11 @@ fn expect_history_matches_model(messages: Messages) {
   expect placed.sorted() == complete(messages)
   waiting = history.waiting(messages)
   expect (placed + waiting.map(held => held.id)).sorted() == messages.keys().sorted()
-  expect waiting.all(held => not held.waits_for.is_empty())
+  for held in waiting {
+    expect not held.waits_for.is_empty()
+    expect held.waits_for == messages[held.id].saw.keys().filter(id => not placed.has(id)).sorted()
+  }
+
   for later, id in placed {
     seen = seen_by(messages, id)
     for earlier, other in placed { expect history.had_seen(later, earlier) == seen.has(other) }
