@@ -6,23 +6,57 @@ import ./names { Name }
 // The value that one message gives a detail. `at` is the message's position in the History.
 pub data Instruction { at: Size, value: Value }
 
-pub fn instructions_by_detail(history: History) -> Map<Name, List<Instruction>> {
-  // No instruction is left out, and none is made up.
-  claim every at, entry in history.entries {
-    every detail, value in entry.message.set {
-      result.get(detail) is some(instructions) and instructions.has(Instruction { at, value })
+// The instructions that the history's first `count` messages give for a detail.
+pub spec fn instructions_in(history: History, detail: Name, count: Size) -> [Instruction] {
+  require count <= history.entries.size
+
+  // No instruction is left out, and none is made up or repeated.
+  claim every at in 0..count {
+    if history.entries[at].message.set.get(detail) is some(value) {
+      result.has(Instruction { at, value })
     }
   }
 
-  claim every detail, instructions in result {
-    instructions.size > 0 and every given in instructions {
-      history.entries.get(given.at)?.message.set.get(detail) == given.value
-    }
+  claim every given in result {
+    given.at < count and history.entries[given.at].message.set.get(detail) == given.value
   }
+
+  claim is_one_each(result)
+
+  if count == 0 { return [] }
+  at = count - 1
+  earlier = instructions_in(history, detail, at)
+  value = history.entries[at].message.set.get(detail) else return earlier
+  earlier + [Instruction { at, value }]
+}
+
+pub spec fn instructions_for(history: History, detail: Name) -> [Instruction] {
+  instructions_in(history, detail, history.entries.size)
+}
+
+pub fn instructions_by_detail(history: History) -> Map<Name, List<Instruction>> {
+  claim every detail: Name {
+    (result.get(detail) else []) == instructions_for(history, detail)
+  }
+
+  claim every _, instructions in result { instructions.size > 0 }
 
   var by_detail = Map<Name, List<Instruction>>()
   for at, entry in history.entries {
+    invariant every name: Name {
+      (by_detail.get(name) else []) == instructions_in(history, name, at)
+    }
+
+    invariant every _, instructions in by_detail { instructions.size > 0 }
+
     for detail, value in entry.message.set {
+      invariant every name: Name {
+        (by_detail.get(name) else [])
+          == instructions_in(history, name, if _rest.has(name) { at } else { at + 1 })
+      }
+
+      invariant every _, instructions in by_detail { instructions.size > 0 }
+
       by_detail.get_or_insert(detail, []).push(Instruction { at, value })
     }
   }
@@ -45,7 +79,7 @@ pub fn Outcome.agreed_value(self) -> Value? {
 }
 
 // Two instructions crossed and disagree, and none was written after seeing both.
-spec fn is_open_clash(
+pub spec fn is_open_clash(
   history: History,
   instructions: [Instruction],
   a: Instruction,
@@ -75,21 +109,26 @@ pub spec fn overrules_nobody_unheard(
   }
 }
 
-// No message gives two values.
+// They're in the history's order, and no two are from one message.
 pub spec fn is_one_each(instructions: [Instruction]) -> Bool {
-  every a in instructions {
-    every b in instructions {
-      if a.at == b.at { a.value == b.value }
-    }
+  every j in 0..instructions.size {
+    every i in 0..j { instructions[i].at < instructions[j].at }
   }
 }
 
-spec fn stands(history: History, instructions: [Instruction], given: Instruction) -> Bool {
+pub spec fn stands(history: History, instructions: [Instruction], given: Instruction) -> Bool {
   instructions.has(given) and not any later in instructions { history.had_seen(later.at, given.at) }
 }
 
+// It's in an open clash with one that stands.
+pub spec fn is_disputed(history: History, instructions: [Instruction], given: Instruction) -> Bool {
+  instructions.has(given) and any other in instructions {
+    stands(history, instructions, other) and is_open_clash(history, instructions, given, other)
+  }
+}
+
 // Follows an instruction through its replacements to one that stands.
-spec fn last_word(
+pub spec fn last_word(
   history: History,
   instructions: [Instruction],
   given: Instruction,
@@ -110,12 +149,18 @@ pub fn judge(history: History, instructions: [Instruction]) -> Outcome {
     result.standing.has(given) == stands(history, instructions, given)
   }
 
+  claim every given: Instruction {
+    result.disputed.has(given) == is_disputed(history, instructions, given)
+  }
+
+  claim is_one_each(result.standing) and is_one_each(result.disputed)
   claim result.is_clash() == has_open_clash(history, instructions)
 
   // A detail never drops out of sight, and nobody is overruled by someone who hadn't heard them.
   claim (result.agreed_value() is none) == (instructions.size == 0 or result.is_clash())
   claim if result.agreed_value() is some(value) {
     overrules_nobody_unheard(history, instructions, value)
+      and every given in result.standing { given.value == value }
   }
 
   standing = instructions.filter(given => {
@@ -126,6 +171,15 @@ pub fn judge(history: History, instructions: [Instruction]) -> Outcome {
     standing.any(other => history.crossed(given.at, other.at) and given.value != other.value)
   })
 
+  prove every given: Instruction { standing.has(given) == stands(history, instructions, given) }
+  prove every given in instructions {
+    every other in standing {
+      is_open_clash(history, instructions, given, other)
+        == (history.crossed(given.at, other.at) and given.value != other.value)
+    }
+  }
+
+  prove every given in disputed { is_disputed(history, instructions, given) }
   prove every given in instructions { standing.has(last_word(history, instructions, given)) }
   prove every given in disputed {
     any other in instructions { is_open_clash(history, instructions, given, other) }

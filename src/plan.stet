@@ -1,9 +1,11 @@
 // A trip's plan, as everyone on it sees it.
+part plan_rules
+
 import json { Json }
 import ./approvals { Approval, verdict }
 import ./clashes {
-  has_open_clash, Instruction, instructions_by_detail, is_one_each, judge, Outcome,
-  overrules_nobody_unheard,
+  has_open_clash, Instruction, instructions_by_detail, instructions_for, is_disputed, is_one_each,
+  is_open_clash, last_word, judge, Outcome, overrules_nobody_unheard, stands,
 }
 import ./history { History, Waiting }
 import ./message { Message, Value }
@@ -44,12 +46,19 @@ fn sort_out(
   history: History,
   by_detail: Map<Name, List<Instruction>>,
 ) -> (Map<Name, Agreed>, Map<Name, List<Side>>) {
-  proved require every _, instructions in by_detail {
-    instructions.size > 0 and is_one_each(instructions)
+  proved require every detail: Name {
+    (by_detail.get(detail) else []) == instructions_for(history, detail)
   }
 
-  claim every detail, instructions in by_detail {
-    is_shown_right(history, instructions, result.0.get(detail), result.1.has(detail))
+  proved require every _, instructions in by_detail { instructions.size > 0 }
+
+  claim every detail: Name {
+    is_shown_right(
+      history,
+      instructions_for(history, detail),
+      result.0.get(detail),
+      result.1.get(detail),
+    )
   }
 
   var agreed = Map<Name, Agreed>(), clashes = Map<Name, List<Side>>()
@@ -57,38 +66,66 @@ fn sort_out(
   for done, detail in details {
     invariant every name: Name {
       if details[..done].has(name) {
-        is_shown_right(history, by_detail.get(name) else [], agreed.get(name), clashes.has(name))
+        is_shown_right(
+          history,
+          instructions_for(history, name),
+          agreed.get(name),
+          clashes.get(name),
+        )
       } else {
         not agreed.has(name) and not clashes.has(name)
       }
     }
 
-    outcome = judge(history, by_detail[detail])
-    if outcome.agreed_value() is some(value) {
-      set_by = outcome.standing.map(given => history.entries[given.at].id)
-      agreed[detail] = Agreed { value, set_by }
-    } else {
-      clashes[detail] = sides(history, outcome)
+    match take show_detail(history, by_detail[detail]) {
+      :agreed(shown) => agreed[detail] = shown
+      :clash(sides) => clashes[detail] = sides
     }
   }
 
   (agreed, clashes)
 }
 
-spec fn is_shown_right(
-  history: History,
-  instructions: [Instruction],
-  agreed: Agreed?,
-  is_clash: Bool,
-) -> Bool {
-  is_clash == has_open_clash(history, instructions) and match agreed {
-    none => is_clash
-    some(shown) => not is_clash and overrules_nobody_unheard(history, instructions, shown.value)
-  }
+type DetailView = agreed(Agreed) | clash(List<Side>)
+
+fn show_detail(history: History, instructions: [Instruction]) -> DetailView {
+  proved require instructions.size > 0 and is_one_each(instructions)
+  claim (result is :clash(_)) == has_open_clash(history, instructions)
+  claim if result is :agreed(shown) { is_agreed_right(history, instructions, shown) }
+  claim if result is :clash(sides) { are_sides_right(history, instructions, sides) }
+
+  outcome = judge(history, instructions)
+  value = outcome.agreed_value() else return :clash(sides_of(history, outcome))
+  :agreed(Agreed { value, set_by: outcome.standing.map(given => history.entries[given.at].id) })
 }
 
 // The instructions that stand, and then the replaced ones that are still in dispute.
-fn sides(history: History, outcome: Outcome) -> List<Side> {
+fn sides_of(history: History, outcome: Outcome) -> List<Side> {
+  proved require is_one_each(outcome.standing) and is_one_each(outcome.disputed)
+  proved require every a in outcome.standing {
+    every b in outcome.disputed {
+      if a.at == b.at { a == b }
+    }
+  }
+
+  claim every side in result {
+    any given: Instruction {
+      (outcome.standing.has(given) or outcome.disputed.has(given))
+        and is_from(history, given, side.set_by, side.value)
+        and side.is_replaced == not outcome.standing.has(given)
+    }
+  }
+
+  claim every given: Instruction {
+    if outcome.standing.has(given) or outcome.disputed.has(given) {
+      any side in result { is_from(history, given, side.set_by, side.value) }
+    }
+  }
+
+  claim every j in 0..result.size {
+    every i in 0..j { result[i].set_by != result[j].set_by }
+  }
+
   replaced = outcome.disputed.filter(given => not outcome.standing.has(given))
   outcome.standing.map(given => side(history, given, is_replaced: false))
     + replaced.map(given => side(history, given, is_replaced: true))
