@@ -31,6 +31,12 @@ pub fn verdict(
       and (history.had_seen(given.at, approval.at) or history.crossed(given.at, approval.at))
   }
 
+  claim if result is :changed_by(given) {
+    instructions.has(given)
+      and given.value != approval.value
+      and (history.had_seen(given.at, approval.at) or history.crossed(given.at, approval.at))
+  }
+
   change = instructions.first_where(given => {
     given.at != approval.at
       and not history.had_seen(approval.at, given.at)

@@ -7,7 +7,7 @@ import ./clashes {
   has_open_clash, Instruction, instructions_by_detail, instructions_for, is_disputed, is_one_each,
   is_open_clash, last_word, judge, Outcome, overrules_nobody_unheard, stands,
 }
-import ./history { History, Waiting }
+import ./history { Entry, History, Waiting }
 import ./message { Message, Value }
 import ./names { MessageId, Name }
 
@@ -140,6 +140,12 @@ fn list_approvals(
   by_detail: Map<Name, List<Instruction>>,
   agreed: Map<Name, Agreed>,
 ) -> List<ApprovalView> {
+  proved require every detail: Name {
+    (by_detail.get(detail) else []) == instructions_for(history, detail)
+  }
+
+  claim are_approvals_right(history, agreed, result)
+
   // An approval is never shown to hold for anything but the agreed value.
   claim every view in result {
     if view.status is :holds { agreed.get(view.detail)?.value == view.value }
@@ -147,23 +153,62 @@ fn list_approvals(
 
   var views = List<ApprovalView>()
   for at, entry in history.entries {
-    for detail in entry.message.approve.keys().sorted() {
-      value = entry.message.approve[detail]
-      instructions = by_detail.get(detail) else []
-      (status, changed_by): (Status, MessageId?) = match verdict(
-        history,
-        instructions,
-        agreed.get(detail)?.value,
-        Approval { at, value },
-      ) {
-        :holds => (:holds, none)
-        :changed_by(change) => (:changed, history.entries[change.at].id)
-        :not_agreed => (:not_agreed, none)
-      }
-
-      views.push(ApprovalView { detail, value, given_in: entry.id, status, changed_by })
+    invariant every view in views {
+      is_approval_right(history, agreed, view)
+        and history.position(view.given_in) is some(given_at)
+        and given_at < at
     }
+
+    invariant lists_approvals_of(history.entries[..at], views)
+    invariant repeats_no_approval(views)
+
+    spec earlier = views
+    details = entry.message.approve.keys().sorted()
+    added = details.map(detail => {
+      show_approval(history, by_detail.get(detail) else [], agreed, at, detail)
+    })
+
+    prove every i, view in added {
+      view.given_in == entry.id
+        and view.detail == details[i]
+        and is_approval_right(history, agreed, view)
+    }
+
+    prove repeats_no_approval(added)
+    prove every detail, _ in entry.message.approve {
+      any view in added { view.given_in == entry.id and view.detail == detail }
+    }
+
+    views.append(added)
   }
 
   views
+}
+
+// What the message at `at` approves for this detail.
+fn show_approval(
+  history: History,
+  instructions: [Instruction],
+  agreed: Map<Name, Agreed>,
+  at: Size,
+  detail: Name,
+) -> ApprovalView {
+  proved require instructions == instructions_for(history, detail)
+  claim result.given_in == history.entries[at].id and result.detail == detail
+  claim is_approval_right(history, agreed, result)
+
+  entry = history.entries[at]
+  value = entry.message.approve[detail]
+  (status, changed_by): (Status, MessageId?) = match verdict(
+    history,
+    instructions,
+    agreed.get(detail)?.value,
+    Approval { at, value },
+  ) {
+    :holds => (:holds, none)
+    :changed_by(change) => (:changed, history.entries[change.at].id)
+    :not_agreed => (:not_agreed, none)
+  }
+
+  ApprovalView { detail, value, given_in: entry.id, status, changed_by }
 }
