@@ -66,6 +66,8 @@ pub proof fn seeing_goes_by_citations(history: History, later: Size, earlier: Si
 
 // Whether two messages were written without knowledge of each other.
 pub fn History.crossed(self, a: Size, b: Size) -> Bool {
+  claim result == not (a == b or @had_seen(a, b) or @had_seen(b, a))
+
   a != b and not @had_seen(a, b) and not @had_seen(b, a)
 }
 
@@ -83,7 +85,11 @@ pub spec fn History.follows_from(self, messages: Map<MessageId, Message>) -> Boo
   } and every id, sent in messages { @has(id) == @has_all(sent.saw) }
 }
 
-pub fn History.position(self, id: MessageId) -> Size? { @positions.get(id) }
+pub fn History.position(self, id: MessageId) -> Size? {
+  claim every at: Size { (result == at) == (@entries.get(at)?.id == id) }
+
+  @positions.get(id)
+}
 
 // A message that's left out of the history, and those that it cites which aren't there either.
 pub data Waiting is Json { id: MessageId, waits_for: List<MessageId> }

@@ -34,11 +34,24 @@ pub data Plan is Json {
 }
 
 pub fn Plan.of(messages: Map<MessageId, Message>) -> Plan {
+  claim any history: History {
+    history.follows_from(messages) and result.shows(history, messages)
+  }
+
   history = History.of(messages)
   by_detail = instructions_by_detail(history)
   (agreed, clashes) = sort_out(history, by_detail)
   approvals = list_approvals(history, by_detail, agreed)
-  Plan { agreed, clashes, approvals, waiting: history.waiting(messages), latest: history.latest() }
+  plan = Plan {
+    agreed,
+    clashes,
+    approvals,
+    waiting: history.waiting(messages),
+    latest: history.latest(),
+  }
+
+  prove plan.shows(history, messages)
+  plan
 }
 
 // Puts each detail among the agreed ones or the clashes.

@@ -2,6 +2,21 @@
 // them.
 part of plan
 
+// All that a plan says, in terms of the messages and who had seen what.
+pub spec fn Plan.shows(self, history: History, messages: Map<MessageId, Message>) -> Bool {
+  every detail: Name {
+    is_shown_right(
+      history,
+      instructions_for(history, detail),
+      @agreed.get(detail),
+      @clashes.get(detail),
+    )
+  }
+    and are_approvals_right(history, @agreed, @approvals)
+    and history.is_waiting(messages, @waiting)
+    and history.is_latest(@latest)
+}
+
 // A detail is listed just once if it has been set: as a clash if one is open, or else as agreed.
 spec fn is_shown_right(
   history: History,
