@@ -111,6 +111,30 @@ spec fn History.are_absent(self, ids: [MessageId], absent: [MessageId]) -> Bool 
     and every id: MessageId { absent.has(id) == (ids.has(id) and not @has(id)) }
 }
 
+// The same messages have just one such list.
+pub proof fn waiting_is_fixed(
+  history: History,
+  a: Map<MessageId, Message>,
+  b: Map<MessageId, Message>,
+  first: [Waiting],
+  second: [Waiting],
+) {
+  require every id: MessageId { identical(a.get(id), b.get(id)) }
+  require history.is_waiting(a, first) and history.is_waiting(b, second)
+  claim identical(first, second)
+
+  spec (ids_a, ids_b) = (first.map(held => held.id), second.map(held => held.id))
+  prove every id in ids_a { ids_b.has(id) }
+  prove every id in ids_b { ids_a.has(id) }
+  prove identical(ids_a, ids_b) by { same_members_sorted(ids_a, ids_b, (x, y) => x < y) }
+  prove every i in 0..first.size { first[i].id == second[i].id }
+  prove every i in 0..first.size { identical(first[i].waits_for, second[i].waits_for) } by {
+    prove every id in first[i].waits_for { second[i].waits_for.has(id) }
+    prove every id in second[i].waits_for { first[i].waits_for.has(id) }
+    same_members_sorted(first[i].waits_for, second[i].waits_for, (x, y) => x < y)
+  }
+}
+
 // It doesn't give what they say. Someone who answered one would be taken to have seen its past too.
 pub fn History.waiting(self, messages: Map<MessageId, Message>) -> List<Waiting> {
   claim @is_waiting(messages, result)

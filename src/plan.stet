@@ -7,7 +7,7 @@ import ./clashes {
   has_open_clash, Instruction, instructions_by_detail, instructions_for, is_disputed, is_one_each,
   is_open_clash, last_word, judge, Outcome, overrules_nobody_unheard, stands,
 }
-import ./history { Entry, History, Waiting }
+import ./history { arrival_order_is_ignored, Entry, History, Waiting, waiting_is_fixed }
 import ./message { Message, Value }
 import ./names { MessageId, Name }
 
@@ -52,6 +52,21 @@ pub fn Plan.of(messages: Map<MessageId, Message>) -> Plan {
 
   prove plan.shows(history, messages)
   plan
+}
+
+// A Map keeps the order in which its messages were added, and that changes no part of the plan.
+pub proof fn upload_order_is_ignored(a: Map<MessageId, Message>, b: Map<MessageId, Message>) {
+  require every id: MessageId { identical(a.get(id), b.get(id)) }
+  claim if Plan.of(a) returns first {
+    if Plan.of(b) returns second { identical(first, second) }
+  }
+
+  arrival_order_is_ignored(a, b)
+  if History.of(a) returns history {
+    if history.waiting(a) returns first {
+      if history.waiting(b) returns second { waiting_is_fixed(history, a, b, first, second) }
+    }
+  }
 }
 
 // Puts each detail among the agreed ones or the clashes.

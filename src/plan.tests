@@ -18,6 +18,8 @@ test "a clash shows each side, and leaves the other details agreed" {
   ]
 }
 
+// A retry may list the same citations and details in another order, and whichever comes first is
+// saved.
 test "neither the clocks nor the order of arrival changes a byte of the plan" (
   drafts: List<Draft>,
   seed: u64,
@@ -26,8 +28,12 @@ test "neither the clocks nor the order of arrival changes a byte of the plan" (
   var arrivals = messages.keys(), rng = random.new(seed), changed = Map<MessageId, Message>()
   rng.shuffle(edit arrivals)
   for id in arrivals {
+    message = messages[id]
     changed[id] = Message {
-      ..messages[id],
+      ..message,
+      saw: Set.of(message.saw.keys().reversed()),
+      set: Map.of(message.set.keys().reversed(), name => (name, message.set[name])),
+      approve: Map.of(message.approve.keys().reversed(), name => (name, message.approve[name])),
       written_at: Moment.from_seconds(rng.below(10_000_000_000)),
     }
   }
