@@ -11,6 +11,7 @@ pub check Viewer { reader: Reader, member_id: Text, pub readonly trip: Trip }
 
 // Anyone who isn't on the trip gets 404, as if it didn't exist.
 pub fn viewer_for(state: State, member_id: Str, trip_id: Str) -> Viewer {
+  claim succeeds == (state.name_on(trip_id, member_id) is not none)
   claim if succeeds {
     result.reader.owner == trip_id
       and result.member_id == member_id
@@ -52,8 +53,22 @@ pub fn Viewer.message(self, state: State, id: MessageId) -> Message? {
 
 // All that has been uploaded to the trip.
 pub fn Viewer.messages(self, state: State) -> Map<MessageId, Message> {
+  claim state.has_thread(@reader.owner, result)
+
   var messages = Map<MessageId, Message>()
   for row in state.messages.all().under(@reader.owner) {
+    invariant every key: (Text, Text) {
+      _rest.rows_left().get(key) is none
+        or (key.0 == @reader.owner
+          and identical(_rest.rows_left().get(key), state.messages.row(key)))
+    }
+
+    invariant every id: MessageId {
+      if _rest.rows_left().get((@reader.owner, id)) is none {
+        identical(messages.get(id), state.saved_message(@reader.owner, id))
+      }
+    }
+
     (_, id) = row.key()
     messages[MessageId(id)] =
       row.value().read(@reader) else panic("a message belongs to the trip in its key")

@@ -34,9 +34,7 @@ pub data Plan is Json {
 }
 
 pub fn Plan.of(messages: Map<MessageId, Message>) -> Plan {
-  claim any history: History {
-    history.follows_from(messages) and result.shows(history, messages)
-  }
+  claim result.follows_from(messages)
 
   history = History.of(messages)
   by_detail = instructions_by_detail(history)

@@ -2,8 +2,12 @@
 // them.
 part of plan
 
+pub spec fn Plan.follows_from(self, messages: Map<MessageId, Message>) -> Bool {
+  any history: History { history.follows_from(messages) and @shows(history, messages) }
+}
+
 // All that a plan says, in terms of the messages and who had seen what.
-pub spec fn Plan.shows(self, history: History, messages: Map<MessageId, Message>) -> Bool {
+spec fn Plan.shows(self, history: History, messages: Map<MessageId, Message>) -> Bool {
   every detail: Name {
     is_shown_right(
       history,

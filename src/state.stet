@@ -4,7 +4,7 @@ import server/private_rows { Private }
 import server/saved_state { Tx }
 import server/store
 import ./message { Message }
-import ./names { Name, writer_of }
+import ./names { MessageId, Name, writer_of }
 
 pub const max_messages = 2_000
 pub const max_people = 100
@@ -37,6 +37,22 @@ pub type State {
 }
 
 pub State is store.Tables
+
+// A member's name on a trip, or none if they aren't on it.
+pub spec fn State.name_on(self, trip_id: Str, member_id: Str) -> Name? {
+  stored = try @trips.row(trip_id)
+  (try stored.read(private_rows.read_as(trip_id))).people.get(member_id)
+}
+
+pub spec fn State.saved_message(self, trip_id: Str, id: Str) -> Message? {
+  stored = try @messages.row((trip_id, id))
+  stored.read(private_rows.read_as(trip_id))
+}
+
+// Whether these are just the messages that are saved for the trip.
+pub spec fn State.has_thread(self, trip_id: Str, messages: Map<MessageId, Message>) -> Bool {
+  every id: MessageId { identical(messages.get(id), @saved_message(trip_id, id)) }
+}
 
 pub const database = saved_state.Database<State>.new()
 

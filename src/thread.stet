@@ -11,7 +11,7 @@ import ./history { Entry, History, Waiting }
 import ./message { Message }
 import ./names { MessageId, writer_of }
 import ./plan { Plan }
-import ./state { database, max_messages }
+import ./state { database, max_messages, State }
 
 pub fn add_routes(edit router: http.Router<Text>) {
   // allow(mass-assignment): a Message is just what its writer sent. The writer is in its key.
@@ -24,8 +24,6 @@ pub fn add_routes(edit router: http.Router<Text>) {
 // `missing` is the messages that this one cites and that haven't been uploaded.
 data Receipt is Json { id: MessageId, missing: List<MessageId> }
 
-// Whether a message is accepted mustn't depend on what it cites having arrived, or the order of
-// uploads could change the plan.
 fn upload(
   caller: SignedIn<Text>,
   request: Request,
@@ -33,29 +31,50 @@ fn upload(
   id: MessageId,
   sent: Message,
 ) -> Response {
-  database.write(request, caller, (state, tx) => {
-    viewer = access.viewer_for(state, tx.user_id, trip)
-    viewer.permit_writing(id)
-    if sent.saw.has(id) {
-      fail error.bad_request("A message can't cite itself.", code: "cites_itself")
+  database.write(request, caller, (state, tx) => accept(edit state, tx.user_id, trip, id, sent))
+}
+
+fn accept(edit state: State, member_id: Str, trip: Str, id: MessageId, sent: Message) -> Response {
+  // Whether a message is accepted mustn't depend on what it cites having arrived, or the order of
+  // uploads could change the plan.
+  claim succeeds
+    == ((old state).name_on(trip, member_id) is some(name)
+      and name == writer_of(id)
+      and not sent.saw.has(id)
+      and match (old state).saved_message(trip, id) {
+        some(saved) => saved == sent
+        none => (old state).messages.count_in(:under(trip)) < 2_000
+      })
+
+  // What's accepted is saved as it was sent, and only the first upload of it gets 201.
+  claim if succeeds {
+    state.saved_message(trip, id) == sent
+      and result.status == if (old state).saved_message(trip, id) is none { 201 } else { 200 }
+  }
+
+  claim state.messages.differs_only_at((old state).messages, (trip, id))
+
+  viewer = access.viewer_for(state, member_id, trip)
+  viewer.permit_writing(id)
+  if sent.saw.has(id) {
+    fail error.bad_request("A message can't cite itself.", code: "cites_itself")
+  }
+
+  missing = sent.saw.keys().filter(cited => not state.messages.has((trip, cited))).sorted()
+  if viewer.message(state, id) is some(saved) {
+    if saved != sent {
+      fail error.conflict("Another message has that id.", code: "id_used")
     }
 
-    missing = sent.saw.keys().filter(cited => not state.messages.has((trip, cited))).sorted()
-    if viewer.message(state, id) is some(saved) {
-      if saved != sent {
-        fail error.conflict("Another message has that id.", code: "id_used")
-      }
+    return http.json_of(200, Receipt { id, missing })
+  }
 
-      return http.json_of(200, Receipt { id, missing })
-    }
+  if state.messages.count_under(trip) >= max_messages {
+    fail error.conflict("A trip has at most {max_messages} messages.", code: "trip_full")
+  }
 
-    if state.messages.count_under(trip) >= max_messages {
-      fail error.conflict("A trip has at most {max_messages} messages.", code: "trip_full")
-    }
-
-    state.messages.insert((trip, id), Private(trip, sent))
-    http.json_of(201, Receipt { id, missing })
-  })
+  state.messages.insert((trip, id), Private(trip, sent))
+  http.json_of(201, Receipt { id, missing })
 }
 
 data MessageView is Json { id: MessageId, writer: Text, message: format.Flat<Message> }
@@ -105,8 +124,17 @@ fn list_crossings(
 }
 
 fn show_plan(caller: SignedIn<Text>, request: Request, trip: Str) -> Response {
-  database.read(request, state => {
-    messages = access.viewer_for(state, caller.id, trip).messages(state)
-    http.json_of(200, Plan.of(messages))
-  })
+  database.read(request, state => http.json_of(200, plan_for(state, caller.id, trip)))
+}
+
+// Everyone on the trip, and nobody else, gets the plan of all of its saved messages.
+pub fn plan_for(state: State, member_id: Str, trip: Str) -> Plan {
+  claim succeeds == (state.name_on(trip, member_id) is not none)
+  claim if succeeds {
+    any messages: Map<MessageId, Message> {
+      state.has_thread(trip, messages) and result.follows_from(messages)
+    }
+  }
+
+  Plan.of(access.viewer_for(state, member_id, trip).messages(state))
 }
