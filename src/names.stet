@@ -23,7 +23,13 @@ fn is_message_id(text: Str) -> Bool {
 pub type MessageId = Text
   where is_message_id(it), "must be a name, a colon and a label, as in ann:7"
 
-pub fn writer_of(id: Str) -> Str { id.cut(':').0 }
+pub fn writer_of(id: Str) -> Str {
+  // The stored rule that nobody writes in another's name relies on this.
+  claim not result.has(':')
+  claim result == id or id.bytes.starts_with(result.bytes + [':'])
+
+  id.cut(':').0
+}
 
 expect MessageId.of("ann:7") is not none and writer_of("ann:7") == "ann"
 expect MessageId.of(each("", "ann", "ann:", ":7", "ann:7:8", "Ann:7")) is none

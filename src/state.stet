@@ -19,6 +19,8 @@ pub data Trip {
   people: Map<Text, Name>,  // by member's id, including the organizer
 }
 
+fn Trip.has_organizer(self) -> Bool { @people.has(@organizer) }
+
 pub data TripIndexes { organizer: store.Index<Text>, person: store.Index<Text> }
 
 pub TripIndexes is store.Indexes<Text, Private<Trip>> {
@@ -68,7 +70,21 @@ pub State is saved_state.Stored {
       stored.read(private_rows.read_as(id))?.organizer == tx.user_id
     })
 
-    tx.guard_rule("only its organizer changes a trip", only_organizer)
+    kept_by_organizer = tx.keeps_rule("only its organizer changes a trip", only_organizer)
+    proved require kept_by_organizer
+
+    organizer_stays = trips.all_changes(before.trips, (id, old_row, new_row) => {
+      reader = private_rows.read_as(id)
+      trip = (new_row else return false).read(reader) else return false
+      was = (old_row else return trip.has_organizer()).read(reader) else return false
+
+      // A proof starts from any rows at all, so it's only asked to keep what was already true.
+      trip.organizer == was.organizer and (trip.has_organizer() or not was.has_organizer())
+    })
+
+    kept_organizer =
+      tx.keeps_rule("a trip is never removed, and keeps its organizer", organizer_stays)
+    proved require kept_organizer
 
     organized = trips.count_by(it => it.organizer, tx.user_id)
     tx.guard_rule(

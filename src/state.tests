@@ -26,15 +26,26 @@ fn put_message(edit state: State, id: Str, text: Str) {
 test "only its organizer changes a trip" {
   expect is_allowed("ann", state => put_trip(edit state, "vienna", "ann", ["ann"]))
   expect not is_allowed("bo", state => put_trip(edit state, "vienna", "bo", ["bo"]))
+  expect not is_allowed("bo", state => put_trip(edit state, "vienna", "ann", ["ann", "bo", "cy"]))
   expect is_allowed("bo", state => put_trip(edit state, "oslo", "bo", ["bo"]))
   expect not is_allowed("bo", state => put_trip(edit state, "oslo", "ann", ["ann"]))
 }
 
+test "a trip is never removed, and keeps its organizer" {
+  expect not is_allowed("ann", state => state.trips.remove("vienna"))
+  expect not is_allowed("ann", state => put_trip(edit state, "vienna", "bo", ["ann", "bo"]))
+  expect not is_allowed("ann", state => put_trip(edit state, "vienna", "ann", ["bo"]))
+  expect not is_allowed("ann", state => put_trip(edit state, "oslo", "ann", ["bo"]))
+}
+
 test "a member organizes at most 10,000 trips" {
-  expect is_allowed("ann", state => for i in 1..10_000 { put_trip(edit state, "{i}", "ann", []) })
+  expect is_allowed(
+    "ann",
+    state => for i in 1..10_000 { put_trip(edit state, "{i}", "ann", ["ann"]) },
+  )
   expect not is_allowed(
     "ann",
-    state => for i in 0..10_000 { put_trip(edit state, "{i}", "ann", []) },
+    state => for i in 0..10_000 { put_trip(edit state, "{i}", "ann", ["ann"]) },
   )
 }
 
