@@ -12,6 +12,7 @@ pub check Viewer { reader: Reader, member_id: Text, pub readonly trip: Trip }
 // Anyone who isn't on the trip gets 404, as if it didn't exist.
 pub fn viewer_for(state: State, member_id: Str, trip_id: Str) -> Viewer {
   claim succeeds == (state.name_on(trip_id, member_id) is not none)
+  claim if fails refusal { identical(refusal, error.not_found()) }
   claim if succeeds {
     result.reader.owner == trip_id
       and result.member_id == member_id

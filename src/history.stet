@@ -111,8 +111,23 @@ spec fn History.are_absent(self, ids: [MessageId], absent: [MessageId]) -> Bool 
     and every id: MessageId { absent.has(id) == (ids.has(id) and not @has(id)) }
 }
 
+pub proof fn waiting_ignores_order(a: Map<MessageId, Message>, b: Map<MessageId, Message>) {
+  require every id: MessageId { identical(a.get(id), b.get(id)) }
+  claim if History.of(a) returns history
+      and history.waiting(a) returns first
+      and history.waiting(b) returns second {
+    identical(first, second)
+  }
+
+  if History.of(a) returns history
+      and history.waiting(a) returns first
+      and history.waiting(b) returns second {
+    waiting_is_fixed(history, a, b, first, second)
+  }
+}
+
 // The same messages have just one such list.
-pub proof fn waiting_is_fixed(
+proof fn waiting_is_fixed(
   history: History,
   a: Map<MessageId, Message>,
   b: Map<MessageId, Message>,

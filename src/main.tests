@@ -336,3 +336,22 @@ test "nobody else can tell that Ann has a trip" with scenarios {
     )
   })
 }
+
+test "nobody else can tell that Ann wrote a message, even someone who used to be on her trip"
+    with scenarios {
+  two_worlds.run(with_server, worlds => {
+    (ann, cy) = (sign_up("ann"), sign_up("cy"))
+    bo = set_up_customer("bo").people[0]
+    (trip, other_trip) = (start_trip(ann, [cy]), start_trip(cy, [ann]))
+    expect send(cy, trip, "1", `{"saw":[],"set":{"truck":"A"}}`).status() == 201
+    expect ann.delete("{trip}/people/cy").status() == 204
+    _ = worlds.secretly(
+      owner: ann,
+      outsiders: [bo, cy, anonymous()],
+      () => send(ann, trip, "1", `{"saw":[],"text":"Side door.","set":{"truck":"B"}}`),
+    )
+
+    // Ids are only a trip's own, so citing the secret one elsewhere doesn't find it.
+    expect send(cy, other_trip, "1", `{"saw":["ann:1"]}`).json_at("missing") == `["ann:1"]`
+  })
+}

@@ -7,7 +7,7 @@ import ./clashes {
   has_open_clash, Instruction, instructions_by_detail, instructions_for, is_disputed, is_one_each,
   is_open_clash, last_word, judge, Outcome, overrules_nobody_unheard, stands,
 }
-import ./history { arrival_order_is_ignored, Entry, History, Waiting, waiting_is_fixed }
+import ./history { arrival_order_is_ignored, Entry, History, Waiting, waiting_ignores_order }
 import ./message { Message, Value }
 import ./names { MessageId, Name }
 
@@ -60,11 +60,7 @@ pub proof fn upload_order_is_ignored(a: Map<MessageId, Message>, b: Map<MessageI
   }
 
   arrival_order_is_ignored(a, b)
-  if History.of(a) returns history {
-    if history.waiting(a) returns first {
-      if history.waiting(b) returns second { waiting_is_fixed(history, a, b, first, second) }
-    }
-  }
+  waiting_ignores_order(a, b)
 }
 
 // Puts each detail among the agreed ones or the clashes.

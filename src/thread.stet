@@ -22,7 +22,12 @@ pub fn add_routes(edit router: http.Router<Text>) {
 }
 
 // `missing` is the messages that this one cites and that haven't been uploaded.
-data Receipt is Json { id: MessageId, missing: List<MessageId> }
+pub data Receipt is Json { id: MessageId, missing: List<MessageId> }
+
+pub fn receipt_for(state: State, trip: Str, id: MessageId, sent: Message) -> Receipt {
+  missing = sent.saw.keys().filter(cited => not state.messages.has((trip, cited))).sorted()
+  Receipt { id, missing }
+}
 
 fn upload(
   caller: SignedIn<Text>,
@@ -34,7 +39,13 @@ fn upload(
   database.write(request, caller, (state, tx) => accept(edit state, tx.user_id, trip, id, sent))
 }
 
-fn accept(edit state: State, member_id: Str, trip: Str, id: MessageId, sent: Message) -> Response {
+pub fn accept(
+  edit state: State,
+  member_id: Str,
+  trip: Str,
+  id: MessageId,
+  sent: Message,
+) -> Response {
   // Whether a message is accepted mustn't depend on what it cites having arrived, or the order of
   // uploads could change the plan.
   claim succeeds
@@ -60,13 +71,13 @@ fn accept(edit state: State, member_id: Str, trip: Str, id: MessageId, sent: Mes
     fail error.bad_request("A message can't cite itself.", code: "cites_itself")
   }
 
-  missing = sent.saw.keys().filter(cited => not state.messages.has((trip, cited))).sorted()
+  receipt = receipt_for(state, trip, id, sent)
   if viewer.message(state, id) is some(saved) {
     if saved != sent {
       fail error.conflict("Another message has that id.", code: "id_used")
     }
 
-    return http.json_of(200, Receipt { id, missing })
+    return http.json_of(200, receipt)
   }
 
   if state.messages.count_under(trip) >= max_messages {
@@ -74,16 +85,16 @@ fn accept(edit state: State, member_id: Str, trip: Str, id: MessageId, sent: Mes
   }
 
   state.messages.insert((trip, id), Private(trip, sent))
-  http.json_of(201, Receipt { id, missing })
+  http.json_of(201, receipt)
 }
 
-data MessageView is Json { id: MessageId, writer: Text, message: format.Flat<Message> }
+pub data MessageView is Json { id: MessageId, writer: Text, message: format.Flat<Message> }
 
 fn message_view(entry: Entry) -> MessageView {
   MessageView { id: entry.id, writer: writer_of(entry.id), message: format.Flat(entry.message) }
 }
 
-data ThreadView is Json {
+pub data ThreadView is Json {
   messages: List<MessageView>,
   waiting: List<Waiting>,
   latest: List<MessageId>,
@@ -91,20 +102,21 @@ data ThreadView is Json {
 
 // This isn't in pages, so that whoever cites `latest` has really been sent all that it stands for.
 fn list(caller: SignedIn<Text>, request: Request, trip: Str) -> Response {
-  database.read(request, state => {
-    messages = access.viewer_for(state, caller.id, trip).messages(state)
-    history = History.of(messages)
-    thread = ThreadView {
-      messages: history.entries.map(message_view),
-      waiting: history.waiting(messages),
-      latest: history.latest(),
-    }
-
-    http.json_of(200, thread)  // A long one is slow to encode, and in here that holds nobody up.
-  })
+  // A long one is slow to encode, and in here that holds nobody up.
+  database.read(request, state => http.json_of(200, thread_for(state, caller.id, trip)))
 }
 
-data CrossedView is Json { crossed: List<Crossing> }
+pub fn thread_for(state: State, member_id: Str, trip: Str) -> ThreadView {
+  messages = access.viewer_for(state, member_id, trip).messages(state)
+  history = History.of(messages)
+  ThreadView {
+    messages: history.entries.map(message_view),
+    waiting: history.waiting(messages),
+    latest: history.latest(),
+  }
+}
+
+pub data CrossedView is Json { crossed: List<Crossing> }
 
 fn list_crossings(
   caller: SignedIn<Text>,
@@ -112,15 +124,17 @@ fn list_crossings(
   trip: Str,
   id: MessageId,
 ) -> CrossedView {
-  database.read(request, state => {
-    messages = access.viewer_for(state, caller.id, trip).messages(state)
-    if not messages.has(id) { fail error.not_found() }
+  database.read(request, state => crossings_for(state, caller.id, trip, id))
+}
 
-    history = History.of(messages)
-    at = history.position(id)
-      else fail error.conflict("It's waiting for other messages.", code: "waiting")
-    CrossedView { crossed: crossings_of(history, at) }
-  })
+pub fn crossings_for(state: State, member_id: Str, trip: Str, id: MessageId) -> CrossedView {
+  messages = access.viewer_for(state, member_id, trip).messages(state)
+  if not messages.has(id) { fail error.not_found() }
+
+  history = History.of(messages)
+  at = history.position(id)
+    else fail error.conflict("It's waiting for other messages.", code: "waiting")
+  CrossedView { crossed: crossings_of(history, at) }
 }
 
 fn show_plan(caller: SignedIn<Text>, request: Request, trip: Str) -> Response {
