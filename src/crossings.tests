@@ -25,5 +25,13 @@ test "crossings match the model" (drafts: List<Draft>) {
     })
 
     expect crossings_of(history, at).map(crossing => crossing.id).sorted() == expected
+    for crossing in crossings_of(history, at) {
+      (own, other) = (entry.message.set, messages[crossing.id].set)
+      differing = [Name("receiver"), Name("truck")].filter(detail => {
+        own.has(detail) and other.has(detail) and own[detail] != other[detail]
+      })
+
+      expect crossing.disagrees_on == differing
+    }
   }
 }

@@ -6,7 +6,7 @@ import server/http { Request, Response, SignedIn }
 import server/private_rows { Private }
 import server/verbs { Verbs }
 import ./access
-import ./crossings { Crossing, crossings_of }
+import ./crossings { are_crossings, Crossing, crossings_of }
 import ./history { Entry, History, Waiting }
 import ./message { Message }
 import ./names { MessageId, writer_of }
@@ -128,6 +128,17 @@ fn list_crossings(
 }
 
 pub fn crossings_for(state: State, member_id: Str, trip: Str, id: MessageId) -> CrossedView {
+  claim if succeeds {
+    any messages: Map<MessageId, Message> {
+      any history: History {
+        state.has_thread(trip, messages)
+          and history.follows_from(messages)
+          and history.position(id) is some(at)
+          and are_crossings(history, at, result.crossed)
+      }
+    }
+  }
+
   messages = access.viewer_for(state, member_id, trip).messages(state)
   if not messages.has(id) { fail error.not_found() }
 
