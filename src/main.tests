@@ -1,10 +1,16 @@
 // These tests run the real server on a simulated network, disk and clock.
 import json
+import random
 import tasks
 import server/access_test { Customer }
 import server/request_search
 import server/scenarios { Reply, TestClient, anonymous, as_user, kill, start }
 import server/two_worlds
+import ./history { History }
+import ./message { Message }
+import ./names { writer_of }
+import ./plan { Plan }
+import ./samples { Choice, complete, Draft, Messages, written }
 
 fn with_server(scenario: fn()) { scenarios.run(main, scenario) }
 
@@ -230,6 +236,56 @@ test "messages that upload all at once give one plan, whose clash stays until it
     settled = museum.get("{trip}/plan")
     expect settled.json_at("clashes") == "\{}" and settled.text_at("agreed.truck.value") == "C"
   })
+}
+
+// The proofs stop where a handler passes on its inputs and encodes the answer. This covers the
+// rest.
+test "after each upload, the routes show the messages that have been sent" (
+  drafts: List<Draft>,
+  seed: u64,
+) with scenarios {
+  set_time_limit(120s)
+  with_server(() => {
+    clients = Map.of(Choice.all, writer => (Text(writer.name), sign_up(writer.name)))
+    trip = start_trip(clients["a"], [clients["b"], clients["c"]])
+    other_trip = start_trip(clients["a"], [clients["b"], clients["c"]])
+    messages = written(drafts)
+    var arrivals = messages.keys() + messages.keys(), rng = random.new(seed), sent = Messages()
+    rng.shuffle(edit arrivals)
+    restart_at = rng.below(arrivals.size + 1)
+    for step, id in arrivals {
+      writer = clients[writer_of(id)]
+      reply = writer.put("{trip}/messages/{id}", json.encode(messages[id]))
+      expect reply.status() == if sent.has(id) { 200 } else { 201 }
+      sent[id] = messages[id]
+      missing = messages[id].saw.keys().filter(cited => not sent.has(cited)).sorted()
+      expect reply.json_at("missing") == json.encode(missing)
+
+      // The same id on another trip is another message.
+      _ = writer.put("{other_trip}/messages/{id}", `{"saw":[],"set":{"truck":"Z"}}`)
+      if step == restart_at {
+        kill()
+        start([])
+      }
+
+      expect_routes_show(clients.values()[step % 3], trip, sent)
+    }
+  })
+}
+
+fn expect_routes_show(reader: TestClient, trip: Str, sent: Messages) {
+  (plan, history) = (Plan.of(sent), History.of(sent))
+  expect reader.get("{trip}/plan").body == json.encode(plan)
+
+  thread = reader.get("{trip}/messages")
+  expect thread.int_at("messages.size") == complete(sent).size
+  expect thread.json_at("waiting") == json.encode(plan.waiting)
+  expect thread.json_at("latest") == json.encode(plan.latest)
+  for at, entry in history.entries {
+    expect thread.text_at("messages.{at}.id") == entry.id
+    expect entry.id.starts_with("{thread.text_at("messages.{at}.writer")}:")
+    expect json.decode<Message>(thread.json_at("messages.{at}")) == sent[entry.id]
+  }
 }
 
 test "everyone sees that an approved detail has changed" with scenarios {
