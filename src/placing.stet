@@ -43,6 +43,8 @@ fn place(entries: [Entry]) -> History {
       if history.has(entries[i].id) { missing_count[i] == 0 }
     }
 
+    decreases entries.count(entry => not history.has(entry.id))
+
     spec before = history.positions
 
     history.add(entries[at])

@@ -36,6 +36,10 @@ pub data Plan is Json {
 pub fn Plan.of(messages: Map<MessageId, Message>) -> Plan {
   claim result.follows_from(messages)
 
+  // Messages can't be removed, so one that caused a panic or a hang would hide the plan for good.
+  claim never panics
+  claim terminates
+
   history = History.of(messages)
   by_detail = instructions_by_detail(history)
   (agreed, clashes) = sort_out(history, by_detail)
