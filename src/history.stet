@@ -139,13 +139,8 @@ proof fn waiting_is_fixed(
   claim identical(first, second)
 
   spec (ids_a, ids_b) = (first.map(held => held.id), second.map(held => held.id))
-  prove every id in ids_a { ids_b.has(id) }
-  prove every id in ids_b { ids_a.has(id) }
   prove identical(ids_a, ids_b) by { same_members_sorted(ids_a, ids_b, (x, y) => x < y) }
-  prove every i in 0..first.size { first[i].id == second[i].id }
   prove every i in 0..first.size { identical(first[i].waits_for, second[i].waits_for) } by {
-    prove every id in first[i].waits_for { second[i].waits_for.has(id) }
-    prove every id in second[i].waits_for { first[i].waits_for.has(id) }
     same_members_sorted(first[i].waits_for, second[i].waits_for, (x, y) => x < y)
   }
 }
@@ -338,6 +333,5 @@ pub proof fn counts_once_its_past_has_arrived(
 
   if written.last() is some(last) {
     counts_once_its_past_has_arrived(messages, history, written[..written.size - 1])
-    prove history.has(last)
   }
 }

@@ -90,8 +90,6 @@ proof fn one_fewer_missing(
 
   if saw.keys().find_where(id => id == added) is some(at) {
     count_differs_at(saw.keys(), at, id => not after.has(id), id => not before.has(id))
-  } else {
-    count_same(saw.keys(), id => not after.has(id), id => not before.has(id))
   }
 }
 
@@ -138,11 +136,7 @@ fn citing_nothing(entries: [Entry]) -> Deque<Size> {
 
   var ready = Deque<Size>()
   for at, entry in entries {
-    invariant is_distinct(ready.items())
     invariant every i in ready.items() { i < at and entries[i].message.saw.size == 0 }
-    invariant every i in 0..at {
-      if entries[i].message.saw.size == 0 { ready.items().has(i) }
-    }
 
     if entry.message.saw.is_empty() { ready.push_back(at) }
   }
@@ -172,7 +166,6 @@ fn count_down(citers: [Size], edit missing_count: [Int], edit ready: Deque<Size>
       missing_count[at] == (old missing_count)[at] - Int(citers[..done].has(at))
     }
 
-    invariant is_distinct(ready.items())
     invariant every at: Size {
       ready.items().has(at)
         == ((old ready).items().has(at) or (citers[..done].has(at) and missing_count[at] == 0))
