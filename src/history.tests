@@ -48,6 +48,7 @@ fn expect_history_matches_model(messages: Messages) {
     expect held.waits_for == messages[held.id].saw.keys().filter(id => not placed.has(id)).sorted()
   }
 
+  expect Set.of(history.latest()).size == history.latest().size
   for later, id in placed {
     seen = seen_by(messages, id)
     for earlier, other in placed { expect history.had_seen(later, earlier) == seen.has(other) }

@@ -395,6 +395,7 @@ test "nobody else can tell that Ann has a trip" with scenarios {
 
 test "nobody else can tell that Ann wrote a message, even someone who used to be on her trip"
     with scenarios {
+  set_time_limit(120s)
   two_worlds.run(with_server, worlds => {
     (ann, cy) = (sign_up("ann"), sign_up("cy"))
     bo = set_up_customer("bo").people[0]

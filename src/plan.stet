@@ -188,7 +188,6 @@ fn list_approvals(
     invariant lists_approvals_of(history.entries[..at], views)
     invariant repeats_no_approval(views)
 
-    spec earlier = views
     details = entry.message.approve.keys().sorted()
     added = details.map(detail => {
       show_approval(history, by_detail.get(detail) else [], agreed, at, detail)

@@ -155,6 +155,7 @@ fn show_plan(caller: SignedIn<Text>, request: Request, trip: Str) -> Response {
 // Everyone on the trip, and nobody else, gets the plan of all of its saved messages.
 pub fn plan_for(state: State, member_id: Str, trip: Str) -> Plan {
   claim succeeds == (state.name_on(trip, member_id) is not none)
+  claim if fails refusal { identical(refusal, error.not_found()) }
   claim if succeeds {
     any messages: Map<MessageId, Message> {
       state.has_thread(trip, messages) and result.follows_from(messages)
