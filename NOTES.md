@@ -22,7 +22,7 @@
 - Your own earlier messages count as seen only if you cite them, since two desks may share an account.
 - A message that cites itself is refused. One that cites an id that never arrives, or is in a circle of citations, waits for good. Its writer can send it again under a new id.
 - If `latest` has over 100 ids, cite them through several messages, each of which also cites the one before.
-- An approval that has changed stays in the list, beside any newer one.
+- An approval that has changed stays in the list, beside any newer one. If several messages changed it, `changed_by` names the first in the thread.
 - Someone who is added to a trip sees all of its past. Someone who is removed can't read or upload any more, but their messages still count.
 - The organizer adds people without asking them, and can't leave or be replaced.
 - Trips and accounts are never deleted, and names never change.

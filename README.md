@@ -68,28 +68,40 @@ All but `/join`, `/login` and `/healthz` need `Authorization: Bearer TOKEN`. An 
 
 **A message that arrives before one that it cites** is saved and listed in `waiting`. It's read and counted only once all that its writer had seen has arrived.
 
-**A clash** lists the instructions that stand, and any replaced one that's still in dispute (`is_replaced`).
+**A clash** lists the instructions that stand, and any replaced one that crossed one of those and disagrees with it (`is_replaced`).
 
 **An approval's status** is `holds`, `changed` or `not_agreed`. It's `changed` once the detail is given another value by a message that the approver hadn't seen. It's `not_agreed` if nothing has changed, but the plan doesn't give that value, as during a clash.
 
 A trip has at most 100 people and 2,000 messages, and a member organizes at most 10,000 trips. Each read works the plan out afresh. On a full trip of the largest messages, that took 0.3 s, or 2 s if every message crossed every other and agreed.
 
 ## What's proved, and what's tested
-**Proved,** for the messages that aren't waiting:
-- A writer counts as having seen just the messages that they cite, and whatever those had seen. An instruction is replaced just when the writer of another for that detail had seen it, so clocks play no part.
-- A detail that has been set is among the clashes just when two instructions for it crossed and disagree, and none was written after seeing both. Otherwise it's agreed, and whoever asked for a different value was seen by someone who asked for the agreed one.
-- An approval is judged to hold just when its value is the agreed one and the approver knew of every instruction that differs. It's judged to be changed just when one that differs came after it or crossed it. The plan never shows one as holding for anything but the agreed value.
+**Proved of the plan,** for any messages. src/plan_rules.stet says what a plan has to show.
+- The plan is worked out from all of the trip's saved messages and no others, and no messages can make that work panic or run forever.
+- A message counts once all that its writer had seen has arrived, and never before. `waiting` lists just the others, each with what it waits for. A circle of citations never counts.
+- A writer has seen just the messages that they cite, and whatever those had seen. An instruction is replaced just when the writer of another for that detail had seen it, so clocks play no part.
+- A detail that has been set is among the clashes just when two instructions for it crossed and disagree, and none was written after seeing both. Otherwise it's agreed, `set_by` names just the instructions that stand, and whoever asked for a different value was seen by someone who asked for the agreed one. No other detail is shown.
+- A clash lists just the sides described above, each once, with its own value and whether it's replaced. At least two of them differ, and whoever cites them all has seen every instruction that counts for that detail.
+- Every approval in a message that counts is listed once, and no other. It's `changed` just when a different value came after it or crossed it, and `changed_by` names such a message. Otherwise it `holds` just when its value is the agreed one.
+- `latest` is just the messages that no other has seen, and to cite them is to cite all that count.
+- The same messages, in any order, give the same plan, down to the order of its lists. Only on a full trip does the order decide which messages are saved.
 
 **Also proved:**
-- A message counts once all that its writer had seen has arrived, and never before.
-- The same messages, in any order, give the same history of who had seen what, which the agreed details, clashes and approvals are worked out from.
-- No route changes or removes a message, or adds one unless its writer is on the trip and its id has their name.
-- A trip's contents are read only for a member who is on it, or by the rules on stored data.
+- A message's crossings are just the messages that count and were written without knowledge either way, each with just the details that both set differently.
+- An upload is accepted just when its writer is on the trip, its id has their name, it doesn't cite itself, and it's either an exact repeat or a new id on a trip with room. It's then saved as it was sent, and only its first upload gets 201.
+- No route changes or removes a message, or adds one unless its writer is on the trip and its id has their name there.
+- No route removes a trip, replaces its organizer or takes them off it, or changes it for anyone but its organizer.
+- Everyone on a trip can get its plan. Anyone else is refused it just as if there were no such trip, and a trip's contents are read only for a member who is on it, or by the rules on stored data.
+- A trip's messages make no difference to the plan, thread, crossings or upload reply that anyone who isn't on it gets, for any trip, refusals included. That says nothing of how long a reply takes.
 
-The proofs trust the library's store and sign-in.
+**Where the proofs stop.** They trust the library's store and sign-in, and don't cover running out of memory or time. Apart from the plan's own work, they say nothing of a call that panics. Those about replies are of the functions that the handlers in src/thread.stet call, so they leave out reading the request, passing on the caller and writing the JSON.
+
+**Checked on every write:** a member organizes at most 10,000 trips.
 
 **Only tested:**
-- Against a slow model: `latest`, the list of crossings, and that every approval is listed with its status.
-- The sides that a clash lists, how the proved parts are put together into a reply, and that shuffling the uploads and the clocks changes no byte of the plan.
-- That the routes pass on the right caller and messages, that only the organizer changes who is on a trip (which is also checked on every write), and the limits.
+- That the handlers pass on the right caller and inputs and send the answer, on drawn messages with shuffled and repeated uploads and a restart.
+- The messages in the thread, a receipt's `missing`, that crossings are listed for every message that counts, and that no id comes twice in `set_by`, `latest` or the crossings.
+- That no byte of the plan changes with the clocks, or with the order of the citations and details inside a message.
+- That a person's name on a trip is their account's, that the other routes tell an outsider nothing, and the other limits.
 - That an accepted message survives crashes, power losses and disk faults, and is saved once when uploads race or repeat.
+
+The tests also compare the plan with a slow model, on drawn messages and on every way that four can cite each other and set one detail.
