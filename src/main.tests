@@ -412,3 +412,19 @@ test "nobody else can tell that Ann wrote a message, even someone who used to be
     expect send(cy, other_trip, "1", `{"saw":["ann:1"]}`).json_at("missing") == `["ann:1"]`
   })
 }
+
+// In UTC these fall in the years -1 and 10000, which RFC 3339 can't write.
+test "a wildly wrong clock neither stops a message nor spoils the thread" with scenarios {
+  with_server(() => {
+    ann = sign_up("ann")
+    trip = start_trip(ann)
+    for i, clock in ["0000-01-01T00:00:00+01:00", "9999-12-31T23:59:59-05:00"] {
+      body = `{"saw":[],"written_at":"TIME"}`.replace("TIME", clock)
+      expect send(ann, trip, "{i}", body).status() == 201
+      expect send(ann, trip, "{i}", body).status() == 200
+    }
+
+    thread = ann.get("{trip}/messages")
+    expect thread.int_at("messages.size") == 2 and not thread.contains("written_at")
+  })
+}
