@@ -94,6 +94,11 @@ fn message_view(entry: Entry) -> MessageView {
   MessageView { id: entry.id, writer: writer_of(entry.id), message: format.Flat(entry.message) }
 }
 
+// From the start of the year 0 to the end of 9999.
+spec fn is_in_rfc_3339(time: Moment) -> Bool {
+  -62_167_219_200_000_000 <= time.micros() < 253_402_300_800_000_000
+}
+
 pub data ThreadView is Json {
   messages: List<MessageView>,
   waiting: List<Waiting>,
@@ -107,6 +112,13 @@ fn list(caller: SignedIn<Text>, request: Request, trip: Str) -> Response {
 }
 
 pub fn thread_for(state: State, member_id: Str, trip: Str) -> ThreadView {
+  // Messages can't be removed, so one time that an app can't parse would spoil the thread for good.
+  claim if succeeds {
+    every view in result.messages {
+      if view.message.value.written_at is some(time) { is_in_rfc_3339(time) }
+    }
+  }
+
   messages = access.viewer_for(state, member_id, trip).messages(state)
   history = History.of(messages)
   ThreadView {
