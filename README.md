@@ -64,7 +64,7 @@ All but `/join`, `/login` and `/healthz` need `Authorization: Bearer TOKEN`. An 
 | `set` | Up to 10 details, each with a value of 1 to 200 bytes |
 | `approve` | Up to 10 details, each with the value that you approve |
 | `text` | Up to 4,000 bytes |
-| `written_at` | An RFC 3339 time, which is only shown |
+| `written_at` | An RFC 3339 time, which is only shown, in UTC. If that's outside the years 0 to 9999, it's left out |
 
 **A message that arrives before one that it cites** is saved and listed in `waiting`. It's read and counted only once all that its writer had seen has arrived.
 

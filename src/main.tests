@@ -428,3 +428,14 @@ test "a wildly wrong clock neither stops a message nor spoils the thread" with s
     expect thread.int_at("messages.size") == 2 and not thread.contains("written_at")
   })
 }
+
+test "the first and last times that RFC 3339 can write are shown" with scenarios {
+  with_server(() => {
+    ann = sign_up("ann")
+    trip = start_trip(ann)
+    for i, clock in ["0000-01-01T00:00:00.000Z", "9999-12-31T23:59:59.999999Z"] {
+      _ = send(ann, trip, "{i}", `{"saw":[],"written_at":"TIME"}`.replace("TIME", clock))
+      expect ann.get("{trip}/messages").text_at("messages.{i}.written_at") == clock
+    }
+  })
+}

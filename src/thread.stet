@@ -91,7 +91,16 @@ pub fn accept(
 pub data MessageView is Json { id: MessageId, writer: Text, message: format.Flat<Message> }
 
 fn message_view(entry: Entry) -> MessageView {
-  MessageView { id: entry.id, writer: writer_of(entry.id), message: format.Flat(entry.message) }
+  shown = Message { ..entry.message, written_at: time_to_show(entry.message) }
+  MessageView { id: entry.id, writer: writer_of(entry.id), message: format.Flat(shown) }
+}
+
+// A wrong clock never stops a message, but a time that RFC 3339 can't write is left out.
+fn time_to_show(message: Message) -> Moment? {
+  time = try message.written_at
+  year_0 = Moment.from_seconds(-62_167_219_200)
+  year_10000 = Moment.from_seconds(253_402_300_800)
+  if year_0 <= time < year_10000 { time } else { none }
 }
 
 // From the start of the year 0 to the end of 9999.
