@@ -439,3 +439,17 @@ test "the first and last times that RFC 3339 can write are shown" with scenarios
     }
   })
 }
+
+test "someone who floods a trip can't stop the others from settling a clash" with scenarios {
+  set_time_limit(120s)
+  with_server(() => {
+    (ann, bo) = (sign_up("ann"), sign_up("bo"))
+    trip = start_trip(ann, [bo])
+    _ = send(ann, trip, "1", `{"saw":[],"set":{"truck":"A"}}`)
+    _ = send(bo, trip, "1", `{"saw":[],"set":{"truck":"B"}}`)
+    for i in 0..2_000 { _ = send(bo, trip, "junk{i}", `{"saw":[]}`) }
+
+    expect send(ann, trip, "2", `{"saw":["ann:1","bo:1"],"set":{"truck":"A"}}`).status() == 201
+    expect ann.get("{trip}/plan").text_at("agreed.truck.value") == "A"
+  })
+}
