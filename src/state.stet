@@ -106,5 +106,12 @@ pub State is saved_state.Stored {
     kept_signed =
       tx.keeps_rule("people write to their own trips, in their own name", signed_by_writer)
     proved require kept_signed
+
+    room_is_shared = messages.all_changes(before.messages, ((trip_id, id), _, _) => {
+      2 * messages.count_prefix((trip_id, "{writer_of(id)}:")) <= max_messages
+    })
+
+    kept_shared = tx.keeps_rule("nobody takes over half of a trip's room", room_is_shared)
+    proved require kept_shared
   }
 }

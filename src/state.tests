@@ -59,3 +59,8 @@ test "people write to their own trips, in their own name" {
   expect not is_allowed("bo", state => put_message(edit state, "ann:2", "Hello."))
   expect not is_allowed("cy", state => put_message(edit state, "cy:1", "Hello."))
 }
+
+test "nobody takes over half of a trip's room" {
+  expect is_allowed("bo", state => for i in 0..1_000 { put_message(edit state, "bo:{i}", "") })
+  expect not is_allowed("bo", state => for i in 0..1_001 { put_message(edit state, "bo:{i}", "") })
+}
