@@ -5,7 +5,7 @@
 - **Should an approval come back when its detail does?** Here it doesn't. If the truck goes from A to B and back to A, whoever approved A without knowing of B has to approve it again.
 - **Who may set, settle or approve a detail?** The spec gives no roles, so everyone on a trip may do all three.
 - **Can `saw` be trusted?** The service takes a writer's word for it. It can't tell if a client cites a message that nobody read, or guesses the id of one that isn't written yet. Random labels stop the guessing.
-- **Are 2,000 messages enough for a trip?** The spec gives no size. A full trip refuses more, even one that would settle a clash, so only there does the order of uploads decide which messages get in. Its people then have to start a new trip.
+- **Are 2,000 messages enough for a trip, and 1,000 for one person on it?** The spec gives no size. Past either limit a message is refused, even one that would settle a clash, so there the order of uploads decides which messages get in, against the spec. A full trip's people have to start a new trip. Much higher limits would need the thread in pages, and a plan that isn't worked out afresh for each read.
 
 ## What must always hold
 1. My instruction is replaced only by one whose writer had seen it, whatever the clocks say.
@@ -14,6 +14,7 @@
 4. My approval never counts for a value that I didn't approve, or after a change that I hadn't seen.
 5. Once my message is accepted, it's never lost, changed or counted twice.
 6. Only the people on a trip can read it or write to it, and nobody can write in my name.
+7. No one person can take over half of a trip's room.
 
 ## Other rules
 - Values are compared exactly, so "10:00" and "10.00" clash. A detail can't be unset, but can be given a value such as "none".

@@ -72,7 +72,7 @@ All but `/join`, `/login` and `/healthz` need `Authorization: Bearer TOKEN`. An 
 
 **An approval's status** is `holds`, `changed` or `not_agreed`. It's `changed` once the detail is given another value by a message that the approver hadn't seen. It's `not_agreed` if nothing has changed, but the plan doesn't give that value, as during a clash.
 
-A trip has at most 100 people and 2,000 messages, and a member organizes at most 10,000 trips. Each read works the plan out afresh. On a full trip of the largest messages, that took 0.3 s, or 2 s if every message crossed every other and agreed.
+A trip has at most 100 people and 2,000 messages (409 `trip_full`), of which one person may write 1,000 (409 `share_used`). A member organizes at most 10,000 trips. Each read works the plan out afresh. On a full trip of the largest messages, that took 0.3 s, or 2 s if every message crossed every other and agreed.
 
 ## What's proved, and what's tested
 **Proved of the plan,** for any messages. src/plan_rules.stet says what a plan has to show.
@@ -83,12 +83,13 @@ A trip has at most 100 people and 2,000 messages, and a member organizes at most
 - A clash lists just the sides described above, each once, with its own value and whether it's replaced. At least two of them differ, and whoever cites them all has seen every instruction that counts for that detail.
 - Every approval in a message that counts is listed once, and no other. It's `changed` just when a different value came after it or crossed it, and `changed_by` names such a message. Otherwise it `holds` just when its value is the agreed one.
 - `latest` is just the messages that no other has seen, and to cite them is to cite all that count.
-- The same messages, in any order, give the same plan, down to the order of its lists. Only on a full trip does the order decide which messages are saved.
+- The same messages, in any order, give the same plan, down to the order of its lists. Only at a limit on messages does the order decide which messages are saved.
 
 **Also proved:**
 - A message's crossings are just the messages that count and were written without knowledge either way, each with just the details that both set differently.
-- An upload is accepted just when its writer is on the trip, its id has their name, it doesn't cite itself, and it's either an exact repeat or a new id on a trip with room. It's then saved as it was sent, and only its first upload gets 201.
+- An upload is accepted just when its writer is on the trip, its id has their name, it doesn't cite itself, and it's either an exact repeat or a new id within both limits on messages. It's then saved as it was sent, and only its first upload gets 201.
 - No route changes or removes a message, or adds one unless its writer is on the trip and its id has their name there.
+- No route lets one person write over half of a trip's 2,000 messages.
 - No route removes a trip, replaces its organizer or takes them off it, or changes it for anyone but its organizer.
 - Everyone on a trip can get its plan. Anyone else is refused it just as if there were no such trip, and a trip's contents are read only for a member who is on it, or by the rules on stored data.
 - A trip's messages make no difference to the plan, thread, crossings or upload reply that anyone who isn't on it gets, for any trip, refusals included. That says nothing of how long a reply takes.

@@ -447,7 +447,14 @@ test "someone who floods a trip can't stop the others from settling a clash" wit
     trip = start_trip(ann, [bo])
     _ = send(ann, trip, "1", `{"saw":[],"set":{"truck":"A"}}`)
     _ = send(bo, trip, "1", `{"saw":[],"set":{"truck":"B"}}`)
-    for i in 0..2_000 { _ = send(bo, trip, "junk{i}", `{"saw":[]}`) }
+    for n in 2..=2_000 {
+      reply = send(bo, trip, "{n}", `{"saw":[]}`)
+      expect if n <= 1_000 { reply.status() == 201 } else { reply.text_at("error") == "share_used" }
+    }
+
+    // A retry still works, and so does another trip.
+    expect send(bo, trip, "2", `{"saw":[]}`).status() == 200
+    expect send(bo, start_trip(bo), "1", `{"saw":[]}`).status() == 201
 
     expect send(ann, trip, "2", `{"saw":["ann:1","bo:1"],"set":{"truck":"A"}}`).status() == 201
     expect ann.get("{trip}/plan").text_at("agreed.truck.value") == "A"

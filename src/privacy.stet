@@ -8,7 +8,7 @@ import ./history { arrival_order_is_ignored, waiting_ignores_order }
 import ./message { Message }
 import ./names { MessageId }
 import ./plan { Plan, upload_order_is_ignored }
-import ./state { State }
+import ./state { same_writer, State }
 import ./thread
 
 // A message that's added to a trip, or put in place of another.
@@ -91,6 +91,8 @@ pub fn upload_keeps_secret(
     state.messages.count_in(:under(trip)) == changed.messages.count_in(:under(trip))
   }
 
+  proof if trip != secret.trip { share_ignores_other_trips(state, secret, trip, id) }
+
   prove if trip != secret.trip {
     every cited: MessageId {
       identical(state.messages.row((trip, cited)), changed.messages.row((trip, cited)))
@@ -108,6 +110,12 @@ pub fn upload_keeps_secret(
   prove if trip != secret.trip and before is :replied(_) { identical(before, after) }
   prove if trip != secret.trip and before is :refused(_) { identical(before, after) }
   proof_only(not is_outsider or identical(before, after))
+}
+
+proof fn share_ignores_other_trips(state: State, secret: Secret, trip: Str, id: MessageId) {
+  require trip != secret.trip
+  claim with_secret(state, secret).messages.count_in(same_writer(trip, id))
+    == state.messages.count_in(same_writer(trip, id))
 }
 
 fn upload(

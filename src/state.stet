@@ -7,6 +7,7 @@ import ./message { Message }
 import ./names { MessageId, Name, writer_of }
 
 pub const max_messages = 2_000
+pub const max_messages_each = 1_000
 pub const max_people = 100
 pub const max_trips_organized = 10_000
 
@@ -39,6 +40,12 @@ pub type State {
 }
 
 pub State is store.Tables
+
+// The keys of a trip's messages by this id's writer. `;` is the byte after `:`. This isn't a
+// `:prefix`, because a proof can't tell that one of those stays within its trip.
+pub fn same_writer(trip_id: Str, id: Str) -> store.Range<(Text, Text)> {
+  :between((trip_id, "{writer_of(id)}:"), (trip_id, "{writer_of(id)};"))
+}
 
 // A member's name on a trip, or none if they aren't on it.
 pub spec fn State.name_on(self, trip_id: Str, member_id: Str) -> Name? {
@@ -108,7 +115,7 @@ pub State is saved_state.Stored {
     proved require kept_signed
 
     room_is_shared = messages.all_changes(before.messages, ((trip_id, id), _, _) => {
-      2 * messages.count_prefix((trip_id, "{writer_of(id)}:")) <= max_messages
+      2 * messages.keys_in(same_writer(trip_id, id)).size <= max_messages
     })
 
     kept_shared = tx.keeps_rule("nobody takes over half of a trip's room", room_is_shared)

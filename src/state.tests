@@ -64,3 +64,13 @@ test "nobody takes over half of a trip's room" {
   expect is_allowed("bo", state => for i in 0..1_000 { put_message(edit state, "bo:{i}", "") })
   expect not is_allowed("bo", state => for i in 0..1_001 { put_message(edit state, "bo:{i}", "") })
 }
+
+test "a writer's share counts their own messages on the trip, and no others" {
+  var state = State {}
+  for id in ["bo:-", "bo:z", "b:1", "bo-:1", "bo9:1", "bo_:1", "bob:1"] {
+    put_message(edit state, id, "")
+  }
+
+  state.messages.put(("vienna2", "bo:1"), Private("vienna2", Message { saw: Set() }))
+  expect state.messages.keys_in(same_writer("vienna", "bo:1")).map(key => key.1) == ["bo:-", "bo:z"]
+}

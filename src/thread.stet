@@ -11,7 +11,7 @@ import ./history { Entry, History, Waiting }
 import ./message { Message }
 import ./names { MessageId, writer_of }
 import ./plan { Plan }
-import ./state { database, max_messages, State }
+import ./state { database, max_messages, max_messages_each, same_writer, State }
 
 pub fn add_routes(edit router: http.Router<Text>) {
   // allow(mass-assignment): a Message is just what its writer sent. The writer is in its key.
@@ -55,6 +55,7 @@ pub fn accept(
       and match (old state).saved_message(trip, id) {
         some(saved) => saved == sent
         none => (old state).messages.count_in(:under(trip)) < 2_000
+          and (old state).messages.count_in(same_writer(trip, id)) < 1_000
       })
 
   // What's accepted is saved as it was sent, and only the first upload of it gets 201.
@@ -82,6 +83,13 @@ pub fn accept(
 
   if state.messages.count_under(trip) >= max_messages {
     fail error.conflict("A trip has at most {max_messages} messages.", code: "trip_full")
+  }
+
+  if state.messages.keys_in(same_writer(trip, id)).size >= max_messages_each {
+    fail error.conflict(
+      "One person can write at most {max_messages_each} of a trip's messages.",
+      code: "share_used",
+    )
   }
 
   state.messages.insert((trip, id), Private(trip, sent))

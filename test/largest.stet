@@ -21,9 +21,12 @@ type Shape =
   // Each cites the 100 before it, and has new details and texts that JSON has to escape.
   | sprawling
 
-const writer = "w".repeat(40)
+// Two people write half of a trip each, and a third finds it full.
+fn writer_of(n: Int) -> Int { n / (max_messages / 2) }
 
-fn message_id(n: Int) -> Text { "{writer}:{n.zero_pad(40)}" }
+fn name_of(shape: Shape, writer: Int) -> Text { "{shape.name}{writer}".pad_start(40, 'w') }
+
+fn message_id(shape: Shape, n: Int) -> Text { "{name_of(shape, writer_of(n))}:{n.zero_pad(40)}" }
 
 fn message(shape: Shape, n: Int) -> Sent {
   layer = n - n % max_cited
@@ -40,17 +43,18 @@ fn message(shape: Shape, n: Int) -> Sent {
     details[(if shape is :sprawling { n * 10 + i } else { i }).zero_pad(40)] = value
   }
 
-  saw = List.filled_by(end - first_cited, i => message_id(first_cited + i))
+  saw = List.filled_by(end - first_cited, i => message_id(shape, first_cited + i))
   Sent { saw, text: filler.repeat(4_000), set: details, approve: details }
 }
 
-fn put(api: web.Client, trip: Str, id: Str, sent: Sent) -> Int {
+fn put(writers: [web.Client], trip: Str, shape: Shape, n: Int) -> Int {
   request = web.Request {
     method: "PUT",
-    body: :bytes("application/json", json.encode(sent).into_bytes()),
+    body: :bytes("application/json", json.encode(message(shape, n)).into_bytes()),
   }
 
-  :response(response) = api.send("/trips/{trip}/messages/{id}", request) else panic("no response")
+  path: Url = "/trips/{trip}/messages/{message_id(shape, n)}"
+  :response(response) = writers[writer_of(n)].send(path, request) else panic("no response")
   response.status
 }
 
@@ -65,20 +69,32 @@ fn expect_count(what: Str, count: Int, expected: Int) {
   if count != expected { panic("{what}: {count}, and not {expected}") }
 }
 
-fn fill_and_read(api: web.Client, shape: Shape) {
+fn join(url: Url, name: Str) -> web.Client {
+  var api = web.Client { site: web.site(url) }
+  login = Login { name, password: "a long password" }
+  api.auth = web.bearer_from_secret(api.post_json<Joined>("/join", json.encode(login)).token, url)
+  api
+}
+
+fn fill_and_read(url: Url, shape: Shape) {
   Console.print(shape.name)
+  writers = List.filled_by(3, writer => join(url, name_of(shape, writer)))
+  api = writers[0]
   trip = api.post_json<Trip>("/trips", `{"title":"The largest"}`).id
+  for writer in 1..writers.size {
+    _ = api.request("/trips/{trip}/people/{name_of(shape, writer)}", web.Request { method: "PUT" })
+  }
 
   // The last is sent first, so that messages have to wait.
   _ = tasks.map_index(8, lane => {
     for i in 0..max_messages / 8 {
       n = max_messages - 1 - (i * 8 + lane)
-      expect_count("an upload's status", put(api, trip, message_id(n), message(shape, n)), 201)
+      expect_count("an upload's status", put(writers, trip, shape, n), 201)
     }
   })
 
-  expect_count("one too many", put(api, trip, message_id(max_messages), message(shape, 0)), 409)
-  expect_count("a retry on a full trip", put(api, trip, message_id(0), message(shape, 0)), 200)
+  expect_count("one too many", put(writers, trip, shape, max_messages), 409)
+  expect_count("a retry on a full trip", put(writers, trip, shape, 0), 200)
 
   (agreed, clashes, crossed) = match shape {
     :unanimous => (10, 0, max_messages - 1)
@@ -95,7 +111,7 @@ fn fill_and_read(api: web.Client, shape: Shape) {
   thread = read(api, "/trips/{trip}/messages")
   expect_count("messages", thread.at("messages").items().count(), max_messages)
 
-  crossings = read(api, "/trips/{trip}/messages/{message_id(0)}/crossed")
+  crossings = read(api, "/trips/{trip}/messages/{message_id(shape, 0)}/crossed")
   expect_count("crossed", crossings.at("crossed").items().count(), crossed)
 }
 
@@ -106,9 +122,6 @@ fn main() {
   if Exec.stream(server, :output)?.next() is none { panic("the server didn't start") }
 
   url = settings.url("URL") else panic("URL isn't set")
-  var api = web.Client { site: web.site(url) }
-  login = Login { name: writer, password: "a long password" }
-  api.auth = web.bearer_from_secret(api.post_json<Joined>("/join", json.encode(login)).token, url)
-  for shape in Shape.all { fill_and_read(api, shape) }
+  for shape in Shape.all { fill_and_read(url, shape) }
   _ = exec.stop(server, :term, 10s)
 }
