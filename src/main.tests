@@ -4,7 +4,7 @@ import random
 import tasks
 import server/access_test { Customer }
 import server/request_search
-import server/scenarios { Reply, TestClient, anonymous, as_user, kill, start }
+import server/scenarios { Reply, TestClient, anonymous, as_user, kill, start, wait }
 import server/two_worlds
 import ./history { History }
 import ./message { Message }
@@ -458,5 +458,47 @@ test "someone who floods a trip can't stop the others from settling a clash" wit
 
     expect send(ann, trip, "2", `{"saw":["ann:1","bo:1"],"set":{"truck":"A"}}`).status() == 201
     expect ann.get("{trip}/plan").text_at("agreed.truck.value") == "A"
+  })
+}
+
+fn with_small_allowance(scenario: fn()) {
+  scenarios.run(main, settings: ["DAILY_ALLOWANCE=64K"], scenario)
+}
+
+type UpTo100 = Int where 0 <= it <= 100
+
+// A write that adds data. A message's sizes are percentages of their limits.
+type Addition = trip | person | message(cited: UpTo100, details: UpTo100, text: UpTo100)
+
+test "whatever an account adds, it's stopped at its allowance, and only for a while" (
+  first: Addition,
+  more: List<Addition>,
+) with scenarios {
+  set_time_limit(120s)
+  with_small_allowance(() => {
+    (ann, bo) = (sign_up("ann"), sign_up("bo"))
+    trip = start_trip(bo, [ann])
+    own_trip = start_trip(ann)
+    additions = [first] + more
+    var added = 0
+    for step in 0..100 {
+      (reply, size) = match additions[step % additions.size] {
+        :trip => (ann.post("/trips", `{"title":"A loan"}`), 1_000)
+        :person => (ann.put("{own_trip}/people/bo", ""), 1_000)
+        :message(cited, details, text) => {
+          body = sized_body(cited, details / 10, text * 40, 200)
+          (send(ann, trip, "{step}", body), max(body.size, 1_000))
+        }
+      }
+
+      if reply.status() == 429 { break }
+      expect reply.status() is 201 | 204
+      added += size
+    }
+
+    expect 10_000 <= added <= 64_000
+    expect send(bo, trip, "1", sized_body(100, 10, 4_000, 200)).status() == 201
+    wait(24h)
+    expect send(ann, trip, "next-day", sized_body(100, 10, 4_000, 200)).status() == 201
   })
 }
