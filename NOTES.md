@@ -6,6 +6,7 @@
 - **Who may set, settle or approve a detail?** The spec gives no roles, so everyone on a trip may do all three.
 - **Can `saw` be trusted?** The service takes a writer's word for it. It can't tell if a client cites a message that nobody read, or guesses the id of one that isn't written yet. Random labels stop the guessing.
 - **Are 2,000 messages enough for a trip, and 1,000 for one person on it?** The spec gives no size. Past either limit a message is refused, even one that would settle a clash, so there the order of uploads decides which messages get in, against the spec. A full trip's people have to start a new trip. Much higher limits would need the thread in pages, and a plan that isn't worked out afresh for each read.
+- **Who may sign up, and when may old trips go?** Anyone who can reach the service may join, 600 an hour from one address, and all data stays in memory for good. The daily allowance stops one account from filling the server quickly, but not many accounts, or years of use. Once it's full, everyone's messages get 507. Invitations, and archiving finished trips, would close that.
 
 ## What must always hold
 1. My instruction is replaced only by one whose writer had seen it, whatever the clocks say.
@@ -15,6 +16,7 @@
 5. Once my message is accepted, it's never lost, changed or counted twice.
 6. Only the people on a trip can read it or write to it, and nobody can write in my name.
 7. No one person can take over half of a trip's room.
+8. No account can add data faster than its allowance, or use up another's.
 
 ## Other rules
 - Values are compared exactly, so "10:00" and "10.00" clash. A detail can't be unset, but can be given a value such as "none".

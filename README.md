@@ -7,7 +7,7 @@ An HTTP messaging service for art couriers. Each message says which messages its
     stet build
     tmp/main
 
-It listens on 127.0.0.1:8080 and saves its data in data/. Set `HOST`, `PORT` and `DATA` to change those.
+It listens on 127.0.0.1:8080 and saves its data in data/. Set `HOST`, `PORT` and `DATA` to change those, and `DAILY_ALLOWANCE` (32MB) to change how much one account may add.
 
 ## An example
 The museum books a truck, which the courier approves before boarding. During the flight, both change it.
@@ -72,6 +72,8 @@ All but `/join`, `/login` and `/healthz` need `Authorization: Bearer TOKEN`. An 
 
 **An approval's status** is `holds`, `changed` or `not_agreed`. It's `changed` once the detail is given another value by a message that the approver hadn't seen. It's `not_agreed` if nothing has changed, but the plan doesn't give that value, as during a clash.
 
+**An account may add 32 MB at once,** and gets that back in the course of a day. A new trip or person counts as 1 KB, and a message as 1 KB more than its contents, so that's about 25,000 short messages or 1,400 of the largest. Past it, those three routes reply 429 with `Retry-After`. Repeats and refusals use none of it, and a restart gives it all back.
+
 A trip has at most 100 people and 2,000 messages (409 `trip_full`), of which one person may write 1,000 (409 `share_used`). A member organizes at most 10,000 trips. Each read works the plan out afresh. On a full trip of the largest messages, that took 0.3 s, or 2 s if every message crossed every other and agreed.
 
 ## What's proved, and what's tested
@@ -96,7 +98,7 @@ A trip has at most 100 people and 2,000 messages (409 `trip_full`), of which one
 
 **Where the proofs stop.** They trust the library's store and sign-in, and don't cover running out of memory or time. Apart from the plan's own work, they say nothing of a call that panics. Those about replies are of the functions that the handlers in src/thread.stet call, so they leave out reading the request, passing on the caller and writing the JSON.
 
-**Checked on every write:** a member organizes at most 10,000 trips.
+**Checked on every write:** a member organizes at most 10,000 trips. The compiler also checks that the writes of trips, people and messages go through the allowance. What they're charged is only tested.
 
 **Only tested:**
 - That the handlers pass on the right caller and inputs and send the answer, on drawn messages with shuffled and repeated uploads and a restart.

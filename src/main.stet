@@ -12,6 +12,7 @@ import server/private_rows
 import server/saved_state
 import ./access
 import ./accounts
+import ./allowance { Allowance }
 import ./privacy
 import ./state { database }
 import ./thread
@@ -19,6 +20,13 @@ import ./trips
 
 // A trip's rows can be read only for someone who is on it, or by the rules on stored data.
 claim never uses private_rows.read_as except [access.viewer_for, state.State.rules]
+
+// A route that adds data pays for it from the caller's allowance.
+claim never uses saved_state.Database.write except [
+  allowance.write,
+  trips.remove_person,
+  accounts.add_routes,
+]
 
 fn add_routes(edit router: http.Router<Text>) {
   accounts.add_routes(edit router)
@@ -36,12 +44,13 @@ fn main() {
   system.private_file_modes()  // so that this machine's other users can't read what it saves
   host = settings.host("HOST") else "127.0.0.1"
   port = settings.port("PORT") else 8080
+  daily = Allowance.from_settings()
 
   http_config = http.Config { max_body: 65_536, logged_params: ["trip", "id"] }
 
   // Check the settings first, since opening the data may upgrade it, and that can't be undone.
   http_config.validate(host)
-  with saved_state.Store = database.open() {
+  with saved_state.Store = database.open(), settings.Given = settings.give(daily) {
     // Up to four cores serve requests. They share what's provided above, and each has its own
     // copy of anything that's created inside this call.
     cores.each(config.core_count(port), _ => {

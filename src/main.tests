@@ -497,8 +497,38 @@ test "whatever an account adds, it's stopped at its allowance, and only for a wh
     }
 
     expect 10_000 <= added <= 64_000
-    expect send(bo, trip, "1", sized_body(100, 10, 4_000, 200)).status() == 201
+    expect send(bo, trip, "own", sized_body(100, 10, 4_000, 200)).status() == 201
     wait(24h)
     expect send(ann, trip, "next-day", sized_body(100, 10, 4_000, 200)).status() == 201
+  })
+}
+
+test "uploads that arrive together share one allowance, and repeats and refusals are free"
+    with scenarios {
+  with_small_allowance(() => {
+    (ann, bo) = (sign_up("ann"), sign_up("bo"))
+    (trip, own_trip) = (start_trip(bo, [ann]), start_trip(ann, [bo]))
+    body = sized_body(0, 0, 4_000, 0)
+    expect send(ann, trip, "first", body).status() == 201
+    for _ in 0..20 {
+      expect send(ann, trip, "first", body).status() == 200
+      expect send(ann, trip, "first", body.replace("aaaa", "bbbb")).status() == 409
+    }
+
+    // She has spent 7,000 of 64,000, and each of these costs 5,000.
+    statuses =
+      simulate(only: [], () => tasks.map_index(14, i => send(ann, trip, "{i}", body).status()))
+    expect statuses.count(status => status == 201) == 11
+    expect statuses.count(status => status == 429) == 3
+
+    // With nothing left, she can still read, and take someone off her trip.
+    for _ in 0..2 { _ = start_trip(ann) }
+    refused = send(ann, trip, "last", body)
+    expect refused.status() == 429
+    expect ann.get("{trip}/messages").int_at("messages.size") == 12
+    expect ann.delete("{own_trip}/people/bo").status() == 204
+
+    wait(Duration.from_seconds(refused.header("retry-after").to_int() else panic("it's seconds")))
+    expect send(ann, trip, "last", body).status() == 201
   })
 }

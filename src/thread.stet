@@ -6,6 +6,7 @@ import server/http { Request, Response, SignedIn }
 import server/private_rows { Private }
 import server/verbs { Verbs }
 import ./access
+import ./allowance
 import ./crossings { are_crossings, Crossing, crossings_of }
 import ./history { Entry, History, Waiting }
 import ./message { Message }
@@ -36,7 +37,9 @@ fn upload(
   id: MessageId,
   sent: Message,
 ) -> Response {
-  database.write(request, caller, (state, tx) => accept(edit state, tx.user_id, trip, id, sent))
+  allowance.write(request, caller, allowance.cost_of(sent), (state, tx) => {
+    accept(edit state, tx.user_id, trip, id, sent)
+  })
 }
 
 pub fn accept(

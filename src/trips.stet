@@ -6,6 +6,7 @@ import server/private_rows { Private }
 import server/verbs { Verbs }
 import ./access
 import ./accounts
+import ./allowance { row_cost }
 import ./names { Name }
 import ./state { database, max_people, Title, Trip }
 
@@ -27,7 +28,7 @@ fn trip_view(id: Str, trip: Trip) -> TripView {
 data NewTrip is Json { title: Title }
 
 fn create(caller: SignedIn<Text>, request: Request, new: NewTrip) -> Response {
-  database.write(request, caller, (state, tx) => {
+  allowance.write(request, caller, row_cost, (state, tx) => {
     id = tx.new_id()
     people = Map.of_pairs([(tx.user_id, accounts.own_name(tx))])
     trip = Trip { title: new.title, organizer: tx.user_id, people }
@@ -58,7 +59,7 @@ fn list(caller: SignedIn<Text>, request: Request, wanted: Wanted) -> TripPage {
 }
 
 fn add_person(caller: SignedIn<Text>, request: Request, trip: Str, name: Name) -> Response {
-  database.write(request, caller, (state, tx) => {
+  allowance.write(request, caller, row_cost, (state, tx) => {
     var changed = access.viewer_for(state, tx.user_id, trip).trip_to_organize()
     member = tx.members.by_name(name) else fail error.not_found("Nobody has that name.")
     changed.people[member.id] = name
@@ -71,7 +72,7 @@ fn add_person(caller: SignedIn<Text>, request: Request, trip: Str, name: Name) -
   })
 }
 
-fn remove_person(caller: SignedIn<Text>, request: Request, trip: Str, name: Name) -> Response {
+pub fn remove_person(caller: SignedIn<Text>, request: Request, trip: Str, name: Name) -> Response {
   database.write(request, caller, (state, tx) => {
     var changed = access.viewer_for(state, tx.user_id, trip).trip_to_organize()
     member = error.found(tx.members.by_name(name))

@@ -1,0 +1,54 @@
+// How much data one account may add. Nothing is ever removed, and a full server refuses everyone's
+// messages.
+import settings
+import server/http { Request, Response, SignedIn }
+import server/rate
+import server/saved_state
+import ./message { Details, Message }
+import ./state { database, State }
+
+// An account may add this many bytes at once, and gets them back in the course of a day.
+pub data Allowance { bytes: Int }
+
+// The default has room for one person's whole share of a trip, in the largest messages.
+pub fn Allowance.from_settings() -> Allowance {
+  bytes = settings.size("DAILY_ALLOWANCE", :decimal, min: 64_000, max: 2_000_000_000, unit: 1)
+  Allowance { bytes: bytes else 32_000_000 }
+}
+
+// What a trip, a person on one or an empty message counts as.
+pub const row_cost = 1_000
+
+// Roughly the memory that a message takes.
+pub fn cost_of(message: Message) -> Int {
+  ids = message.saw.keys().sum(id => id.size + 32)
+  row_cost + message.text.size + ids + details_cost(message.set) + details_cost(message.approve)
+}
+
+fn details_cost(details: Details) -> Int {
+  details.map((name, value) => name.size + value.size + 64).sum()
+}
+
+// Makes a write that adds data, or fails with 429. It's free if it's refused, or if it replies 200,
+// which an upload does for a repeat.
+pub inline fn write(
+  request: Request,
+  caller: SignedIn<Text>,
+  cost: Int,
+  change: saved_state.Edit<State, Response>,
+) -> Response {
+  bytes = settings.Given<Allowance>.get().bytes
+  daily = rate.Rate { name: "data added", n: bytes, per: 24h, burst: bytes }
+
+  // This comes first, so that writes which arrive together can't all get in.
+  receipt =
+    rate.try_charge(daily, caller.id, cost) else fail rate.over_limit_error(daily, caller.id, cost)
+
+  response = database.write(request, caller, change) catch refusal {
+    rate.refund(daily, take receipt)
+    fail refusal
+  }
+
+  if response.status == 200 { rate.refund(daily, take receipt) } else { rate.commit(take receipt) }
+  response
+}
