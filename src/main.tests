@@ -532,3 +532,18 @@ test "uploads that arrive together share one allowance, and repeats and refusals
     expect send(ann, trip, "last", body).status() == 201
   })
 }
+
+// A stored reply would take memory for a day, and a repeat is free.
+test "no reply to an upload is stored, even under an idempotency key" with scenarios {
+  with_server(() => {
+    ann = sign_up("ann")
+    trip = start_trip(ann)
+    keyed = ann.with_header("idempotency-key", "one")
+    first = send(keyed, trip, "2", `{"saw":["ann:1"]}`)
+    expect first.status() == 201 and first.json_at("missing") == `["ann:1"]`
+
+    _ = send(ann, trip, "1", `{"saw":[]}`)
+    repeat = send(keyed, trip, "2", `{"saw":["ann:1"]}`)
+    expect repeat.status() == 200 and repeat.json_at("missing") == "[]"
+  })
+}
