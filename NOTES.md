@@ -28,4 +28,5 @@
 - An approval that has changed stays in the list, beside any newer one. If several messages changed it, `changed_by` names the first in the thread.
 - Someone who is added to a trip sees all of its past. Someone who is removed can't read or upload any more, but their messages still count.
 - The organizer adds people without asking them, and can't leave or be replaced.
+- An upload ignores the `Idempotency-Key` header, since its id does that job. The other writes to trips honor it.
 - Trips and accounts are never deleted, and names never change.

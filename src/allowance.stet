@@ -3,6 +3,7 @@
 import settings
 import server/http { Request, Response, SignedIn }
 import server/rate
+import server/rules
 import server/saved_state
 import ./message { Details, Message }
 import ./state { database, State }
@@ -35,16 +36,20 @@ pub inline fn write(
   request: Request,
   caller: SignedIn<Text>,
   cost: Int,
+  ignores_idempotency_key: Bool = false,
   change: saved_state.Edit<State, Response>,
 ) -> Response {
   bytes = settings.Given<Allowance>.get().bytes
   daily = rate.Rate { name: "data added", n: bytes, per: 24h, burst: bytes }
 
+  by = rules.caller(caller)
+  author = if ignores_idempotency_key { by.ignore_idempotency_key() } else { by }
+
   // This comes first, so that writes which arrive together can't all get in.
   receipt =
     rate.try_charge(daily, caller.id, cost) else fail rate.over_limit_error(daily, caller.id, cost)
 
-  response = database.write(request, caller, change) catch refusal {
+  response = database.write(request, author, change) catch refusal {
     rate.refund(daily, take receipt)
     fail refusal
   }

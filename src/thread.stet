@@ -37,7 +37,9 @@ fn upload(
   id: MessageId,
   sent: Message,
 ) -> Response {
-  allowance.write(request, caller, allowance.cost_of(sent), (state, tx) => {
+  // Its id already makes a retry safe. A stored reply would go stale, and take unpaid memory.
+  cost = allowance.cost_of(sent)
+  allowance.write(request, caller, cost, ignores_idempotency_key: true, (state, tx) => {
     accept(edit state, tx.user_id, trip, id, sent)
   })
 }
