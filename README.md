@@ -88,10 +88,12 @@ A trip has at most 100 people and 2,000 messages (409 `trip_full`), of which one
 - The same messages, in any order, give the same plan, down to the order of its lists. Only at a limit on messages does the order decide which messages are saved.
 
 **Also proved:**
-- A message's crossings are just the messages that count and were written without knowledge either way, each with just the details that both set differently.
-- An upload is accepted just when its writer is on the trip, its id has their name, it doesn't cite itself, and it's either an exact repeat or a new id within both limits on messages. It's then saved as it was sent, and only its first upload gets 201.
+- Everyone on a trip can get its thread. It has just the messages that count, each after all that its writer had seen, with its citations, text and details as they were sent. Its `waiting` and `latest` follow the plan's rules, and each time that it shows is in the years 0 to 9999.
+- Everyone on a trip can get the crossings of a message that counts. They're just the messages that count and were written without knowledge either way, each with just the details that both set differently.
+- An upload is accepted just when its writer is on the trip, its id has their name, it doesn't cite itself, and it's either an exact repeat or a new id within both limits on messages. It's then saved as it was sent, and only its first upload gets 201. Before any of that, an upload has to fit the account's allowance.
+- A receipt's `missing` is just the cited messages that haven't been uploaded.
 - No route changes or removes a message, or adds one unless its writer is on the trip and its id has their name there.
-- No route lets one person write over half of a trip's 2,000 messages.
+- No route lets one person write over half of a trip's 2,000 messages. Which messages it counts as theirs is only tested.
 - No route removes a trip, replaces its organizer or takes them off it, or changes it for anyone but its organizer.
 - Everyone on a trip can get its plan. Anyone else is refused it just as if there were no such trip, and a trip's contents are read only for a member who is on it, or by the rules on stored data.
 - A trip's messages make no difference to the plan, thread, crossings or upload reply that anyone who isn't on it gets, for any trip, refusals included. That says nothing of how long a reply takes.
@@ -102,7 +104,7 @@ A trip has at most 100 people and 2,000 messages (409 `trip_full`), of which one
 
 **Only tested:**
 - That the handlers pass on the right caller and inputs and send the answer, on drawn messages with shuffled and repeated uploads and a restart.
-- The messages in the thread, a receipt's `missing`, that crossings are listed for every message that counts, and that no id comes twice in `set_by`, `latest` or the crossings.
+- That the thread shows the time that was sent, that an upload replies with its receipt, and that no id comes twice in `set_by`, `latest` or the crossings.
 - That no byte of the plan changes with the clocks, or with the order of the citations and details inside a message.
 - That a person's name on a trip is their account's, that the other routes tell an outsider nothing, and the other limits.
 - That an accepted message survives crashes, power losses and disk faults, and is saved once when uploads race or repeat.

@@ -26,6 +26,10 @@ pub fn add_routes(edit router: http.Router<Text>) {
 pub data Receipt is Json { id: MessageId, missing: List<MessageId> }
 
 pub fn receipt_for(state: State, trip: Str, id: MessageId, sent: Message) -> Receipt {
+  claim result.id == id and every cited: MessageId {
+    result.missing.has(cited) == (sent.saw.has(cited) and state.messages.row((trip, cited)) is none)
+  }
+
   missing = sent.saw.keys().filter(cited => not state.messages.has((trip, cited))).sorted()
   Receipt { id, missing }
 }
@@ -127,6 +131,20 @@ pub data ThreadView is Json {
   latest: List<MessageId>,
 }
 
+// It has each message that counts, in the history's order, as it was sent but for its time.
+spec fn ThreadView.shows(self, history: History, saved: Map<MessageId, Message>) -> Bool {
+  @messages.size == history.entries.size
+    and every at, view in @messages { view.shows(history.entries[at]) }
+    and history.is_waiting(saved, @waiting)
+    and history.is_latest(@latest)
+}
+
+spec fn MessageView.shows(self, entry: Entry) -> Bool {
+  @id == entry.id
+    and @writer == writer_of(entry.id)
+    and identical(Message { ..@message.value, written_at: entry.message.written_at }, entry.message)
+}
+
 // This isn't in pages, so that whoever cites `latest` has really been sent all that it stands for.
 fn list(caller: SignedIn<Text>, request: Request, trip: Str) -> Response {
   // A long one is slow to encode, and in here that holds nobody up.
@@ -134,6 +152,19 @@ fn list(caller: SignedIn<Text>, request: Request, trip: Str) -> Response {
 }
 
 pub fn thread_for(state: State, member_id: Str, trip: Str) -> ThreadView {
+  claim succeeds == (state.name_on(trip, member_id) is not none)
+
+  // Whoever cites `latest` replaces all that it stands for, so they must have been shown all of it.
+  claim if succeeds {
+    any messages: Map<MessageId, Message> {
+      any history: History {
+        state.has_thread(trip, messages)
+          and history.follows_from(messages)
+          and result.shows(history, messages)
+      }
+    }
+  }
+
   // Messages can't be removed, so one time that an app can't parse would spoil the thread for good.
   claim if succeeds {
     every view in result.messages {
@@ -170,6 +201,15 @@ pub fn crossings_for(state: State, member_id: Str, trip: Str, id: MessageId) -> 
           and history.position(id) is some(at)
           and are_crossings(history, at, result.crossed)
       }
+    }
+  }
+
+  // Someone on the trip is refused only for a message that doesn't count.
+  claim if fails and state.name_on(trip, member_id) is not none {
+    any messages: Map<MessageId, Message> {
+      state.has_thread(trip, messages)
+        and (not messages.has(id)
+          or any history: History { history.follows_from(messages) and not history.has(id) })
     }
   }
 
