@@ -58,6 +58,8 @@ All but `/join`, `/login` and `/healthz` need `Authorization: Bearer TOKEN`. An 
 
 **A message's id** is your name, a colon and a label of your choice, so you can make one offline. Names, labels and details' names are 1 to 40 of `a-z`, `0-9`, `_` and `-`.
 
+**An app should make labels at random,** such as UUIDs. The example numbers them only to be easy to read. A citation is just an id, so if two desks on one account both write `museum:2`, whatever cites either is taken to have seen the one that was uploaded first. After a 409 `id_used`, give that message a new id, and change the citations of it before you upload the rest.
+
 | A message's field | Meaning |
 |-|-|
 | `saw` | Required. Up to 100 ids. Citing a message also cites all that it had seen, so send the `latest` of your last download, or your own last message if you've written one since |
@@ -85,7 +87,7 @@ A trip has at most 100 people and 2,000 messages (409 `trip_full`), of which one
 - A clash lists just the sides described above, each once, with its own value and whether it's replaced. At least two of them differ, and whoever cites them all has seen every instruction that counts for that detail.
 - Every approval in a message that counts is listed once, and no other. It's `changed` just when a different value came after it or crossed it, and `changed_by` names such a message. Otherwise it `holds` just when its value is the agreed one.
 - `latest` is just the messages that no other has seen, and to cite them is to cite all that count.
-- The same messages, in any order, give the same plan, down to the order of its lists. Only at a limit on messages does the order decide which messages are saved.
+- The same messages, in any order, give the same plan, down to the order of its lists. The order can still decide which messages are saved: at a limit on messages, when two share an id, and when their writer is removed in between.
 
 **Also proved:**
 - Everyone on a trip can get its thread. It has just the messages that count, each after all that its writer had seen, with its citations, text and details as they were sent. Its `waiting` and `latest` follow the plan's rules, and each time that it shows is in the years 0 to 9999.
@@ -98,7 +100,7 @@ A trip has at most 100 people and 2,000 messages (409 `trip_full`), of which one
 - Everyone on a trip can get its plan. Anyone else is refused it just as if there were no such trip, and a trip's contents are read only for a member who is on it, or by the rules on stored data.
 - A trip's messages make no difference to the plan, thread, crossings or upload reply that anyone who isn't on it gets, for any trip, refusals included. That says nothing of how long a reply takes.
 
-**Where the proofs stop.** They trust the library's store and sign-in, and don't cover running out of memory or time. Apart from the plan's own work, they say nothing of a call that panics. Those about replies are of the functions that the handlers in src/thread.stet call, so they leave out reading the request, passing on the caller and writing the JSON.
+**Where the proofs stop.** They take each message's `saw` at its word, trust the library's store and sign-in, and don't cover running out of memory or time. Apart from the plan's own work, they say nothing of a call that panics. Those about replies are of the functions that the handlers in src/thread.stet call, so they leave out reading the request, passing on the caller and writing the JSON.
 
 **Checked on every write:** a member organizes at most 10,000 trips. The compiler also checks that the writes of trips, people and messages go through the allowance. What they're charged is only tested.
 

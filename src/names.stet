@@ -18,8 +18,8 @@ fn is_message_id(text: Str) -> Bool {
   is_word(writer) and is_word(label else return false)
 }
 
-// The writer's name and a label of their choice, as in "ann:7". So a courier can number messages
-// while offline, and never takes an id that someone else will need.
+// The writer's name and a label of their choice, as in "ann:7". So a courier can make one while
+// offline, and never takes an id that another account will need.
 pub type MessageId = Text
   where is_message_id(it), "must be a name, a colon and a label, as in ann:7"
 
