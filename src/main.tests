@@ -318,21 +318,47 @@ test "of two messages that race for one id, one is saved" with scenarios {
   })
 }
 
+fn send_three(writer: TestClient, trip: Str) -> List<Reply> {
+  tasks.map_index(3, i => send(writer, trip, "{i}", `{"saw":[]}`))
+}
+
+fn expect_three_saved_once(ann: TestClient, trip: Str, replies: [Reply]) {
+  // One that was accepted shows at once. One whose reply was lost may still be on its way to disk.
+  at_once = ann.get("{trip}/messages")
+  wait(1m)
+  saved = ann.get("{trip}/messages")
+  for i, reply in replies {
+    if reply.end is :status(201) {
+      expect at_once.contains("ann:{i}") and saved.contains("ann:{i}")
+    }
+
+    retry = send(ann, trip, "{i}", `{"saw":[]}`)
+    expect retry.status() == if saved.contains("ann:{i}") { 200 } else { 201 }
+  }
+
+  expect ann.get("{trip}/messages").int_at("messages.size") == 3
+}
+
 // This runs many times, with a crash, a power loss or a disk fault at each write and sync in turn.
 test "whatever fails, an accepted message is kept and a retry doesn't save it twice"
     with scenarios {
   with_server(() => {
     ann = sign_up("ann")
     trip = start_trip(ann)
-    replies = simulate(() => tasks.map_index(3, i => send(ann, trip, "{i}", `{"saw":[]}`)))
-    saved = ann.get("{trip}/messages")
-    for i, reply in replies {
-      if reply.end is :status(201) { expect saved.contains("ann:{i}") }
-      retry = send(ann, trip, "{i}", `{"saw":[]}`)
-      expect retry.status() == if saved.contains("ann:{i}") { 200 } else { 201 }
-    }
+    expect_three_saved_once(ann, trip, simulate(() => send_three(ann, trip)))
+  })
+}
 
-    expect ann.get("{trip}/messages").int_at("messages.size") == 3
+test "an upload is saved once if its connection is reset while the disk is slow" with scenarios {
+  with_server(() => {
+    ann = sign_up("ann")
+    trip = start_trip(ann)
+    replies = simulate(
+      replay: "random_fault(step, 1), random_fault(step, 2), random_fault(step, 5), order(4032299424), dice(483211403985)",
+      () => send_three(ann, trip),
+    )
+
+    expect_three_saved_once(ann, trip, replies)
   })
 }
 
