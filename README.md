@@ -102,7 +102,7 @@ A trip has at most 100 people and 2,000 messages (409 `trip_full`), of which one
 
 **Where the proofs stop.** They take each message's `saw` at its word, trust the library's store and sign-in, and don't cover running out of memory or time. Apart from the plan's own work, they say nothing of a call that panics. Those about replies are of the functions that the handlers in src/thread.stet call, so they leave out reading the request, passing on the caller and writing the JSON.
 
-**Checked on every write:** a member organizes at most 10,000 trips. The compiler also checks that the writes of trips, people and messages go through the allowance. What they're charged is only tested.
+**Checked on every write:** a member organizes at most 10,000 trips. The compiler also refuses a `database.write` that skips the allowance, except in the account routes and in removing a person. What a write is charged is only tested.
 
 **Only tested:**
 - That the handlers pass on the right caller and inputs and send the answer, on drawn messages with shuffled and repeated uploads and a restart.
