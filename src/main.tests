@@ -573,3 +573,18 @@ test "no reply to an upload is stored, even under an idempotency key" with scena
     expect repeat.status() == 200 and repeat.json_at("missing") == "[]"
   })
 }
+
+test "a stranger who adds and removes me doesn't spoil my retry of a new trip" with scenarios {
+  with_server(() => {
+    (museum, stranger) = (sign_up("museum"), sign_up("stranger"))
+    _ = start_trip(museum)
+    keyed = museum.with_header("idempotency-key", "one")
+    first = keyed.post("/trips", `{"title":"A second loan"}`)
+    expect first.status() == 201
+
+    expect stranger.delete("{start_trip(stranger, [museum])}/people/museum").status() == 204
+    repeat = keyed.post("/trips", `{"title":"A second loan"}`)
+    expect repeat.status() == 201 and repeat.body == first.body
+    expect museum.get("/trips").int_at("trips.size") == 2
+  })
+}
