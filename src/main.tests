@@ -588,3 +588,66 @@ test "a stranger who adds and removes me doesn't spoil my retry of a new trip" w
     expect museum.get("/trips").int_at("trips.size") == 2
   })
 }
+
+// What one of three accounts does. Trips are numbered in the order that they're started.
+type Step =
+  | start(by: Choice)
+  | add(by: Choice, trip: Int, person: Choice)
+  | remove(by: Choice, trip: Int, person: Choice)
+
+// Most steps are refused, so it takes many to get anywhere.
+fn drawn_steps(seed: u64) -> List<Step> {
+  var rng = random.new(seed), steps = List<Step>(), trips = 0
+  for _ in 0..80 {
+    (by, person) = (Choice.all[rng.below(3)], Choice.all[rng.below(3)])
+    if trips == 0 or rng.below(10) == 0 {
+      steps.push(:start(by))
+      trips += 1
+    } else if rng.below(3) == 0 {
+      steps.push(:remove(by, rng.below(trips), person))
+    } else {
+      steps.push(:add(by, rng.below(trips), person))
+    }
+  }
+
+  steps
+}
+
+// `clients` is in the order of `Choice.all`, and `ids` has each trip's id.
+fn Step.send(self, clients: [TestClient], ids: [Text]) -> Reply {
+  match self {
+    :start(by) => clients[Int(by)].post("/trips", `{"title":"A loan"}`)
+    :add(by, trip, person) => clients[Int(by)].put("/trips/{ids[trip]}/people/{person.name}", "")
+    :remove(by, trip, person) => clients[Int(by)].delete("/trips/{ids[trip]}/people/{person.name}")
+  }
+}
+
+fn with_key(clients: [TestClient], key: Int) -> List<TestClient> {
+  clients.map(client => client.with_header("idempotency-key", "key-{key}"))
+}
+
+test "whatever anyone has done since, a keyed retry gets its first reply and changes nothing" (
+  seed: u64,
+) with scenarios {
+  set_time_limit(120s)
+  with_server(() => {
+    clients = Choice.all.map(person => sign_up(person.name))
+    steps = drawn_steps(seed)
+    var ids = List<Text>(), replies = List<Reply>()
+    for at, step in steps {
+      replies.push(step.send(with_key(clients, at), ids))
+      if step is :start(_) { ids.push(replies[at].text_at("id")) }
+    }
+
+    lists = clients.map(client => client.get("/trips?limit=200").json_at("trips"))
+    kill()
+    start([])
+    for at, first in replies {
+      if first.status() >= 400 { continue }  // A refusal isn't stored, so its retry runs afresh.
+      repeat = steps[at].send(with_key(clients, at), ids)
+      expect repeat.status() == first.status() and repeat.body == first.body
+    }
+
+    expect clients.map(client => client.get("/trips?limit=200").json_at("trips")) == lists
+  })
+}
