@@ -29,7 +29,7 @@
 - An approval that has changed stays in the list, beside any newer one. If several messages changed it, `changed_by` names the first in the thread.
 - Someone who is added to a trip sees all of its past. Someone who is removed can't read or upload any more, but their messages still count.
 - The organizer can't leave or be replaced.
-- An upload ignores the `Idempotency-Key` header, since its id does that job. The other writes to trips honor it.
+- An upload ignores the `Idempotency-Key` header, since its id does that job. The other writes to trips honor it: for a day, a repeat gets the first reply and does nothing, whoever has been added or removed since.
 - A token lasts 30 days, and an account's 21st login ends its least recently used token.
 - The server's log has the id of each upload, so a label shouldn't hold anything private.
 - Trips and accounts are never deleted, and names and passwords never change.

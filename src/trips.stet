@@ -83,7 +83,6 @@ pub fn remove_person(caller: SignedIn<Text>, request: Request, trip: Str, name: 
 
     _ = changed.people.swap_remove(member.id)
     state.trips.put(trip, Private(trip, changed))
-    tx.withhold_stored_responses(member.id)
     http.empty(204)
   })
 }
