@@ -651,3 +651,13 @@ test "whatever anyone has done since, a keyed retry gets its first reply and cha
     expect clients.map(client => client.get("/trips?limit=200").json_at("trips")) == lists
   })
 }
+
+test "retrying a new trip under its key uses none of the allowance" with scenarios {
+  with_small_allowance(() => {
+    ann = sign_up("ann")
+    keyed = ann.with_header("idempotency-key", "one")
+    trip = start_trip(keyed)
+    for _ in 0..70 { expect start_trip(keyed) == trip }
+    expect send(ann, trip, "1", `{"saw":[]}`).status() == 201
+  })
+}
