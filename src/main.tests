@@ -661,3 +661,34 @@ test "retrying a new trip under its key uses none of the allowance" with scenari
     expect send(ann, trip, "1", `{"saw":[]}`).status() == 201
   })
 }
+
+// Spends the rest of an allowance, and returns how many trips that paid for.
+fn spend_allowance(client: TestClient) -> Int {
+  var started = 0
+  loop {
+    status = client.post("/trips", `{"title":"A loan"}`).status()
+    if status == 429 { return started }
+    expect status == 201
+    started += 1
+  }
+}
+
+test "an account pays once for each trip and person that it adds, and for no other step" (seed: u64)
+    with scenarios {
+  set_time_limit(120s)
+  with_small_allowance(() => {
+    clients = Choice.all.map(person => sign_up(person.name))
+    var ids = List<Text>(), added = [0; 3]
+    for at, step in drawn_steps(seed).first_items(60) {  // These fit in the allowance.
+      reply = step.send(with_key(clients, at), ids)
+      expect step.send(with_key(clients, at), ids).status() == reply.status()
+      if step is :start(_) { ids.push(reply.text_at("id")) }
+      match step {
+        :start(by) | :add(by, _, _) => if reply.status() < 400 { added[Int(by)] += 1 }
+        :remove(_, _, _) => {}
+      }
+    }
+
+    for at, client in clients { expect added[at] + spend_allowance(client) == 64 }
+  })
+}
