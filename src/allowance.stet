@@ -30,8 +30,8 @@ fn details_cost(details: Details) -> Int {
   details.map((name, value) => name.size + value.size + 64).sum()
 }
 
-// Makes a write that adds data, or fails with 429. It's free if it's refused, or if it replies 200,
-// which an upload does for a repeat.
+// Makes a write that adds data, or fails with 429. It's free if it's refused or is a repeat, which
+// an upload shows by replying 200.
 pub inline fn write(
   request: Request,
   caller: SignedIn<Text>,
@@ -54,6 +54,7 @@ pub inline fn write(
     fail refusal
   }
 
-  if response.status == 200 { rate.refund(daily, take receipt) } else { rate.commit(take receipt) }
+  is_repeat = response.is_repeat or response.status == 200
+  if is_repeat { rate.refund(daily, take receipt) } else { rate.commit(take receipt) }
   response
 }
