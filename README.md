@@ -9,6 +9,8 @@ An HTTP messaging service for art couriers. Each message says which messages its
 
 It listens on 127.0.0.1:8080 and saves its data in data/. Set `HOST`, `PORT` and `DATA` to change those, and `DAILY_ALLOWANCE` (32MB) to change how much one account may add.
 
+**Let only people you trust reach it,** as by a private network or a proxy that checks who they are. Anyone who can reach it may sign up, nothing is ever deleted, and all data stays in memory. The allowance stops one account from filling the server quickly, but not many accounts, or years of use. Once it's full, everyone's messages get 507. Any account can also add anyone to its trips, under a name that looks like a museum's.
+
 ## An example
 The museum books a truck, which the courier approves before boarding. During the flight, both change it.
 
@@ -58,7 +60,7 @@ All but `/join`, `/login` and `/healthz` need `Authorization: Bearer TOKEN`. An 
 
 **A message's id** is your name, a colon and a label of your choice, so you can make one offline. Names, labels and details' names are 1 to 40 of `a-z`, `0-9`, `_` and `-`.
 
-**An app should make labels at random,** such as UUIDs. The example numbers them only to be easy to read. A citation is just an id, so if two desks on one account both write `museum:2`, whatever cites either is taken to have seen the one that was uploaded first. After a 409 `id_used`, give that message a new id, and change the citations of it before you upload the rest.
+**An app should make labels at random,** such as UUIDs. The example numbers them only to be easy to read. A citation is just an id, taken on trust. So whoever guesses an id and cites it before it's written is taken to have seen it, and if two desks on one account both write `museum:2`, whatever cites either is taken to have seen the one that was uploaded first. After a 409 `id_used`, give that message a new id, and change the citations of it before you upload the rest.
 
 | A message's field | Meaning |
 |-|-|
@@ -76,7 +78,7 @@ All but `/join`, `/login` and `/healthz` need `Authorization: Bearer TOKEN`. An 
 
 **An account may add 32 MB at once,** and gets that back in the course of a day. A new trip or person counts as 1 KB, and a message as 1 KB more than its contents, so that's about 25,000 short messages or 1,400 of the largest. Past it, those three routes reply 429 with `Retry-After`. Repeats and refusals use none of it, and a restart gives it all back.
 
-A trip has at most 100 people and 2,000 messages (409 `trip_full`), of which one person may write 1,000 (409 `share_used`). A member organizes at most 10,000 trips. Each read works the plan out afresh. On a full trip of the largest messages, that took 0.3 s, or 2 s if every message crossed every other and agreed.
+A trip has at most 100 people and 2,000 messages (409 `trip_full`), of which one person may write 1,000 (409 `share_used`). Past either limit on messages, even one that would settle a clash is refused, so the order of uploads decides which are accepted. A full trip's people have to start a new one. A member organizes at most 10,000 trips. Each read works the plan out afresh. On a full trip of the largest messages, that took 0.3 s, or 2 s if every message crossed every other and agreed.
 
 ## What's proved, and what's tested
 **Proved of the plan,** for any messages. src/plan_rules.stet says what a plan has to show.
