@@ -52,11 +52,13 @@ All but `/join`, `/login` and `/healthz` need `Authorization: Bearer TOKEN`. An 
 | `POST /logout` | Ends the token |
 | `POST /trips` | Starts a trip with this `title`. You're its organizer |
 | `GET /trips`, `GET /trips/:trip` | Your trips, in pages (`?limit=`, and `?from=` the last page's `next`), or one of them |
-| `PUT`, `DELETE /trips/:trip/people/:name` | The organizer adds or removes someone |
+| `PUT`, `DELETE /trips/:trip/people/:name` | The organizer adds or removes someone, with no invitation. Anyone else on the trip may `DELETE` their own name, to leave, and otherwise gets 403 `not_organizer` |
 | `PUT /trips/:trip/messages/:id` | Uploads a message: 201, or 200 for a repeat, or 409 if the id has another message. The reply's `missing` lists those it cites that haven't been uploaded |
 | `GET /trips/:trip/messages` | The whole thread, each message after those its writer had seen, with `waiting` and `latest` |
 | `GET /trips/:trip/messages/:id/crossed` | The messages that crossed this one, and the details that each disagrees on, even if they've been settled since |
 | `GET /trips/:trip/plan` | The plan, as above |
+
+**Leaving** is just like being removed. The trip goes from your list and is a 404 to you, but your messages still count. If the organizer adds you again, you see all of its past. The organizer can't leave (409 `is_organizer`).
 
 **A message's id** is your name, a colon and a label of your choice, so you can make one offline. Names, labels and details' names are 1 to 40 of `a-z`, `0-9`, `_` and `-`.
 
@@ -76,7 +78,7 @@ All but `/join`, `/login` and `/healthz` need `Authorization: Bearer TOKEN`. An 
 
 **An approval's status** is `holds`, `changed` or `not_agreed`. It's `changed` once the detail is given another value by a message that the approver hadn't seen. It's `not_agreed` if nothing has changed, but the plan doesn't give that value, as during a clash.
 
-**An account may add 32 MB at once,** and gets that back in the course of a day. A new trip or person counts as 1 KB, and a message as 1 KB more than its contents, so that's about 25,000 short messages or 1,400 of the largest. Past it, those three routes reply 429 with `Retry-After`. Repeats and refusals use none of it, and a restart gives it all back.
+**An account may add 32 MB at once,** and gets that back in the course of a day. A new trip or person counts as 1 KB, and a message as 1 KB more than its contents, so that's about 25,000 short messages or 1,400 of the largest. Past it, those three routes reply 429 with `Retry-After`. Repeats and refusals use none of it, and a restart gives it all back. Leaving and removing someone are free, and work when it's spent.
 
 A trip has at most 100 people and 2,000 messages (409 `trip_full`), of which one person may write 1,000 (409 `share_used`). Past either limit on messages, even one that would settle a clash is refused, so the order of uploads decides which are accepted. A full trip's people have to start a new one. A member organizes at most 10,000 trips. Each read works the plan out afresh. On a full trip of the largest messages, that took 0.3 s, or 2 s if every message crossed every other and agreed.
 
@@ -98,13 +100,13 @@ A trip has at most 100 people and 2,000 messages (409 `trip_full`), of which one
 - A receipt's `missing` is just the cited messages that haven't been uploaded.
 - No route changes or removes a message, or adds one unless its writer is on the trip and its id has their name there.
 - No route lets one person write over half of a trip's 2,000 messages. Which messages it counts as theirs is only tested.
-- No route removes a trip, replaces its organizer or takes them off it, or changes it for anyone but its organizer.
+- No route removes a trip, replaces its organizer or takes them off it, or changes it for anyone but its organizer, except to take the caller off it and change nothing more of it.
 - Everyone on a trip can get its plan. Anyone else is refused it just as if there were no such trip, and a trip's contents are read only for a member who is on it, or by the rules on stored data.
 - A trip's messages make no difference to the plan, thread, crossings or upload reply that anyone who isn't on it gets, for any trip, refusals included. That says nothing of how long a reply takes.
 
 **Where the proofs stop.** They take each message's `saw` at its word, trust the library's store and sign-in, and don't cover running out of memory or time. Apart from the plan's own work, they say nothing of a call that panics. Those about replies are of the functions that the handlers in src/thread.stet call, so they leave out reading the request, passing on the caller and writing the JSON.
 
-**Checked on every write:** a member organizes at most 10,000 trips. The compiler also refuses a `database.write` that skips the allowance, except in the account routes and in removing a person. What a write is charged is only tested.
+**Checked on every write:** a member organizes at most 10,000 trips. The compiler also refuses a `database.write` that skips the allowance, except in the account routes and in leaving or removing a person. What a write is charged is only tested.
 
 **Only tested:**
 - That the handlers pass on the right caller and inputs and send the answer, on drawn messages with shuffled and repeated uploads and a restart.

@@ -3,7 +3,7 @@
 import error
 import server/private_rows { Reader }
 import ./message { Message }
-import ./names { MessageId, writer_of }
+import ./names { MessageId, Name, writer_of }
 import ./state { State, Trip }
 
 // Someone who is on a trip. The reader is private, so that handlers can't read a row themselves.
@@ -33,12 +33,29 @@ pub fn viewer_for(state: State, member_id: Str, trip_id: Str) -> Viewer {
 pub fn Viewer.trip_to_organize(self) -> Trip {
   if @trip.organizer != @member_id {
     fail error.forbidden(
-      "Only the trip's organizer can change who is on it.",
+      "Only the trip's organizer can add people, or remove someone else.",
       code: "not_organizer",
     )
   }
 
   @trip
+}
+
+// Returns the id of the person with this name, if the viewer may take them off the trip. The
+// organizer may remove anyone else, and anyone else may remove just themself.
+pub fn Viewer.member_to_remove(self, name: Name) -> Text {
+  member_id = if @trip.people.get(@member_id) == name {
+    @member_id
+  } else {
+    people = @trip_to_organize().people
+    error.found(people.keys().first_where(id => people.get(id) == name))
+  }
+
+  if member_id == @trip.organizer {
+    fail error.conflict("The organizer stays on the trip.", code: "is_organizer")
+  }
+
+  member_id
 }
 
 pub fn Viewer.permit_writing(self, id: MessageId) {

@@ -62,7 +62,7 @@ test "a name has one spelling" with scenarios {
   })
 }
 
-test "only the organizer adds and removes people" with scenarios {
+test "only the organizer adds people and removes others" with scenarios {
   with_server(() => {
     (ann, bo, cy) = (sign_up("ann"), sign_up("bo"), sign_up("cy"))
     trip = start_trip(ann, [bo])
@@ -365,8 +365,9 @@ test "an upload is saved once if its connection is reset while the disk is slow"
 // Creates the people of one trip, for the next three tests, which find each route by themselves.
 fn set_up_customer(name: Str) -> Customer {
   (organizer, courier, spare) = (sign_up(name), sign_up("{name}-courier"), sign_up("{name}-spare"))
-  trip = start_trip(organizer, [courier, spare])
-  for writer in [organizer, courier, spare] {
+  leaver = sign_up("{name}-leaver")
+  trip = start_trip(organizer, [courier, spare, leaver])
+  for writer in [organizer, courier, spare, leaver] {
     body =
       `{"saw":[],"text":"From NAME","set":{"truck":"NAME's truck"}}`.replace("NAME", writer.name)
     expect send(writer, trip, "1", body).status() == 201
@@ -388,6 +389,7 @@ fn set_up_customer(name: Str) -> Customer {
     refused: [(courier, "PUT DELETE /trips/:trip/people/:name")],
     leavers: [
       (spare, organizer.new_request("DELETE", "{trip}/people/{spare.name}", "")),
+      (leaver, leaver.new_request("DELETE", "{trip}/people/{leaver.name}", "")),
       (second_session, second_session.new_request("POST", "/logout", "")),
     ],
   }
@@ -477,6 +479,11 @@ test "someone who floods a trip can't stop the others from settling a clash" wit
       reply = send(bo, trip, "{n}", `{"saw":[]}`)
       expect if n <= 1_000 { reply.status() == 201 } else { reply.text_at("error") == "share_used" }
     }
+
+    // Leaving and being added again gives him no new share.
+    expect bo.delete("{trip}/people/bo").status() == 204
+    expect ann.put("{trip}/people/bo", "").status() == 204
+    expect send(bo, trip, "again", `{"saw":[]}`).text_at("error") == "share_used"
 
     // A retry still works, and so does another trip.
     expect send(bo, trip, "2", `{"saw":[]}`).status() == 200
@@ -574,7 +581,8 @@ test "no reply to an upload is stored, even under an idempotency key" with scena
   })
 }
 
-test "a stranger who adds and removes me doesn't spoil my retry of a new trip" with scenarios {
+test "being removed from a stranger's trip, or leaving it, doesn't spoil my retry of a new trip"
+    with scenarios {
   with_server(() => {
     (museum, stranger) = (sign_up("museum"), sign_up("stranger"))
     _ = start_trip(museum)
@@ -582,10 +590,12 @@ test "a stranger who adds and removes me doesn't spoil my retry of a new trip" w
     first = keyed.post("/trips", `{"title":"A second loan"}`)
     expect first.status() == 201
 
-    expect stranger.delete("{start_trip(stranger, [museum])}/people/museum").status() == 204
-    repeat = keyed.post("/trips", `{"title":"A second loan"}`)
-    expect repeat.status() == 201 and repeat.body == first.body
-    expect museum.get("/trips").int_at("trips.size") == 2
+    for remover in [stranger, museum] {
+      expect remover.delete("{start_trip(stranger, [museum])}/people/museum").status() == 204
+      repeat = keyed.post("/trips", `{"title":"A second loan"}`)
+      expect repeat.status() == 201 and repeat.body == first.body
+      expect museum.get("/trips").int_at("trips.size") == 2
+    }
   })
 }
 
@@ -690,5 +700,115 @@ test "an account pays once for each trip and person that it adds, and for no oth
     }
 
     for at, client in clients { expect added[at] + spend_allowance(client) == 64 }
+  })
+}
+
+// A trip that the museum organizes, and that the courier and the office are on.
+data Loan {
+  trip: Text,
+  museum: TestClient,
+  courier: TestClient,
+  office: TestClient,
+  stranger: TestClient,
+}
+
+fn set_up_loan() -> Loan {
+  (museum, courier, office) = (sign_up("museum"), sign_up("courier"), sign_up("office"))
+  trip = start_trip(museum, [courier, office])
+  Loan { trip, museum, courier, office, stranger: sign_up("stranger") }
+}
+
+const no_trips = `{"trips":[],"next":null}`
+
+test "leaving shuts me out, and changes nothing else that the others see" with scenarios {
+  with_server(() => {
+    Loan { trip, museum, courier, office, .. } = set_up_loan()
+    truck_a = `{"saw":[],"set":{"truck":"A"}}`
+    expect send(courier, trip, "1", truck_a).status() == 201
+    expect send(office, trip, "1", `{"saw":[],"set":{"truck":"B"}}`).status() == 201
+    (plan, thread) = (museum.get("{trip}/plan"), museum.get("{trip}/messages"))
+    expect plan.int_at("clashes.truck.size") == 2
+
+    expect courier.delete("{trip}/people/courier").status() == 204
+    for restarts in [false, true] {
+      if restarts {
+        kill()
+        start([])
+      }
+
+      expect museum.get("{trip}/plan").body == plan.body
+      expect museum.get("{trip}/messages").body == thread.body
+      expect museum.get(trip).json_at("people") == `["museum","office"]`
+      expect courier.get("/trips").body == no_trips
+      for path in ["", "/plan", "/messages", "/messages/courier:1/crossed"] {
+        expect courier.get("{trip}{path}").status() == 404
+      }
+
+      expect send(courier, trip, "1", truck_a).status() == 404
+      expect courier.put("{trip}/people/courier", "").status() == 404
+      expect courier.delete("{trip}/people/courier").status() == 404
+    }
+  })
+}
+
+test "my waiting message counts after I leave, and I see it all if I'm added again" with scenarios {
+  with_server(() => {
+    Loan { trip, museum, courier, office, .. } = set_up_loan()
+    truck_c = `{"saw":["office:1"],"set":{"truck":"C"}}`
+    expect send(courier, trip, "1", truck_c).status() == 201
+    expect courier.delete("{trip}/people/courier").status() == 204
+    expect send(office, trip, "1", `{"saw":[],"set":{"truck":"B"}}`).status() == 201
+    plan = museum.get("{trip}/plan")
+    expect plan.json_at("agreed") == `{"truck":{"value":"C","set_by":["courier:1"]}}`
+    expect plan.json_at("waiting") == "[]"
+
+    expect museum.put("{trip}/people/courier", "").status() == 204
+    expect courier.get("{trip}/plan").body == plan.body
+    expect send(courier, trip, "1", truck_c).status() == 200
+  })
+}
+
+test "the organizer can't leave, and the others can do no more than leave" with scenarios {
+  with_server(() => {
+    Loan { trip, museum, courier, stranger, .. } = set_up_loan()
+    removals =
+      ["office", "museum", "stranger", "nobody"].map(name => courier.delete("{trip}/people/{name}"))
+    for reply in removals + [courier.put("{trip}/people/courier", "")] {
+      expect reply.status() == 403 and reply.text_at("error") == "not_organizer"
+    }
+
+    refusal = museum.delete("{trip}/people/museum")
+    expect refusal.status() == 409 and refusal.text_at("error") == "is_organizer"
+    expect museum.delete("{trip}/people/stranger").status() == 404
+    expect museum.delete("{trip}/people/nobody").status() == 404
+    expect stranger.delete("{trip}/people/stranger").status() == 404
+    expect museum.get(trip).json_at("people") == `["courier","museum","office"]`
+  })
+}
+
+test "leaving is free, and works when my allowance is spent" with scenarios {
+  with_small_allowance(() => {
+    Loan { trip, courier, stranger, .. } = set_up_loan()
+    expect courier.delete("{start_trip(stranger, [courier])}/people/courier").status() == 204
+    expect spend_allowance(courier) == 64
+    expect courier.delete("{trip}/people/courier").status() == 204
+  })
+}
+
+test "people who leave at once, as others are added and removed, each go once" with scenarios {
+  with_server(() => {
+    Loan { trip, museum, courier, office, .. } = set_up_loan()
+    statuses = simulate(only: [], () => tasks.map_index(5, i => match i {
+      0 => courier.delete("{trip}/people/courier").status()
+      1 => museum.delete("{trip}/people/courier").status()
+      2 => office.delete("{trip}/people/office").status()
+      3 => museum.put("{trip}/people/stranger", "").status()
+      else => send(courier, trip, "1", `{"saw":[]}`).status()
+    }))
+
+    expect statuses[..2].sorted() == [204, 404] and statuses[2..4] == [204, 204]
+    expect museum.get(trip).json_at("people") == `["museum","stranger"]`
+    expect statuses[4]
+      == if museum.get("{trip}/messages").contains("courier:1") { 201 } else { 404 }
   })
 }

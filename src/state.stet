@@ -22,6 +22,13 @@ pub data Trip {
 
 fn Trip.has_organizer(self) -> Bool { @people.has(@organizer) }
 
+// Whether all that has changed is that this member is no longer on it.
+fn Trip.is_left_by(self, member_id: Str, was: Trip) -> Bool {
+  var expected = copy was
+  _ = expected.people.swap_remove(member_id)
+  was.people.has(member_id) and self == expected
+}
+
 pub data TripIndexes { organizer: store.Index<Text>, person: store.Index<Text> }
 
 pub TripIndexes is store.Indexes<Text, Private<Trip>> {
@@ -73,11 +80,15 @@ pub State is saved_state.Stored {
     State { trips, messages } = after  // A new table won't compile until it's listed here.
 
     only_organizer = trips.all_changes(before.trips, (id, old_row, new_row) => {
+      reader = private_rows.read_as(id)
       stored = (old_row else new_row) else return true
-      stored.read(private_rows.read_as(id))?.organizer == tx.user_id
+      was = stored.read(reader) else return false
+      if was.organizer == tx.user_id { return true }
+      (new_row else return false).read(reader) is some(trip) and trip.is_left_by(tx.user_id, was)
     })
 
-    kept_by_organizer = tx.keeps_rule("only its organizer changes a trip", only_organizer)
+    kept_by_organizer =
+      tx.keeps_rule("only its organizer changes a trip, but others may leave", only_organizer)
     proved require kept_by_organizer
 
     organizer_stays = trips.all_changes(before.trips, (id, old_row, new_row) => {

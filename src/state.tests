@@ -2,10 +2,10 @@
 // would notice if a rule were weakened or removed.
 
 // Returns whether the rules let `user_id` make this edit, starting from a State with the trip
-// "vienna", which Ann organizes, Bo is on and has the message ann:1.
+// "vienna", which Ann organizes, Bo and Di are on and has the message ann:1.
 fn is_allowed(user_id: Str, make_edit: fn(edit State)) -> Bool {
   var before = State {}
-  put_trip(edit before, "vienna", "ann", ["ann", "bo"])
+  put_trip(edit before, "vienna", "ann", ["ann", "bo", "di"])
   put_message(edit before, "ann:1", "Packed.")
   var after = copy before, tx = saved_state.fake_tx(user_id, Moment.epoch())
   make_edit(edit after)
@@ -26,9 +26,27 @@ fn put_message(edit state: State, id: Str, text: Str) {
 test "only its organizer changes a trip" {
   expect is_allowed("ann", state => put_trip(edit state, "vienna", "ann", ["ann"]))
   expect not is_allowed("bo", state => put_trip(edit state, "vienna", "bo", ["bo"]))
-  expect not is_allowed("bo", state => put_trip(edit state, "vienna", "ann", ["ann", "bo", "cy"]))
+  expect not is_allowed("bo", state => put_trip(edit state, "vienna", "ann", [
+    "ann", "bo", "di", "cy",
+  ]))
   expect is_allowed("bo", state => put_trip(edit state, "oslo", "bo", ["bo"]))
   expect not is_allowed("bo", state => put_trip(edit state, "oslo", "ann", ["ann"]))
+}
+
+test "anyone else may take themself off a trip, and change nothing more" {
+  expect is_allowed("bo", state => put_trip(edit state, "vienna", "ann", ["ann", "di"]))
+  for people in ["ann", "ann bo", "ann cy", "ann cy di"] {
+    names = people.words().list()
+    expect not is_allowed("bo", state => put_trip(edit state, "vienna", "ann", names))
+  }
+
+  expect not is_allowed("cy", state => put_trip(edit state, "vienna", "ann", ["ann", "di"]))
+  expect not is_allowed("bo", state => put_trip(edit state, "vienna", "di", ["ann", "di"]))
+  for (title, name) in [("Renamed", "di"), ("A loan", "renamed")] {
+    people = Map.of_pairs([(Text("ann"), Name("ann")), (Text("di"), Name(name))])
+    trip = Trip { title: Title(title), organizer: "ann", people }
+    expect not is_allowed("bo", state => state.trips.put("vienna", Private("vienna", trip)))
+  }
 }
 
 test "a trip is never removed, and keeps its organizer" {

@@ -8,7 +8,7 @@ import ./access
 import ./accounts
 import ./allowance { row_cost }
 import ./names { Name }
-import ./state { database, max_people, Title, Trip }
+import ./state { database, max_people, State, Title, Trip }
 
 pub fn add_routes(edit router: http.Router<Text>) {
   router.write("POST /trips", create)
@@ -74,15 +74,15 @@ fn add_person(caller: SignedIn<Text>, request: Request, trip: Str, name: Name) -
 
 pub fn remove_person(caller: SignedIn<Text>, request: Request, trip: Str, name: Name) -> Response {
   database.write(request, caller, (state, tx) => {
-    var changed = access.viewer_for(state, tx.user_id, trip).trip_to_organize()
-    member = error.found(tx.members.by_name(name))
-    if not changed.people.has(member.id) { fail error.not_found() }
-    if member.id == changed.organizer {
-      fail error.conflict("The organizer stays on the trip.", code: "is_organizer")
-    }
-
-    _ = changed.people.swap_remove(member.id)
-    state.trips.put(trip, Private(trip, changed))
+    take_off(edit state, tx.user_id, trip, name)
     http.empty(204)
   })
+}
+
+// The member takes the person with this name off the trip. With their own name, that's leaving.
+pub fn take_off(edit state: State, member_id: Str, trip: Str, name: Name) {
+  viewer = access.viewer_for(state, member_id, trip)
+  var changed = viewer.trip
+  _ = changed.people.swap_remove(viewer.member_to_remove(name))
+  state.trips.put(trip, Private(trip, changed))
 }
