@@ -52,6 +52,7 @@ All but `/join`, `/login` and `/healthz` need `Authorization: Bearer TOKEN`. An 
 | `POST /logout` | Ends the token |
 | `POST /trips` | Starts a trip with this `title`. You're its organizer |
 | `GET /trips`, `GET /trips/:trip` | Your trips, in pages (`?limit=`, and `?from=` the last page's `next`), or one of them |
+| `GET /trips?organizer=NAME` | Just those of your trips that NAME organizes, in the same order and in pages of their own, so send `organizer` with each `from`. An unknown name gives an empty list, and what can't be a name is a 400 |
 | `PUT`, `DELETE /trips/:trip/people/:name` | The organizer adds or removes someone, with no invitation. Anyone else on the trip may `DELETE` their own name, to leave, and otherwise gets 403 `not_organizer` |
 | `PUT /trips/:trip/messages/:id` | Uploads a message: 201, or 200 for a repeat, or 409 if the id has another message. The reply's `missing` lists those it cites that haven't been uploaded |
 | `GET /trips/:trip/messages` | The whole thread, each message after those its writer had seen, with `waiting` and `latest` |

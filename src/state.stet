@@ -29,12 +29,23 @@ fn Trip.is_left_by(self, member_id: Str, was: Trip) -> Bool {
   was.people.has(member_id) and self == expected
 }
 
-pub data TripIndexes { organizer: store.Index<Text>, person: store.Index<Text> }
+pub data TripIndexes {
+  organizer: store.Index<Text>,
+  person: store.Index<Text>,
+
+  // By a person's id and the organizer's name, so that a stranger's trips don't slow a list that's
+  // narrowed to someone else's.
+  person_and_organizer: store.Index<(Text, Text)>,
+}
 
 pub TripIndexes is store.Indexes<Text, Private<Trip>> {
   fn add_keys(edit self, _id: Text, stored: Private<Trip>) {
     @organizer.add(stored.read_for_index(@organizer).organizer)
     for member_id in stored.read_for_index(@person).people.keys() { @person.add(member_id) }
+
+    trip = stored.read_for_index(@person_and_organizer)
+    name = trip.people.get(trip.organizer) else return  // `State.rules` refuses such a trip.
+    for member_id in trip.people.keys() { @person_and_organizer.add((member_id, name)) }
   }
 }
 

@@ -1,6 +1,7 @@
 // The routes for trips and the people on them.
 import error
 import json { Json }
+import system
 import server/http { Created, Reply, Request, Response, SignedIn }
 import server/private_rows { Private }
 import server/verbs { Verbs }
@@ -42,15 +43,21 @@ fn show(caller: SignedIn<Text>, request: Request, trip: Str) -> TripView {
 }
 
 type PageSize = Int where 1 <= it <= 200
-data Wanted is http.Query { from: Text = "", limit: PageSize = 50 }
+data Wanted { from: Text = "", limit: PageSize = 50, organizer: Name? = none }
+Wanted is http.Query { null_is_none = false }  // An empty name is a 400, and not the whole list.
 
 data TripPage { trips: List<TripView>, next: Text? }
 TripPage is Json { writes_null = true }
 
 fn list(caller: SignedIn<Text>, request: Request, wanted: Wanted) -> TripPage {
   database.read(request, state => {
-    rows = state.trips.all_with_key(it => it.person, caller.id)
-    page = rows.page(wanted.from, wanted.limit, (id, _) => {
+    rows = match wanted.organizer {
+      some(name) => state.trips.all_with_key(it => it.person_and_organizer, (caller.id, name))
+      none => state.trips.all_with_key(it => it.person, caller.id)
+    }
+
+    // Only the last page may be short. A full one of the largest trips is about 1 MB.
+    page = rows.page(wanted.from, wanted.limit, max_bytes: system.no_limit, (id, _) => {
       trip_view(id, access.viewer_for(state, caller.id, id).trip)
     })
 

@@ -1,5 +1,5 @@
 // Fills trips to their limits on the built server, in the shapes that cost the most, and reads each
-// one back by every route.
+// one back by every route. Then does the same for a page of the list of trips.
 import exec
 import json { Json }
 import settings
@@ -115,6 +115,29 @@ fn fill_and_read(url: Url, shape: Shape) {
   expect_count("crossed", crossings.at("crossed").items().count(), crossed)
 }
 
+// A page is full even if each of its trips has the longest title and 100 of the longest names.
+fn fill_and_list(url: Url) {
+  Console.print("a page of trips")
+  names = List.filled_by(100, n => n.zero_pad(40))
+  people = names.map(name => join(url, name))
+  (organizer, courier) = (people[0], people[1])
+  new_trip = json.object().put("title", "🖼".repeat(200)).finish()
+  _ = tasks.map_index(26, _ => {
+    for _ in 0..8 {
+      trip = organizer.post_json<Trip>("/trips", new_trip).id
+      for name in names[1..] {
+        _ = organizer.request("/trips/{trip}/people/{name}", web.Request { method: "PUT" })
+      }
+    }
+  })
+
+  narrowed = read(courier, "/trips?limit=200&organizer={names[0]}")
+  expect_count("a narrowed page", narrowed.at("trips").items().count(), 200)
+  rest = read(courier, "/trips?limit=200&organizer={names[0]}&from={narrowed.at("next").text()}")
+  expect_count("the last page", rest.at("trips").items().count(), 8)
+  expect_count("a page", read(courier, "/trips?limit=200").at("trips").items().count(), 200)
+}
+
 fn main() {
   program = settings.program("PROGRAM") else panic("PROGRAM isn't set")
   options = exec.Start { output: :pipe, overrides: exec.any_environment() }
@@ -123,5 +146,6 @@ fn main() {
 
   url = settings.url("URL") else panic("URL isn't set")
   for shape in Shape.all { fill_and_read(url, shape) }
+  fill_and_list(url)
   _ = exec.stop(server, :term, 10s)
 }
