@@ -102,10 +102,12 @@ A trip has at most 100 people and 2,000 messages (409 `trip_full`), of which one
 - No route changes or removes a message, or adds one unless its writer is on the trip and its id has their name there.
 - No route lets one person write over half of a trip's 2,000 messages. Which messages it counts as theirs is only tested.
 - No route removes a trip, replaces its organizer or takes them off it, or changes it for anyone but its organizer, except to take the caller off it and change nothing more of it.
+- Anyone on a trip but its organizer can leave it, and is then off it, while everyone else stays. Leaving changes no message and no other trip, nor the plan, thread or crossings that anyone else gets.
+- Each trip in your list is one that you're on, and in a narrowed list it has the organizer that you asked for. That none is left out is only tested.
 - Everyone on a trip can get its plan. Anyone else is refused it just as if there were no such trip, and a trip's contents are read only for a member who is on it, or by the rules on stored data.
 - A trip's messages make no difference to the plan, thread, crossings or upload reply that anyone who isn't on it gets, for any trip, refusals included. That says nothing of how long a reply takes.
 
-**Where the proofs stop.** They take each message's `saw` at its word, trust the library's store and sign-in, and don't cover running out of memory or time. Apart from the plan's own work, they say nothing of a call that panics. Those about replies are of the functions that the handlers in src/thread.stet call, so they leave out reading the request, passing on the caller and writing the JSON.
+**Where the proofs stop.** They take each message's `saw` at its word, trust the library's store and sign-in, and don't cover running out of memory or time. Apart from the plan's own work, they say nothing of a call that panics. Those about replies are of the functions that the handlers in src/thread.stet and src/trips.stet call, so they leave out reading the request, passing on the caller and writing the JSON.
 
 **Checked on every write:** a member organizes at most 10,000 trips. The compiler also refuses a `database.write` that skips the allowance, except in the account routes and in leaving or removing a person. What a write is charged is only tested.
 
@@ -114,6 +116,8 @@ A trip has at most 100 people and 2,000 messages (409 `trip_full`), of which one
 - That the thread shows the time that was sent, that an upload replies with its receipt, and that no id comes twice in `set_by`, `latest` or the crossings.
 - That no byte of the plan changes with the clocks, or with the order of the citations and details inside a message.
 - That a person's name on a trip is their account's, that the other routes tell an outsider nothing, and the other limits.
+- A list's order and pages, and that its `next` tells nothing of a trip that you aren't on.
+- That a write that's repeated under its `Idempotency-Key` is free and gets its first reply, whoever has been added, been removed or left since.
 - That an accepted message survives crashes, power losses and disk faults, and is saved once when uploads race or repeat.
 
-The tests also compare the plan with a slow model, on drawn messages and on every way that four can cite each other and set one detail.
+The tests also compare the plan with a slow model, on drawn messages and on every way that four can cite each other and set one detail. They compare the lists, and who may add or remove whom, with another, on drawn steps.

@@ -1,5 +1,6 @@
 // Proves that a trip's messages change no reply to anyone who isn't on it, whichever trip they ask
-// about. Nothing calls this code. Add a function for each new route that reads messages.
+// about, and that leaving changes nothing that the others read of the messages. Nothing calls this
+// code. Add a function for each new route that reads messages.
 import error
 import server/http
 import server/private_rows { Private }
@@ -10,6 +11,7 @@ import ./names { MessageId }
 import ./plan { Plan, upload_order_is_ignored }
 import ./state { same_writer, State }
 import ./thread
+import ./trips
 
 // A message that's added to a trip, or put in place of another.
 pub data Secret { trip: Text, id: MessageId, message: Message }
@@ -57,6 +59,39 @@ pub fn reads_keep_secret(
   before = replies(state, member_id, trip, id)
   after = replies(changed, member_id, trip, id)
   proof_only(not is_outsider or identical(before, after))
+}
+
+pub fn reads_ignore_leaving(
+  state: State,
+  leaver_id: Str,
+  left_trip: Str,
+  member_id: Str,
+  trip: Str,
+  id: MessageId,
+) -> ProofOnly<Bool> fails nothing {
+  claim result
+
+  var changed = copy state
+
+  // allow(lost-edit): only the replies are compared.
+  leave(edit changed, leaver_id, left_trip) catch _ {}
+  spec is_other = member_id != leaver_id
+  if readable(state, member_id, trip) is some(a) and readable(changed, member_id, trip) is some(b) {
+    prove every any_id: MessageId { identical(a.get(any_id), b.get(any_id)) }
+    prove a.has(id) == b.has(id)
+    proof upload_order_is_ignored(a, b)
+    proof arrival_order_is_ignored(a, b)
+    proof waiting_ignores_order(a, b)
+  }
+
+  before = replies(state, member_id, trip, id)
+  after = replies(changed, member_id, trip, id)
+  proof_only(not is_other or identical(before, after))
+}
+
+fn leave(edit state: State, member_id: Str, trip: Str) {
+  own_name = error.found(access.viewer_for(state, member_id, trip).trip.people.get(member_id))
+  trips.take_off(edit state, member_id, trip, own_name)
 }
 
 fn replies(

@@ -40,6 +40,13 @@ pub data TripIndexes {
 
 pub TripIndexes is store.Indexes<Text, Private<Trip>> {
   fn add_keys(edit self, _id: Text, stored: Private<Trip>) {
+    claim every key: (Text, Text) {
+      if @person_and_organizer.has(key) and not (old @person_and_organizer).has(key) {
+        saved = stored.read_for_index(@person_and_organizer)
+        saved.people.get(saved.organizer) is some(organizer) and organizer == key.1
+      }
+    }
+
     @organizer.add(stored.read_for_index(@organizer).organizer)
     for member_id in stored.read_for_index(@person).people.keys() { @person.add(member_id) }
 
@@ -69,6 +76,11 @@ pub fn same_writer(trip_id: Str, id: Str) -> store.Range<(Text, Text)> {
 pub spec fn State.name_on(self, trip_id: Str, member_id: Str) -> Name? {
   stored = try @trips.row(trip_id)
   (try stored.read(private_rows.read_as(trip_id))).people.get(member_id)
+}
+
+pub spec fn State.organizer_of(self, trip_id: Str) -> Text? {
+  stored = try @trips.row(trip_id)
+  (try stored.read(private_rows.read_as(trip_id))).organizer
 }
 
 pub spec fn State.saved_message(self, trip_id: Str, id: Str) -> Message? {

@@ -50,19 +50,30 @@ data TripPage { trips: List<TripView>, next: Text? }
 TripPage is Json { writes_null = true }
 
 fn list(caller: SignedIn<Text>, request: Request, wanted: Wanted) -> TripPage {
-  database.read(request, state => {
-    rows = match wanted.organizer {
-      some(name) => state.trips.all_with_key(it => it.person_and_organizer, (caller.id, name))
-      none => state.trips.all_with_key(it => it.person, caller.id)
-    }
+  database.read(request, state => page_for(state, caller.id, wanted))
+}
 
-    // Only the last page may be short. A full one of the largest trips is about 1 MB.
-    page = rows.page(wanted.from, wanted.limit, max_bytes: system.no_limit, (id, _) => {
-      trip_view(id, access.viewer_for(state, caller.id, id).trip)
-    })
+fn page_for(state: State, member_id: Str, wanted: Wanted) -> TripPage {
+  // It shows no trip that they aren't on, and none by another organizer than they asked for.
+  claim if succeeds {
+    every view in result.trips { state.name_on(view.id, member_id) is not none }
+  }
 
-    TripPage { trips: page.items, next: page.next }
+  claim if succeeds and wanted.organizer is some(name) {
+    every view in result.trips { view.organizer == name }
+  }
+
+  rows = match wanted.organizer {
+    some(name) => state.trips.all_with_key(it => it.person_and_organizer, (member_id, name))
+    none => state.trips.all_with_key(it => it.person, member_id)
+  }
+
+  // Only the last page may be short. A full one of the largest trips is about 1 MB.
+  page = rows.page(wanted.from, wanted.limit, max_bytes: system.no_limit, (id, _) => {
+    (id, access.viewer_for(state, member_id, id).trip)
   })
+
+  TripPage { trips: page.items.map(((id, trip)) => trip_view(id, trip)), next: page.next }
 }
 
 fn add_person(caller: SignedIn<Text>, request: Request, trip: Str, name: Name) -> Response {
@@ -88,6 +99,18 @@ pub fn remove_person(caller: SignedIn<Text>, request: Request, trip: Str, name: 
 
 // The member takes the person with this name off the trip. With their own name, that's leaving.
 pub fn take_off(edit state: State, member_id: Str, trip: Str, name: Name) {
+  // Anyone but the organizer can leave, and is then off the trip, while everyone else stays.
+  claim if (old state).name_on(trip, member_id) == name {
+    succeeds == ((old state).organizer_of(trip) != member_id)
+      and (fails or state.name_on(trip, member_id) is none)
+      and every other: Text {
+        other == member_id or state.name_on(trip, other) == (old state).name_on(trip, other)
+      }
+  }
+
+  claim state.trips.differs_only_at((old state).trips, trip)
+  claim identical(state.messages, (old state).messages)
+
   viewer = access.viewer_for(state, member_id, trip)
   var changed = viewer.trip
   _ = changed.people.swap_remove(viewer.member_to_remove(name))
