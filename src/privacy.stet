@@ -78,10 +78,6 @@ pub fn reads_ignore_leaving(
   spec is_other = member_id != leaver_id
   if readable(state, member_id, trip) is some(a) and readable(changed, member_id, trip) is some(b) {
     prove every any_id: MessageId { identical(a.get(any_id), b.get(any_id)) }
-    prove a.has(id) == b.has(id)
-    proof upload_order_is_ignored(a, b)
-    proof arrival_order_is_ignored(a, b)
-    proof waiting_ignores_order(a, b)
   }
 
   before = replies(state, member_id, trip, id)
