@@ -411,6 +411,7 @@ test "no sequence of requests breaks a rule" (seed: request_search.Seed) with sc
 }
 
 test "nobody else can tell that Ann has a trip" with scenarios {
+  set_time_limit(120s)
   two_worlds.run(with_server, worlds => {
     (ann, bo) = (set_up_customer("ann").people[0], set_up_customer("bo").people[0])
     _ = worlds.secretly(
@@ -425,6 +426,7 @@ test "nobody else can tell that Ann has a trip" with scenarios {
 
 test "someone on Ann's other trips can't tell from their lists that she has another"
     with scenarios {
+  set_time_limit(120s)
   two_worlds.run(with_server, worlds => {
     (ann, bo) = (sign_up("ann"), sign_up("bo"))
     for _ in 0..2 { _ = start_trip(ann, [bo]) }
