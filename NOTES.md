@@ -15,10 +15,13 @@ None.
 9. Only the organizer changes a trip, except that anyone else on it may take themself off it, which changes nothing more.
 10. Leaving never changes the plan or the thread that the others see.
 11. My list, narrowed or not, tells me nothing of a trip that I'm not on.
+12. A checkpoint is clear just when its terms are agreed, and each signer has approved all of its agreed values in one message, and those approvals still hold.
+13. Only the organizer decides who has to sign for what, and nobody can sign for me.
+14. The same accepted messages give the same checkpoints, whatever the clocks and the order of uploads.
 
 ## Other rules
 - A citation is a plain id, taken on trust, so apps are to make labels at random.
-- Everyone on a trip may set, settle and approve.
+- Everyone on a trip may set, settle and approve details.
 - Values are compared exactly, so "10:00" and "10.00" clash. A detail can't be unset, but can be given a value such as "none".
 - Crossed messages that give a detail the same value agree.
 - A clash stays open when its sides come to agree by chance, as when the courier writes "truck A" and then "truck B" offline, while the museum writes "truck B". Anyone who has seen both sides can end it by setting the truck again.
@@ -28,6 +31,12 @@ None.
 - If `latest` has over 100 ids, cite them through several messages, each of which also cites the one before.
 - An approval doesn't come back when its detail does. If the truck goes from A to B and back to A, whoever approved A without knowing of B has to approve it again.
 - An approval that has changed stays in the list, beside any newer one. If several messages changed it, `changed_by` names the first in the thread.
+- A checkpoint's terms are replaced, agree, clash and are settled as a detail's values are. Two terms are the same if they have the same details and signers, in any order.
+- A checkpoint can't be removed, and has nothing to do with a detail of the same name.
+- Approvals in separate messages don't add up to a signature, and setting a value isn't approving it. A signature needn't have seen the terms, so one message can sign several checkpoints, even later ones.
+- Who is on the trip makes no difference to a checkpoint. A signer needn't have an account, and a signature outlasts leaving.
+- A checkpoint from anyone else on the trip gets 403 `not_organizer` whatever its id, even one that's used or isn't theirs. One that's malformed gets its 400 first.
+- `"checkpoint": null` is a message with no checkpoint, as `"written_at": null` is one with no time.
 - An organizer can add anyone, with no invitation, even someone who has left. They see all of the trip's past, and their earlier messages still count toward their 1,000.
 - Leaving is just like being removed. The trip goes from their list and is a 404 to them, but their messages still count, including any that are waiting, once what those cite arrives.
 - Leaving and removing use no allowance, and work when it's spent.
