@@ -58,7 +58,11 @@ pub fn Viewer.member_to_remove(self, name: Name) -> Text {
   member_id
 }
 
-pub fn Viewer.permit_writing(self, id: MessageId) {
+pub fn Viewer.permit_writing(self, id: MessageId, sent: Message) {
+  if sent.checkpoint is not none and @trip.organizer != @member_id {
+    fail error.forbidden("Only the trip's organizer can set a checkpoint.", code: "not_organizer")
+  }
+
   if not (@trip.people.get(@member_id) is some(name) and name == writer_of(id)) {
     fail error.forbidden("A message's id has to start with your own name.", code: "not_your_id")
   }

@@ -5,7 +5,7 @@ import server/http { Request, Response, SignedIn }
 import server/rate
 import server/rules
 import server/saved_state
-import ./message { Details, Message }
+import ./message { Checkpoint, Details, Message }
 import ./state { database, State }
 
 // An account may add this many bytes at once, and gets them back in the course of a day.
@@ -23,7 +23,13 @@ pub const row_cost = 1_000
 // Roughly the memory that a message takes.
 pub fn cost_of(message: Message) -> Int {
   ids = message.saw.keys().sum(id => id.size + 32)
-  row_cost + message.text.size + ids + details_cost(message.set) + details_cost(message.approve)
+  details = details_cost(message.set) + details_cost(message.approve)
+  row_cost + message.text.size + ids + details + (message.checkpoint.map(checkpoint_cost) else 0)
+}
+
+fn checkpoint_cost(checkpoint: Checkpoint) -> Int {
+  names = [checkpoint.name] + checkpoint.details.sorted + checkpoint.signers.sorted
+  names.sum(name => name.size + 32)
 }
 
 fn details_cost(details: Details) -> Int {

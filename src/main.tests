@@ -381,6 +381,13 @@ fn set_up_customer(name: Str) -> Customer {
       json.object().put("truck", "{name}'s truck").put("receiver", "{name}'s porter"),
     )
     .put("written_at", "2027-03-01T09:00:00Z")
+    .object(
+      "checkpoint",
+      json.object()
+        .put("name", "{name}-handover")
+        .put("details", ["receiver", "truck"])
+        .put("signers", [copy organizer.name, copy courier.name]),
+    )
 
   expect send(organizer, trip, "2", answer.finish()).status() == 201
   second_session = log_in(name)
@@ -934,5 +941,116 @@ test "whoever is added, is removed or leaves, each list has just the model's tri
           == own.filter(id => by_id[id].organizer == organizer)
       }
     }
+  })
+}
+
+// A message's `checkpoint` field, whose lists have these words.
+fn checkpoint_field(name: Str, details: Str, signers: Str) -> Text {
+  checkpoint = json.object()
+    .put("name", name)
+    .put("details", details.words().map(word => Text(word)))
+    .put("signers", signers.words().map(word => Text(word)))
+
+  `"checkpoint":` + checkpoint.finish()
+}
+
+// A message that cites these ids, and has these fields too.
+fn citing(saw: Str, fields: Str) -> Text {
+  "\{\"saw\":{json.encode(saw.words().map(word => Text(word)))},{fields}}"
+}
+
+const approves_both = `"approve":{"truck":"A","time":"10:00"}`
+
+// The museum's first message, which sets and approves a truck and a time, and sets a handover.
+fn first_message(details: Str = "truck time", signers: Str = "museum courier") -> Text {
+  sets_both = `"set":{"truck":"A","time":"10:00"}`
+  citing("", "{sets_both},{approves_both},{checkpoint_field("handover", details, signers)}")
+}
+
+fn set_up_handover() -> Loan {
+  loan = set_up_loan()
+  expect send(loan.museum, loan.trip, "1", first_message()).status() == 201
+  loan
+}
+
+test "only the organizer sets a checkpoint" with scenarios {
+  with_server(() => {
+    Loan { trip, museum, office, stranger, .. } = set_up_handover()
+    thread = museum.get("{trip}/messages").body
+    body = citing("museum:1", checkpoint_field("handover", "truck", "office"))
+    for id in ["office:1", "museum:1", "museum:2"] {
+      refusal = office.put("{trip}/messages/{id}", body)
+      expect refusal.status() == 403 and refusal.text_at("error") == "not_organizer"
+    }
+
+    expect send(stranger, trip, "1", body).status() == 404
+    expect museum.get("{trip}/messages").body == thread
+    expect send(office, trip, "1", `{"saw":[],"checkpoint":null}`).status() == 201
+    expect send(office, trip, "1", body).text_at("error") == "not_organizer"
+  })
+}
+
+test "a checkpoint has a name, and two lists of 1 to 10 different names" with scenarios {
+  with_server(() => {
+    Loan { trip, museum, .. } = set_up_handover()
+    ten = "a b c d e f g h i j"
+    for field in [
+      `"checkpoint":{"details":["truck"],"signers":["museum"]}`,
+      `"checkpoint":{"name":"loading","signers":["museum"]}`,
+      `"checkpoint":{"name":"loading","details":["truck"]}`,
+      `"checkpoint":{"name":"loading","details":["truck"],"signers":null}`,
+      `"checkpoint":{"name":"loading","details":["truck"],"signers":["museum"],"status":"clear"}`,
+      checkpoint_field("Loading", "truck", "museum"),
+      checkpoint_field("loading", "", "museum"),
+      checkpoint_field("loading", "truck", ""),
+      checkpoint_field("loading", "{ten} k", "museum"),
+      checkpoint_field("loading", "truck", "{ten} k"),
+      checkpoint_field("loading", "truck time truck", "museum"),
+      checkpoint_field("loading", "truck", "museum courier museum"),
+      checkpoint_field("loading", "Truck", "museum"),
+      checkpoint_field("loading", "truck", "museum:1"),
+    ] {
+      expect send(museum, trip, "2", citing("", field)).status() == 400
+    }
+
+    expect send(museum, trip, "2", citing("", checkpoint_field("loading", ten, ten))).status()
+      == 201
+  })
+}
+
+test "a checkpoint is shown sorted in the thread, and compared in a repeat" with scenarios {
+  with_server(() => {
+    Loan { trip, museum, courier, .. } = set_up_handover()
+    expect send(courier, trip, "1", citing("museum:1", approves_both)).status() == 201
+
+    kill()
+    start([])
+    thread = courier.get("{trip}/messages")
+    expect thread.json_at("messages.0.checkpoint")
+      == `{"name":"handover","details":["time","truck"],"signers":["courier","museum"]}`
+    expect not thread.json_at("messages.1").contains("checkpoint")
+
+    expect send(museum, trip, "1", first_message("time truck", "courier museum")).status() == 200
+    for other in [
+      first_message(signers: "museum office"),
+      first_message(details: "truck"),
+      first_message().replace("handover", "loading"),
+    ] {
+      refusal = send(museum, trip, "1", other)
+      expect refusal.status() == 409 and refusal.text_at("error") == "id_used"
+    }
+  })
+}
+
+test "a checkpoint is charged to the allowance" with scenarios {
+  with_small_allowance(() => {
+    ann = sign_up("ann")
+    trip = start_trip(ann)
+    names = List.filled_by(10, i => i.zero_pad(40)).join(" ")
+    body = citing("", checkpoint_field("n".repeat(40), names, names))
+    for n in 0..10 { expect send(ann, trip, "{n}", body).status() == 201 }
+
+    // Of 64,000, the trip cost 1,000, and each message 1,000 and 72 for each of its 21 names.
+    expect spend_allowance(ann) == 37
   })
 }

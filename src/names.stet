@@ -13,6 +13,25 @@ pub type Name = Text where is_word(it), "must be 1 to 40 of a-z, 0-9, _ and -"
 expect Name.of("handover_time") is not none
 expect Name.of(each("", "Truck", "a b", "a:b", "é", "a".repeat(41))) is none
 
+// A few different names. They may be sent in any order, and are kept sorted, so that the order
+// changes neither `==` nor what's shown.
+pub data NameList { sorted: List<Name> } where 1 <= sorted.size <= 10 and is_rising(sorted)
+
+fn is_rising(names: [Name]) -> Bool {
+  every i in 1..names.size { names[i - 1] < names[i] }
+}
+
+pub NameList is StandIn {
+  is_lossless = true
+  rejection = "must have 1 to 10 different names"
+  fn stand_in(self) -> List<Name> { @sorted }
+
+  fn from_stand_in(take names: List<Name>) -> NameList? {
+    names.sort()
+    if 1 <= names.size <= 10 and is_rising(names) { NameList { sorted: names } } else { none }
+  }
+}
+
 fn is_message_id(text: Str) -> Bool {
   (writer, label) = text.cut(':')
   is_word(writer) and is_word(label else return false)

@@ -148,6 +148,17 @@ pub State is saved_state.Stored {
       tx.keeps_rule("people write to their own trips, in their own name", signed_by_writer)
     proved require kept_signed
 
+    terms_by_organizer = messages.all_changes(before.messages, ((trip_id, _), _, new_row) => {
+      reader = private_rows.read_as(trip_id)
+      message = (new_row else return true).read(reader) else return false
+      if message.checkpoint is none { return true }
+      stored = before.trips.get(trip_id) else return false
+      stored.read(reader)?.organizer == tx.user_id
+    })
+
+    kept_terms = tx.keeps_rule("only a trip's organizer sets a checkpoint", terms_by_organizer)
+    proved require kept_terms
+
     room_is_shared = messages.all_changes(before.messages, ((trip_id, id), _, _) => {
       2 * messages.keys_in(same_writer(trip_id, id)).size <= max_messages
     })

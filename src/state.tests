@@ -1,5 +1,7 @@
 // These tests break each rule in `State.rules` on purpose. The routes never do, so nothing else
 // would notice if a rule were weakened or removed.
+import ./message { Checkpoint }
+import ./names { NameList }
 
 // Returns whether the rules let `user_id` make this edit, starting from a State with the trip
 // "vienna", which Ann organizes, Bo and Di are on and has the message ann:1.
@@ -76,6 +78,17 @@ test "people write to their own trips, in their own name" {
   expect is_allowed("bo", state => put_message(edit state, "bo:1", "Hello."))
   expect not is_allowed("bo", state => put_message(edit state, "ann:2", "Hello."))
   expect not is_allowed("cy", state => put_message(edit state, "cy:1", "Hello."))
+}
+
+fn put_checkpoint(edit state: State, id: Str) {
+  names = NameList { sorted: ["truck"] }
+  checkpoint = Checkpoint { name: "handover", details: names, signers: names }
+  state.messages.put(("vienna", id), Private("vienna", Message { saw: Set(), checkpoint }))
+}
+
+test "only a trip's organizer sets a checkpoint" {
+  expect is_allowed("ann", state => put_checkpoint(edit state, "ann:2"))
+  expect not is_allowed("bo", state => put_checkpoint(edit state, "bo:1"))
 }
 
 test "nobody takes over half of a trip's room" {

@@ -60,6 +60,7 @@ pub fn accept(
   claim succeeds
     == ((old state).name_on(trip, member_id) is some(name)
       and name == writer_of(id)
+      and (sent.checkpoint is none or (old state).organizer_of(trip) == member_id)
       and not sent.saw.has(id)
       and match (old state).saved_message(trip, id) {
         some(saved) => saved == sent
@@ -76,7 +77,7 @@ pub fn accept(
   claim state.messages.differs_only_at((old state).messages, (trip, id))
 
   viewer = access.viewer_for(state, member_id, trip)
-  viewer.permit_writing(id)
+  viewer.permit_writing(id, sent)
   if sent.saw.has(id) {
     fail error.bad_request("A message can't cite itself.", code: "cites_itself")
   }
