@@ -3,8 +3,9 @@ import ./history { History }
 import ./message { Value }
 import ./names { Name }
 
-// The value that one message gives a detail. `at` is the message's position in the History.
-pub data Instruction { at: Size, value: Value }
+// The value that one message gives a detail, or to anything else that's settled as a detail is.
+// `at` is the message's position in the History.
+pub data Instruction<V = Value> { at: Size, value: V }
 
 // The instructions that the history's first `count` messages give for a detail.
 pub spec fn instructions_in(history: History, detail: Name, count: Size) -> [Instruction] {
@@ -65,42 +66,45 @@ pub fn instructions_by_detail(history: History) -> Map<Name, List<Instruction>> 
 }
 
 // What has come of the instructions for one detail.
-pub data Outcome {
-  standing: List<Instruction>,  // Those that nothing has replaced.
-  disputed: List<Instruction>,  // Those that a standing one crossed and disagrees with.
+pub data Outcome<V = Value> {
+  standing: List<Instruction<V>>,  // Those that nothing has replaced.
+  disputed: List<Instruction<V>>,  // Those that a standing one crossed and disagrees with.
 }
 
 // A disputed instruction counts even if it has been replaced. Otherwise a writer who changed their
 // mind, and happened to match the other side, would end a clash that they'd never seen.
 pub fn Outcome.is_clash(self) -> Bool { not @disputed.is_empty() }
 
-pub fn Outcome.agreed_value(self) -> Value? {
+pub fn Outcome.agreed_value<V: Copy>(self) -> V? {
   if @is_clash() { none } else { (try @standing.first()).value }
 }
 
 // Two instructions crossed and disagree, and none was written after seeing both.
-pub spec fn is_open_clash(
+pub spec fn is_open_clash<V: Equal + Copy + Owned>(
   history: History,
-  instructions: [Instruction],
-  a: Instruction,
-  b: Instruction,
+  instructions: [Instruction<V>],
+  a: Instruction<V>,
+  b: Instruction<V>,
 ) -> Bool {
   a.value != b.value and history.crossed(a.at, b.at) and not any later in instructions {
     history.had_seen(later.at, a.at) and history.had_seen(later.at, b.at)
   }
 }
 
-pub spec fn has_open_clash(history: History, instructions: [Instruction]) -> Bool {
+pub spec fn has_open_clash<V: Equal + Copy + Owned>(
+  history: History,
+  instructions: [Instruction<V>],
+) -> Bool {
   any a in instructions {
     any b in instructions { is_open_clash(history, instructions, a, b) }
   }
 }
 
 // Whoever asked for another value was seen by someone who asked for this one.
-pub spec fn overrules_nobody_unheard(
+pub spec fn overrules_nobody_unheard<V: Equal + Copy + Owned>(
   history: History,
-  instructions: [Instruction],
-  value: Value,
+  instructions: [Instruction<V>],
+  value: V,
 ) -> Bool {
   every given in instructions {
     given.value == value or any later in instructions {
@@ -110,29 +114,37 @@ pub spec fn overrules_nobody_unheard(
 }
 
 // They're in the history's order, and no two are from one message.
-pub spec fn is_one_each(instructions: [Instruction]) -> Bool {
+pub spec fn is_one_each<V: Equal + Copy + Owned>(instructions: [Instruction<V>]) -> Bool {
   every j in 0..instructions.size {
     every i in 0..j { instructions[i].at < instructions[j].at }
   }
 }
 
-pub spec fn stands(history: History, instructions: [Instruction], given: Instruction) -> Bool {
+pub spec fn stands<V: Equal + Copy + Owned>(
+  history: History,
+  instructions: [Instruction<V>],
+  given: Instruction<V>,
+) -> Bool {
   instructions.has(given) and not any later in instructions { history.had_seen(later.at, given.at) }
 }
 
 // It's in an open clash with one that stands.
-pub spec fn is_disputed(history: History, instructions: [Instruction], given: Instruction) -> Bool {
+pub spec fn is_disputed<V: Equal + Copy + Owned>(
+  history: History,
+  instructions: [Instruction<V>],
+  given: Instruction<V>,
+) -> Bool {
   instructions.has(given) and any other in instructions {
     stands(history, instructions, other) and is_open_clash(history, instructions, given, other)
   }
 }
 
 // Follows an instruction through its replacements to one that stands.
-pub spec fn last_word(
+pub spec fn last_word<V: Equal + Copy + Owned>(
   history: History,
-  instructions: [Instruction],
-  given: Instruction,
-) -> Instruction {
+  instructions: [Instruction<V>],
+  given: Instruction<V>,
+) -> Instruction<V> {
   claim if instructions.has(given) { stands(history, instructions, result) }
   claim result == given or history.had_seen(result.at, given.at)
   decreases history.entries.size - given.at
@@ -141,15 +153,18 @@ pub spec fn last_word(
   last_word(history, instructions, next)
 }
 
-pub fn judge(history: History, instructions: [Instruction]) -> Outcome {
+pub fn judge<V: Equal + Copy + Owned>(
+  history: History,
+  instructions: [Instruction<V>],
+) -> Outcome<V> {
   proved require is_one_each(instructions)
 
   // An instruction is replaced just when the writer of another had seen it.
-  claim every given: Instruction {
+  claim every given: Instruction<V> {
     result.standing.has(given) == stands(history, instructions, given)
   }
 
-  claim every given: Instruction {
+  claim every given: Instruction<V> {
     result.disputed.has(given) == is_disputed(history, instructions, given)
   }
 
@@ -171,7 +186,7 @@ pub fn judge(history: History, instructions: [Instruction]) -> Outcome {
     standing.any(other => history.crossed(given.at, other.at) and given.value != other.value)
   })
 
-  prove every given: Instruction { standing.has(given) == stands(history, instructions, given) }
+  prove every given: Instruction<V> { standing.has(given) == stands(history, instructions, given) }
   prove every given in instructions {
     every other in standing {
       is_open_clash(history, instructions, given, other)
