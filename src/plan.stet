@@ -3,6 +3,7 @@ part plan_rules
 
 import json { Json }
 import ./approvals { Approval, verdict }
+import ./checkpoints { CheckpointView, list_checkpoints }
 import ./clashes {
   has_open_clash, Instruction, instructions_by_detail, instructions_for, is_disputed, is_one_each,
   is_open_clash, last_word, judge, Outcome, overrules_nobody_unheard, stands,
@@ -31,6 +32,7 @@ pub data Plan is Json {
   approvals: List<ApprovalView>,
   waiting: List<Waiting>,
   latest: List<MessageId>,
+  checkpoints: Map<Name, CheckpointView>,
 }
 
 pub fn Plan.of(messages: Map<MessageId, Message>) -> Plan {
@@ -50,6 +52,7 @@ pub fn Plan.of(messages: Map<MessageId, Message>) -> Plan {
     approvals,
     waiting: history.waiting(messages),
     latest: history.latest(),
+    checkpoints: list_checkpoints(history),
   }
 
   prove plan.shows(history, messages)

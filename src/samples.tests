@@ -1,6 +1,6 @@
 // Messages for tests, and a slow model of who had seen what, which is written from the spec.
-import ./message { Message }
-import ./names { MessageId, Name }
+import ./message { Checkpoint, Message }
+import ./names { MessageId, Name, NameList }
 
 pub type Messages = Map<MessageId, Message>
 
@@ -15,6 +15,21 @@ fn details(text: Str) -> Map<Name, message.Value> {
     (name, value) = word.cut('=')
     (Name(name), message.Value(value else panic("a detail is name=value")))
   })
+}
+
+// The same message with a checkpoint, whose lists have these words.
+pub fn with_checkpoint(
+  sent: (MessageId, Message),
+  name: Str,
+  about: Str,
+  signers: Str,
+) -> (MessageId, Message) {
+  checkpoint = Checkpoint { name: Name(name), details: listed(about), signers: listed(signers) }
+  (sent.0, Message { ..sent.1, checkpoint })
+}
+
+fn listed(text: Str) -> NameList {
+  NameList { sorted: text.words().map(word => Name(word)).sorted() }
 }
 
 // A generated message. Bit n of `saw` cites the one that was written n + 1 before it. Each of the
