@@ -46,13 +46,14 @@ pub fn Plan.of(messages: Map<MessageId, Message>) -> Plan {
   by_detail = instructions_by_detail(history)
   (agreed, clashes) = sort_out(history, by_detail)
   approvals = list_approvals(history, by_detail, agreed)
+  checkpoints = list_checkpoints(history, by_detail, agreed, approvals)
   plan = Plan {
     agreed,
     clashes,
     approvals,
     waiting: history.waiting(messages),
     latest: history.latest(),
-    checkpoints: list_checkpoints(history),
+    checkpoints,
   }
 
   prove plan.shows(history, messages)
