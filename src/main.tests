@@ -6,6 +6,7 @@ import server/access_test { Customer }
 import server/request_search
 import server/scenarios { Reply, TestClient, anonymous, as_user, kill, start, wait }
 import server/two_worlds
+import ./checkpoints { CheckpointView }
 import ./history { History }
 import ./message { Message }
 import ./names { writer_of }
@@ -1052,5 +1053,209 @@ test "a checkpoint is charged to the allowance" with scenarios {
 
     // Of 64,000, the trip cost 1,000, and each message 1,000 and 72 for each of its 21 names.
     expect spend_allowance(ann) == 37
+  })
+}
+
+// Uploads a new message from the person that its id names.
+fn Loan.write(self, id: Str, saw: Str, fields: Str) {
+  writer = [@museum, @courier, @office].first_where(person => person.name == writer_of(id))
+    else panic("the writer is on the trip")
+  expect writer.put("{@trip}/messages/{id}", citing(saw, fields)).status() == 201
+}
+
+fn Loan.plan(self) -> Reply { @museum.get("{@trip}/plan") }
+
+// A checkpoint's status and its signers', as in "needs_signing; courier lapsed, unseen truck".
+fn Loan.checkpoint(self, name: Str = "handover") -> Text {
+  view = json.decode<CheckpointView>(@plan().json_at("checkpoints.{name}"))
+  var words = Text(view.status.name)
+  for person, signer in view.signers {
+    words += "; {person} {signer.status.name}"
+    if signer.signed_in is some(id) { words += " in {id}" }
+    if not signer.unseen.is_empty() { words += ", unseen {signer.unseen.join(" ")}" }
+  }
+
+  words
+}
+
+const first_clearance = "clear; courier signed in courier:1; museum signed in museum:1"
+
+fn set_up_clear_handover() -> Loan {
+  loan = set_up_handover()
+  loan.write("courier:1", "museum:1", approves_both)
+  expect loan.checkpoint() == first_clearance
+  loan
+}
+
+test "a handover is clear once each signer has approved all of it in one message" with scenarios {
+  with_server(() => {
+    loan = set_up_handover()
+    expect loan.museum.get("{start_trip(loan.museum)}/plan").json_at("checkpoints") == `{}`
+    expect loan.checkpoint()
+      == "needs_signing; courier unsigned, unseen time truck; museum signed in museum:1"
+
+    loan.write("courier:1", "museum:1", `"approve":{"truck":"A"}`)
+    loan.write("courier:2", "courier:1", `"approve":{"time":"10:00"}`)
+    expect loan.checkpoint() == "needs_signing; courier unsigned; museum signed in museum:1"
+
+    loan.write("courier:3", "courier:2", approves_both)
+    expect loan.checkpoint() == "clear; courier signed in courier:3; museum signed in museum:1"
+
+    plan = loan.plan()
+    kill()
+    start([])
+    expect loan.plan().body == plan.body
+  })
+}
+
+test "a change of truck during the flight has to be signed for again" with scenarios {
+  with_server(() => {
+    loan = set_up_clear_handover()
+    loan.write("office:1", "courier:1", `"set":{"truck":"B"}`)
+    loan.write("courier:2", "courier:1", `"text":"Boarded."`)
+    expect loan.checkpoint()
+      == "needs_signing; courier lapsed, unseen truck; museum lapsed, unseen truck"
+
+    approves_new = `"approve":{"truck":"B","time":"10:00"}`
+    loan.write("museum:2", "office:1", approves_new)
+    expect loan.plan().json_at("checkpoints")
+      == [
+        `{"handover":{"status":"needs_signing","terms":[{"details":["time","truck"],`,
+        `"signers":["courier","museum"],"set_by":"museum:1","is_replaced":false}],`,
+        `"signers":{"courier":{"status":"lapsed","unseen":["truck"]},`,
+        `"museum":{"status":"signed","signed_in":"museum:2","unseen":[]}}}}`,
+      ].join("")
+
+    loan.write("courier:3", "courier:2 office:1", `"approve":{"truck":"B"}`)
+    expect loan.checkpoint() == "needs_signing; courier lapsed; museum signed in museum:2"
+
+    loan.write("courier:4", "courier:3", approves_new)
+    expect loan.checkpoint() == "clear; courier signed in courier:4; museum signed in museum:2"
+  })
+}
+
+test "a handover stays clear if a value is repeated, but not if it changes and changes back"
+    with scenarios {
+  with_server(() => {
+    loan = set_up_clear_handover()
+    loan.write("office:1", "courier:1", `"set":{"truck":"A","handover":"dock 2"}`)
+    expect loan.checkpoint() == first_clearance
+
+    loan.write("office:2", "office:1", `"set":{"truck":"B"}`)
+    loan.write("office:3", "office:2", `"set":{"truck":"A"}`)
+    expect loan.checkpoint()
+      == "needs_signing; courier lapsed, unseen truck; museum lapsed, unseen truck"
+  })
+}
+
+test "crossed changes to different details stop a handover, in every order of uploads"
+    with scenarios {
+  with_server(() => {
+    loan = set_up_handover()
+    later = `"set":{"time":"22:00"},"approve":{"truck":"A","time":"22:00"}`
+    signers = "courier lapsed, unseen truck; museum lapsed, unseen time truck"
+    loan.write("office:1", "museum:1", `"set":{"truck":"B"}`)
+    loan.write("courier:1", "museum:1", later)
+    expect loan.plan().json_at("clashes") == `{}`
+      and loan.checkpoint() == "needs_signing; {signers}"
+
+    loan.write("courier:2", "courier:1", `"set":{"truck":"C"}`)
+    expect loan.checkpoint() == "not_agreed; {signers}"
+
+    for order in 0..24 {
+      trip = start_trip(loan.museum, [loan.courier, loan.office])
+      var left: List<Int> = [0, 1, 2, 3], digits = order
+      for count in reverse 1..5 {
+        reply = match left.remove(digits % count) {
+          0 => send(loan.museum, trip, "1", first_message())
+          1 => send(loan.office, trip, "1", citing("museum:1", `"set":{"truck":"B"}`))
+          2 => send(loan.courier, trip, "1", citing("museum:1", later))
+          else => send(loan.courier, trip, "2", citing("courier:1", `"set":{"truck":"C"}`))
+        }
+
+        expect reply.status() == 201
+        digits /= count
+      }
+
+      expect loan.office.get("{trip}/plan").body == loan.plan().body
+    }
+  })
+}
+
+// Two desks at the museum change the handover's signers at once. The first adds the office.
+fn Loan.cross_terms(self, second_signers: Str) {
+  signers: List<Text> = ["museum courier office", second_signers]
+  _ = simulate(only: [], () => tasks.map_index(2, i => {
+    @write("museum:{i + 2}", "courier:1", checkpoint_field("handover", "truck time", signers[i]))
+  }))
+}
+
+// Terms that stand, as the plan shows them. The lists are given in sorted order.
+fn terms_json(details: Str, signers: Str, set_by: Str) -> Text {
+  json.object()
+    .put("details", details.words().map(word => Text(word)))
+    .put("signers", signers.words().map(word => Text(word)))
+    .put("set_by", set_by)
+    .put("is_replaced", false)
+    .finish()
+}
+
+test "terms that cross and differ clash, until someone who has seen both sets them" with scenarios {
+  with_server(() => {
+    loan = set_up_clear_handover()
+    loan.cross_terms("museum")
+    first = terms_json("time truck", "courier museum office", "museum:2")
+    second = terms_json("time truck", "museum", "museum:3")
+    clash = `{"status":"terms_clash","terms":[` + "{first},{second}" + `],"signers":{}}`
+    expect loan.plan().json_at("checkpoints.handover") == clash
+
+    loan.write("museum:4", "museum:2 museum:3", `"text":"Which is it?"`)
+    expect loan.plan().json_at("checkpoints.handover") == clash
+
+    settled = checkpoint_field("handover", "truck time receiver", "museum courier")
+    loan.write("museum:5", "museum:4", settled)
+    expect loan.checkpoint() == "not_agreed; courier unsigned; museum unsigned"
+    expect loan.plan().json_at("checkpoints.handover.terms")
+      == "[{terms_json("receiver time truck", "courier museum", "museum:5")}]"
+  })
+}
+
+test "terms that cross agree if they have the same names in another order" with scenarios {
+  with_server(() => {
+    loan = set_up_clear_handover()
+    loan.cross_terms("office museum courier")
+    both = ["museum:2", "museum:3"].map(id => terms_json("time truck", "courier museum office", id))
+    expect loan.plan().json_at("checkpoints.handover.terms") == "[{both.join(",")}]"
+    signed = "courier signed in courier:1; museum signed in museum:1"
+    expect loan.checkpoint() == "needs_signing; {signed}; office unsigned, unseen time truck"
+  })
+}
+
+test "a waiting signature counts once its past arrives, and after its writer leaves"
+    with scenarios {
+  with_server(() => {
+    loan = set_up_handover()
+    loan.write("courier:2", "courier:1", approves_both)
+    expect loan.checkpoint()
+      == "needs_signing; courier unsigned, unseen time truck; museum signed in museum:1"
+
+    loan.write("courier:1", "museum:1", `"text":"Boarded."`)
+    expect loan.checkpoint() == "clear; courier signed in courier:2; museum signed in museum:1"
+
+    plan = loan.plan()
+    expect loan.courier.delete("{loan.trip}/people/courier").status() == 204
+    expect loan.plan().body == plan.body
+  })
+}
+
+test "a second checkpoint counts earlier approvals, and may name someone with no account"
+    with scenarios {
+  with_server(() => {
+    loan = set_up_handover()
+    handover = loan.plan().json_at("checkpoints.handover")
+    loan.write("museum:2", "museum:1", checkpoint_field("loading", "truck", "museum nobody"))
+    expect loan.checkpoint("loading")
+      == "needs_signing; museum signed in museum:1; nobody unsigned, unseen truck"
+    expect loan.plan().json_at("checkpoints.handover") == handover
   })
 }
