@@ -42,7 +42,11 @@ pub data Draft {
   approves_truck: Choice?,
   approves_receiver: Choice?,
   is_lost: Rare,
+  checkpoint: DraftCheckpoint? = none,  // Only the writer `a` sends it, as a trip's organizer.
 }
+
+// The choices stand for lists, in `written`.
+pub data DraftCheckpoint { is_loading: Bool, details: Choice, signers: Choice }
 
 pub type Choice = a | b | c
 pub type Rare = Int where 0 <= it <= 15
@@ -61,8 +65,17 @@ pub fn written(drafts: [Draft]) -> Messages {
     if draft.approves_truck is some(choice) { approve += "truck={choice.name} " }
     if draft.approves_receiver is some(choice) { approve += "receiver={choice.name} " }
     ids.push("{draft.writer.name}:{at}")
-    (id, message) = wrote(ids[at], saw, set, approve)
-    if draft.is_lost != 7 { messages[id] = message }
+    var sent = wrote(ids[at], saw, set, approve)
+    if draft.writer is :a and draft.checkpoint is some(checkpoint) {
+      sent = with_checkpoint(
+        sent,
+        if checkpoint.is_loading { "loading" } else { "handover" },
+        ["truck receiver", "truck", "receiver"][Int(checkpoint.details)],
+        ["a b", "b", "c nobody"][Int(checkpoint.signers)],
+      )
+    }
+
+    if draft.is_lost != 7 { messages[sent.0] = sent.1 }
   }
 
   messages

@@ -48,7 +48,7 @@ test "terms are listed just as the same values of a detail are" (drafts: List<Dr
   for id, message in written(drafts) {
     messages[id] = match message.set.get("truck") {
       some(truck) => with_checkpoint((id, message), "handover", "time", truck).1
-      none => message
+      none => Message { ..message, checkpoint: none }
     }
   }
 
