@@ -12,7 +12,15 @@ const max_cited = 100
 data Login is Json { name: Text, password: Text }
 data Joined is Json { token: Text }
 data Trip is Json { id: Text }
-data Sent is Json { saw: List<Text>, text: Text, set: Map<Text, Text>, approve: Map<Text, Text> }
+data Checkpoint { name: Text, details: List<Text>, signers: List<Text> }
+
+data Sent is Json {
+  saw: List<Text>,
+  text: Text,
+  set: Map<Text, Text>,
+  approve: Map<Text, Text>,
+  checkpoint: Checkpoint?,
+}
 
 type Shape =
   | unanimous  // Every message crosses every other, and they all agree.
@@ -20,13 +28,23 @@ type Shape =
   | layered    // Each cites a layer of 100 that crossed, and disagrees with the rest of its own.
   // Each cites the 100 before it, and has new details and texts that JSON has to escape.
   | sprawling
+  // Nearly all cross and agree, and the last 100 cite them. Ten signers have seen every
+  // instruction, and each of their messages falls short of a signature only at its last detail.
+  | unsigned
 
-// Two people write half of a trip each, and a third finds it full.
-fn writer_of(n: Int) -> Int { n / (max_messages / 2) }
+// The organizer writes half of a trip, one or nine others write the rest, and another finds it
+// full.
+fn writer_of(shape: Shape, n: Int) -> Int {
+  half = n / (max_messages / 2)
+  if shape is not :unsigned { return half }
+  if n == max_messages { 10 } else if n % 2 == 0 { 0 } else { 1 + n / 2 % 9 }
+}
 
 fn name_of(shape: Shape, writer: Int) -> Text { "{shape.name}{writer}".pad_start(40, 'w') }
 
-fn message_id(shape: Shape, n: Int) -> Text { "{name_of(shape, writer_of(n))}:{n.zero_pad(40)}" }
+fn message_id(shape: Shape, n: Int) -> Text {
+  "{name_of(shape, writer_of(shape, n))}:{n.zero_pad(40)}"
+}
 
 fn message(shape: Shape, n: Int) -> Sent {
   layer = n - n % max_cited
@@ -34,17 +52,41 @@ fn message(shape: Shape, n: Int) -> Sent {
     :unanimous | :divided => (0, 0)
     :layered => (max(layer - max_cited, 0), layer)
     :sprawling => (max(n - max_cited, 0), n)
+    :unsigned => if n < 1_900 { (0, 0) } else { (n % 20 * 95, n % 20 * 95 + 95) }
   }
 
   filler = if shape is :sprawling { "\u{1}" } else { "x" }
-  value = filler.repeat(196) + (if shape is :unanimous { 0 } else { n }).zero_pad(4)
+  value = filler.repeat(196) + (if shape is :unanimous | :unsigned { 0 } else { n }).zero_pad(4)
   var details = Map<Text, Text>()
   for i in 0..10 {
     details[(if shape is :sprawling { n * 10 + i } else { i }).zero_pad(40)] = value
   }
 
-  saw = List.filled_by(end - first_cited, i => message_id(shape, first_cited + i))
-  Sent { saw, text: filler.repeat(4_000), set: details, approve: details }
+  var saw = List.filled_by(end - first_cited, i => message_id(shape, first_cited + i))
+  var set = copy details, approve = copy details
+  if shape is :unsigned {
+    approve[9.zero_pad(40)] = "another value"
+    if n >= 1_900 {
+      saw.push(message_id(shape, n - 1))
+      set.clear()
+    }
+  }
+
+  checkpoint = checkpoint_in(shape, n, details.keys())
+  Sent { saw, text: filler.repeat(4_000), set, approve, checkpoint }
+}
+
+// Each of the organizer's messages sets a new checkpoint. On a divided trip, it gives other terms
+// to the same one.
+fn checkpoint_in(shape: Shape, n: Int, details: [Text]) -> Checkpoint? {
+  if writer_of(shape, n) != 0 { return none }
+  signers = List.filled_by(10, i => match shape {
+    :divided if i == 9 => "z".repeat(36) + n.zero_pad(4)
+    :sprawling => name_of(shape, n * 10 + i)
+    else => name_of(shape, i)
+  })
+
+  Checkpoint { name: (if shape is :divided { 0 } else { n }).zero_pad(40), details, signers }
 }
 
 fn put(writers: [web.Client], trip: Str, shape: Shape, n: Int) -> Int {
@@ -54,7 +96,7 @@ fn put(writers: [web.Client], trip: Str, shape: Shape, n: Int) -> Int {
   }
 
   path: Url = "/trips/{trip}/messages/{message_id(shape, n)}"
-  :response(response) = writers[writer_of(n)].send(path, request) else panic("no response")
+  :response(response) = writers[writer_of(shape, n)].send(path, request) else panic("no response")
   response.status
 }
 
@@ -78,7 +120,8 @@ fn join(url: Url, name: Str) -> web.Client {
 
 fn fill_and_read(url: Url, shape: Shape) {
   Console.print(shape.name)
-  writers = List.filled_by(3, writer => join(url, name_of(shape, writer)))
+  writers =
+    List.filled_by(writer_of(shape, max_messages) + 1, writer => join(url, name_of(shape, writer)))
   api = writers[0]
   trip = api.post_json<Trip>("/trips", `{"title":"The largest"}`).id
   for writer in 1..writers.size {
@@ -101,9 +144,21 @@ fn fill_and_read(url: Url, shape: Shape) {
     :divided => (0, 10, max_messages - 1)
     :layered => (0, 10, max_cited - 1)
     :sprawling => (max_messages * 10, 0, 0)
+    :unsigned => (10, 0, 1_899)
+  }
+
+  (checkpoints, status) = match shape {
+    :divided => (1, "terms_clash")
+    :layered => (1_000, "not_agreed")
+    :unanimous | :sprawling | :unsigned => (1_000, "needs_signing")
   }
 
   plan = read(api, "/trips/{trip}/plan")
+  expect_count("checkpoints", plan.at("checkpoints").entries().count(), checkpoints)
+  shown = plan.at("checkpoints").at(0.zero_pad(40))
+  expect_count("terms", shown.at("terms").items().count(), 1_000 / checkpoints)
+  if shown.at("status").text() != status { panic("the first checkpoint isn't {status}") }
+
   expect_count("agreed", plan.at("agreed").entries().count(), agreed)
   expect_count("clashes", plan.at("clashes").entries().count(), clashes)
   expect_count("approvals", plan.at("approvals").items().count(), max_messages * 10)
