@@ -4,7 +4,7 @@ import ./clashes { Instruction, judge }
 import ./history { History }
 import ./names { Name }
 import ./plan { Agreed, ApprovalView }
-import ./signers { Signer, SignerView, Statuses, statuses_of }
+import ./signers { Roster, SignerView }
 import ./terms { show_terms, Terms, terms_by_checkpoint, TermsView }
 
 pub type Readiness = terms_clash | not_agreed | needs_signing | clear
@@ -23,32 +23,17 @@ pub fn list_checkpoints(
   approvals: [ApprovalView],
 ) -> Map<Name, CheckpointView> {
   by_name = terms_by_checkpoint(history)
-  statuses = statuses_of(approvals)
-  people = named_signers(history)
+  roster = Roster.of(history, approvals)
   Map.of(by_name.keys().sorted(), name => {
-    (name, show_checkpoint(history, by_detail, agreed, statuses, people, by_name[name]))
+    (name, show_checkpoint(history, by_detail, agreed, roster, by_name[name]))
   })
-}
-
-// Everyone whom any checkpoint has named.
-fn named_signers(history: History) -> Map<Name, Signer> {
-  var people = Map<Name, Signer>()
-  for entry in history.entries {
-    checkpoint = entry.message.checkpoint else continue
-    for name in checkpoint.signers.sorted {
-      if not people.has(name) { people[name] = Signer.of(history, name) }
-    }
-  }
-
-  people
 }
 
 fn show_checkpoint(
   history: History,
   by_detail: Map<Name, List<Instruction>>,
   agreed: Map<Name, Agreed>,
-  statuses: Statuses,
-  people: Map<Name, Signer>,
+  roster: Roster,
   instructions: [Instruction<Terms>],
 ) -> CheckpointView {
   outcome = judge(history, instructions)
@@ -57,9 +42,8 @@ fn show_checkpoint(
     else return CheckpointView { status: :terms_clash, terms: listed, signers: Map() }
 
   details = terms.details.sorted
-  signers = Map.of(terms.signers.sorted, name => {
-    (name, people[name].show(history, by_detail, statuses, details))
-  })
+  signers =
+    Map.of(terms.signers.sorted, name => { (name, roster.show(history, by_detail, name, details)) })
 
   status: Readiness = if not details.all(detail => agreed.has(detail)) {
     :not_agreed

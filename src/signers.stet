@@ -9,25 +9,46 @@ pub type Signing = signed | lapsed | unsigned
 
 pub data SignerView is Json { status: Signing, signed_in: MessageId?, unseen: List<Name> }
 
-// The plan's approvals, by message and detail.
-pub type Statuses = Map<MessageId, Map<Name, Status>>
+// What has been approved, and what each signer has written and seen. It's worked out once, however
+// many checkpoints there are.
+pub type Roster {
+  statuses: List<Map<Name, Status>>,  // For each entry, the status of each of its approvals.
+  signers: Map<Name, Signer>,         // Everyone whom any checkpoint has named.
+}
 
-pub fn statuses_of(approvals: [ApprovalView]) -> Statuses {
-  var statuses = Statuses()
+// `approvals` is the plan's.
+pub fn Roster.of(history: History, approvals: [ApprovalView]) -> Roster {
+  Roster { statuses: statuses_of(history, approvals), signers: named_signers(history) }
+}
+
+fn statuses_of(history: History, approvals: [ApprovalView]) -> List<Map<Name, Status>> {
+  var statuses = List.filled(history.entries.size, Map<Name, Status>())
   for view in approvals {
-    statuses.get_or_insert(view.given_in, Map()).put(view.detail, view.status)
+    at = history.position(view.given_in) else panic("only messages that count have approvals")
+    statuses[at][view.detail] = view.status
   }
 
   statuses
 }
 
-// One person's part in a history. It's worked out once, however many checkpoints name them.
-pub data Signer {
+fn named_signers(history: History) -> Map<Name, Signer> {
+  var signers = Map<Name, Signer>()
+  for entry in history.entries {
+    checkpoint = entry.message.checkpoint else continue
+    for name in checkpoint.signers.sorted {
+      if not signers.has(name) { signers[name] = Signer.of(history, name) }
+    }
+  }
+
+  signers
+}
+
+data Signer {
   wrote: List<Size>,  // The positions of their messages.
   knows: List<Bool>,  // For each entry, whether they wrote it or one of their messages had seen it.
 }
 
-pub fn Signer.of(history: History, name: Name) -> Signer {
+fn Signer.of(history: History, name: Name) -> Signer {
   var wrote = List<Size>()
   for at, entry in history.entries {
     if writer_of(entry.id) == name { wrote.push(at) }
@@ -40,24 +61,28 @@ pub fn Signer.of(history: History, name: Name) -> Signer {
   Signer { wrote, knows }
 }
 
-pub fn Signer.show(
+pub fn Roster.show(
   self,
   history: History,
   by_detail: Map<Name, List<Instruction>>,
-  statuses: Statuses,
+  name: Name,
   details: [Name],
 ) -> SignerView {
+  signer = @signers[name]
   var status = Signing.unsigned
-  for at in @wrote {
-    id = history.entries[at].id
-    match signing(statuses.get(id) else continue, details) {
-      :signed => return SignerView { status: :signed, signed_in: id, unseen: [] }
+  for at in signer.wrote {
+    match signing(@statuses[at], details) {
+      :signed => return SignerView {
+        status: :signed,
+        signed_in: history.entries[at].id,
+        unseen: [],
+      }
       :lapsed => status = :lapsed
       :unsigned => {}
     }
   }
 
-  unseen = details.filter(detail => @has_missed(by_detail.get(detail) else []))
+  unseen = details.filter(detail => signer.has_missed(by_detail.get(detail) else []))
   SignerView { status, signed_in: none, unseen }
 }
 
