@@ -1,11 +1,13 @@
 // Whether each checkpoint may go ahead.
+part checkpoint_rules
+
 import json { Json }
-import ./clashes { Instruction, judge }
+import ./clashes { has_open_clash, Instruction, instructions_for, is_one_each, judge, stands }
 import ./history { History }
 import ./names { Name }
 import ./plan { Agreed, ApprovalView }
-import ./signers { Roster, SignerView }
-import ./terms { show_terms, Terms, terms_by_checkpoint, TermsView }
+import ./signers { has_every_status, has_signed, is_signer_right, Roster, SignerView }
+import ./terms { are_terms_right, show_terms, Terms, terms_by_checkpoint, terms_for, TermsView }
 
 pub type Readiness = terms_clash | not_agreed | needs_signing | clear
 
@@ -22,11 +24,28 @@ pub fn list_checkpoints(
   agreed: Map<Name, Agreed>,
   approvals: [ApprovalView],
 ) -> Map<Name, CheckpointView> {
+  proved require every detail: Name {
+    (by_detail.get(detail) else []) == instructions_for(history, detail)
+  }
+
+  proved require every detail: Name { agreed.has(detail) == is_settled(history, detail) }
+  proved require has_every_status(history, approvals)
+  claim are_checkpoints_right(history, result)
+
   by_name = terms_by_checkpoint(history)
   roster = Roster.of(history, approvals)
-  Map.of(by_name.keys().sorted(), name => {
-    (name, show_checkpoint(history, by_detail, agreed, roster, by_name[name]))
-  })
+  names = by_name.keys().sorted()
+  var views = Map<Name, CheckpointView>()
+  for done, name in names {
+    invariant every other: Name { views.has(other) == names[..done].has(other) }
+    invariant every other, view in views {
+      is_checkpoint_right(history, terms_for(history, other), view)
+    }
+
+    views[name] = show_checkpoint(history, by_detail, agreed, roster, by_name[name])
+  }
+
+  views
 }
 
 fn show_checkpoint(
@@ -36,14 +55,38 @@ fn show_checkpoint(
   roster: Roster,
   instructions: [Instruction<Terms>],
 ) -> CheckpointView {
+  proved require every detail: Name {
+    (by_detail.get(detail) else []) == instructions_for(history, detail)
+  }
+
+  proved require every detail: Name { agreed.has(detail) == is_settled(history, detail) }
+  proved require roster.is_of(history) and instructions.size > 0 and is_one_each(instructions)
+  proved require every given in instructions {
+    given.at < history.entries.size
+      and every name in given.value.signers.sorted { roster.has(name) }
+  }
+
+  claim is_checkpoint_right(history, instructions, result)
+
   outcome = judge(history, instructions)
   listed = show_terms(history, instructions, outcome)
   terms = outcome.agreed_value()
     else return CheckpointView { status: :terms_clash, terms: listed, signers: Map() }
 
   details = terms.details.sorted
-  signers =
-    Map.of(terms.signers.sorted, name => { (name, roster.show(history, by_detail, name, details)) })
+  var signers = Map<Name, SignerView>()
+  for done, name in terms.signers.sorted {
+    invariant every other: Name {
+      signers.has(other) == terms.signers.sorted[..done].has(other)
+    }
+
+    invariant every other, signer in signers {
+      is_signer_right(history, other, details, signer)
+        and (signer.status is :signed) == has_signed(history, other, details)
+    }
+
+    signers[name] = roster.show(history, by_detail, name, details)
+  }
 
   status: Readiness = if not details.all(detail => agreed.has(detail)) {
     :not_agreed

@@ -3,7 +3,7 @@ part plan_rules
 
 import json { Json }
 import ./approvals { Approval, verdict }
-import ./checkpoints { CheckpointView, list_checkpoints }
+import ./checkpoints { are_checkpoints_right, CheckpointView, is_settled, list_checkpoints }
 import ./clashes {
   has_open_clash, Instruction, instructions_by_detail, instructions_for, is_disputed, is_one_each,
   is_open_clash, last_word, judge, Outcome, overrules_nobody_unheard, stands,
@@ -11,6 +11,7 @@ import ./clashes {
 import ./history { arrival_order_is_ignored, Entry, History, Waiting, waiting_ignores_order }
 import ./message { Message, Value }
 import ./names { MessageId, Name }
+import ./signers { approval_status, changes, has_every_status, is_agreed_value }
 
 pub data Agreed is Json { value: Value, set_by: List<MessageId> }
 pub data Side is Json { value: Value, set_by: MessageId, is_replaced: Bool }
@@ -46,6 +47,7 @@ pub fn Plan.of(messages: Map<MessageId, Message>) -> Plan {
   by_detail = instructions_by_detail(history)
   (agreed, clashes) = sort_out(history, by_detail)
   approvals = list_approvals(history, by_detail, agreed)
+  proof checkpoints_can_rely_on(history, agreed, clashes, approvals)
   checkpoints = list_checkpoints(history, by_detail, agreed, approvals)
   plan = Plan {
     agreed,
@@ -120,6 +122,7 @@ type DetailView = agreed(Agreed) | clash(List<Side>)
 
 fn show_detail(history: History, instructions: [Instruction]) -> DetailView {
   proved require instructions.size > 0 and is_one_each(instructions)
+  proved require every given in instructions { given.at < history.entries.size }
   claim (result is :clash(_)) == has_open_clash(history, instructions)
   claim if result is :agreed(shown) { is_agreed_right(history, instructions, shown) }
   claim if result is :clash(sides) { are_sides_right(history, instructions, sides) }

@@ -19,6 +19,7 @@ spec fn Plan.shows(self, history: History, messages: Map<MessageId, Message>) ->
     and are_approvals_right(history, @agreed, @approvals)
     and history.is_waiting(messages, @waiting)
     and history.is_latest(@latest)
+    and are_checkpoints_right(history, @checkpoints)
 }
 
 // A detail is listed just once if it has been set: as a clash if one is open, or else as agreed.
@@ -181,4 +182,71 @@ spec fn is_change(history: History, view: ApprovalView, at: Size, other: Size) -
   history.entries.get(other)?.message.set.get(view.detail) is some(value)
     and value != view.value
     and (history.had_seen(other, at) or history.crossed(other, at))
+}
+
+// The checkpoints' rules speak of the messages, and their code reads the rest of the plan.
+proof fn checkpoints_can_rely_on(
+  history: History,
+  agreed: Map<Name, Agreed>,
+  clashes: Map<Name, List<Side>>,
+  approvals: [ApprovalView],
+) {
+  require every detail: Name {
+    is_shown_right(
+      history,
+      instructions_for(history, detail),
+      agreed.get(detail),
+      clashes.get(detail),
+    )
+  }
+
+  require are_approvals_right(history, agreed, approvals)
+  claim every detail: Name { agreed.has(detail) == is_settled(history, detail) }
+  claim has_every_status(history, approvals)
+
+  prove every view in approvals {
+    history.position(view.given_in) is some(at)
+      and approval_status(history, at, view.detail) == view.status
+  } by {
+    shown_value_is_agreed(
+      history,
+      view.detail,
+      agreed.get(view.detail),
+      clashes.get(view.detail),
+      view.value,
+    )
+    shown_status_is_right(history, agreed, view)
+  }
+}
+
+proof fn shown_value_is_agreed(
+  history: History,
+  detail: Name,
+  agreed: Agreed?,
+  clash: List<Side>?,
+  value: Value,
+) {
+  spec instructions = instructions_for(history, detail)
+
+  require is_shown_right(history, instructions, agreed, clash)
+
+  claim (agreed?.value == value) == is_agreed_value(history, detail, value)
+
+  if instructions.first() is some(first) {
+    prove stands(history, instructions, last_word(history, instructions, first))
+  }
+}
+
+proof fn shown_status_is_right(history: History, agreed: Map<Name, Agreed>, view: ApprovalView) {
+  require is_approval_right(history, agreed, view)
+  require (agreed.get(view.detail)?.value == view.value)
+    == is_agreed_value(history, view.detail, view.value)
+  claim history.position(view.given_in) is some(at)
+    and approval_status(history, at, view.detail) == view.status
+
+  if history.position(view.given_in) is some(at) {
+    prove every other in 0..history.entries.size {
+      is_change(history, view, at, other) == changes(history, other, at, view.detail, view.value)
+    }
+  }
 }

@@ -1,7 +1,10 @@
 // Whether someone has signed for a checkpoint's details, and what they have yet to be told.
+part signer_rules
+
 import json { Json }
-import ./clashes { Instruction }
-import ./history { History }
+import ./clashes { has_open_clash, Instruction, instructions_for, last_word, stands }
+import ./history { Entry, History }
+import ./message { Value }
 import ./names { MessageId, Name, writer_of }
 import ./plan { ApprovalView, Status }
 
@@ -18,12 +21,29 @@ pub type Roster {
 
 // `approvals` is the plan's.
 pub fn Roster.of(history: History, approvals: [ApprovalView]) -> Roster {
+  proved require has_every_status(history, approvals)
+  claim result.is_of(history)
+
   Roster { statuses: statuses_of(history, approvals), signers: named_signers(history) }
 }
 
 fn statuses_of(history: History, approvals: [ApprovalView]) -> List<Map<Name, Status>> {
+  proved require has_every_status(history, approvals)
+  claim are_statuses_of(history, result)
+
   var statuses = List.filled(history.entries.size, Map<Name, Status>())
-  for view in approvals {
+  for done, view in approvals {
+    invariant statuses.size == history.entries.size
+    invariant every i, approved in statuses {
+      every detail: Name {
+        approved.get(detail) is none or approved.get(detail) == approval_status(history, i, detail)
+      }
+    }
+
+    invariant every earlier in approvals[..done] {
+      history.position(earlier.given_in) is some(i) and statuses[i].has(earlier.detail)
+    }
+
     at = history.position(view.given_in) else panic("only messages that count have approvals")
     statuses[at][view.detail] = view.status
   }
@@ -32,10 +52,20 @@ fn statuses_of(history: History, approvals: [ApprovalView]) -> List<Map<Name, St
 }
 
 fn named_signers(history: History) -> Map<Name, Signer> {
+  claim has_signers_of(history.entries, result)
+  claim every name, signer in result { signer.is_of(history, name) }
+
   var signers = Map<Name, Signer>()
-  for entry in history.entries {
+  for at, entry in history.entries {
+    invariant has_signers_of(history.entries[..at], signers)
+    invariant every name, signer in signers { signer.is_of(history, name) }
+
     checkpoint = entry.message.checkpoint else continue
-    for name in checkpoint.signers.sorted {
+    for done, name in checkpoint.signers.sorted {
+      invariant has_signers_of(history.entries[..at], signers)
+      invariant every earlier in checkpoint.signers.sorted[..done] { signers.has(earlier) }
+      invariant every named, signer in signers { signer.is_of(history, named) }
+
       if not signers.has(name) { signers[name] = Signer.of(history, name) }
     }
   }
@@ -49,8 +79,13 @@ data Signer {
 }
 
 fn Signer.of(history: History, name: Name) -> Signer {
+  claim result.is_of(history, name)
+
   var wrote = List<Size>()
   for at, entry in history.entries {
+    invariant every own: Size { wrote.has(own) == (own < at and is_by(history, name, own)) }
+    invariant wrote.strictly_sorted((a, b) => a < b)
+
     if writer_of(entry.id) == name { wrote.push(at) }
   }
 
@@ -68,9 +103,29 @@ pub fn Roster.show(
   name: Name,
   details: [Name],
 ) -> SignerView {
+  proved require @is_of(history) and @has(name)
+  proved require every detail: Name {
+    (by_detail.get(detail) else []) == instructions_for(history, detail)
+  }
+
+  claim is_signer_right(history, name, details, result)
+  claim (result.status is :signed) == has_signed(history, name, details)
+  claim never panics
+
   signer = @signers[name]
+  prove signer.is_of(history, name)
+  proof unfold signer.is_of(history, name)
   var status = Signing.unsigned
-  for at in signer.wrote {
+  for done, at in signer.wrote {
+    invariant every own in signer.wrote[..done] { not is_signature(history, own, details) }
+    invariant status is not :signed
+    invariant (status is :lapsed)
+      == any own in signer.wrote[..done] { is_lapsed(history, own, details) }
+
+    prove every own in signer.wrote {
+      if own < at { signer.wrote[..done].has(own) }
+    }
+
     match signing(@statuses[at], details) {
       :signed => return SignerView {
         status: :signed,
@@ -82,14 +137,35 @@ pub fn Roster.show(
     }
   }
 
+  prove every detail in details {
+    is_unseen(history, name, detail)
+      == any given in (by_detail.get(detail) else []) { not signer.knows[given.at] }
+  } by {
+    missing_one_is_missing_the_last(history, name, detail)
+  }
+
+  prove every detail in details {
+    is_unseen(history, name, detail) == signer.has_missed(by_detail.get(detail) else [])
+  }
+
   unseen = details.filter(detail => signer.has_missed(by_detail.get(detail) else []))
+  prove unseen == details.filter(detail => is_unseen(history, name, detail))
   SignerView { status, signed_in: none, unseen }
 }
 
 // What one message's approvals come to, for these details.
 fn signing(approved: Map<Name, Status>, details: [Name]) -> Signing {
+  claim (result is :signed) == every detail in details { approved.get(detail) == :holds }
+  claim (result is :lapsed)
+    == (every detail in details { approved.has(detail) }
+      and any detail in details { approved.get(detail) == :changed })
+
   var all_hold = true, has_changed = false
-  for detail in details {
+  for done, detail in details {
+    invariant every earlier in details[..done] { approved.has(earlier) }
+    invariant all_hold == every earlier in details[..done] { approved.get(earlier) == :holds }
+    invariant has_changed == any earlier in details[..done] { approved.get(earlier) == :changed }
+
     status = approved.get(detail) else return :unsigned
     all_hold = all_hold and status is :holds
     has_changed = has_changed or status is :changed
@@ -101,5 +177,8 @@ fn signing(approved: Map<Name, Status>, details: [Name]) -> Signing {
 // Whether they've missed an instruction that stands. It needn't ask which those are: whoever has
 // missed a replaced one has missed its replacement too.
 fn Signer.has_missed(self, instructions: [Instruction]) -> Bool {
+  proved require every given in instructions { given.at < @knows.size }
+  claim result == any given in instructions { not @knows[given.at] }
+
   instructions.any(given => not @knows[given.at])
 }
