@@ -54,3 +54,49 @@ spec fn readiness_of(history: History, terms: Terms) -> Readiness {
 
   :clear
 }
+
+// The message at `at` approves the detail's agreed value, and its writer knew of every other value
+// that anyone has given it.
+spec fn approves_knowingly(history: History, at: Size, detail: Name) -> Bool {
+  history.entries.get(at)?.message.approve.get(detail) is some(value)
+    and is_agreed_value(history, detail, value)
+    and every other, entry in history.entries {
+      if entry.message.set.get(detail) is some(given) and given != value {
+        other == at or history.had_seen(at, other)
+      }
+    }
+}
+
+// The harm that mustn't happen is a handover behind a signer's back. So when a checkpoint is clear,
+// whoever is named by any terms that still stand has knowingly approved all that those cover, in
+// one message of their own.
+pub proof fn nothing_clears_behind_a_signers_back(
+  history: History,
+  views: Map<Name, CheckpointView>,
+  name: Name,
+  given: Instruction<Terms>,
+  signer: Name,
+) {
+  require are_checkpoints_right(history, views) and views.get(name)?.status == :clear
+  require stands(history, terms_for(history, name), given)
+    and given.value.signers.sorted.has(signer)
+
+  claim any at, entry in history.entries {
+    writer_of(entry.id) == signer
+      and every detail in given.value.details.sorted { approves_knowingly(history, at, detail) }
+  }
+
+  prove has_signed(history, signer, given.value.details.sorted)
+  prove every at in 0..history.entries.size {
+    every detail in given.value.details.sorted {
+      if approval_status(history, at, detail) == :holds { approves_knowingly(history, at, detail) }
+    }
+  } by {
+    holding_is_knowing(history, at, detail)
+  }
+}
+
+proof fn holding_is_knowing(history: History, at: Size, detail: Name) {
+  require approval_status(history, at, detail) == :holds
+  claim approves_knowingly(history, at, detail)
+}

@@ -4,9 +4,12 @@ part checkpoint_rules
 import json { Json }
 import ./clashes { has_open_clash, Instruction, instructions_for, is_one_each, judge, stands }
 import ./history { History }
-import ./names { Name }
+import ./names { Name, writer_of }
 import ./plan { Agreed, ApprovalView }
-import ./signers { has_every_status, has_signed, is_signer_right, Roster, SignerView }
+import ./signers {
+  approval_status, has_every_status, has_signed, is_agreed_value, is_signer_right, Roster,
+  SignerView,
+}
 import ./terms { are_terms_right, show_terms, Terms, terms_by_checkpoint, terms_for, TermsView }
 
 pub type Readiness = terms_clash | not_agreed | needs_signing | clear
