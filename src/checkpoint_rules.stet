@@ -91,12 +91,5 @@ pub proof fn nothing_clears_behind_a_signers_back(
     every detail in given.value.details.sorted {
       if approval_status(history, at, detail) == :holds { approves_knowingly(history, at, detail) }
     }
-  } by {
-    holding_is_knowing(history, at, detail)
   }
-}
-
-proof fn holding_is_knowing(history: History, at: Size, detail: Name) {
-  require approval_status(history, at, detail) == :holds
-  claim approves_knowingly(history, at, detail)
 }

@@ -11,7 +11,7 @@ import ./clashes {
 import ./history { arrival_order_is_ignored, Entry, History, Waiting, waiting_ignores_order }
 import ./message { Message, Value }
 import ./names { MessageId, Name }
-import ./signers { approval_status, changes, has_every_status, is_agreed_value }
+import ./signers { approval_status, has_every_status, is_agreed_value }
 
 pub data Agreed is Json { value: Value, set_by: List<MessageId> }
 pub data Side is Json { value: Value, set_by: MessageId, is_replaced: Bool }
@@ -58,6 +58,7 @@ pub fn Plan.of(messages: Map<MessageId, Message>) -> Plan {
     checkpoints,
   }
 
+  // This is the history that `follows_from` says exists.
   prove plan.shows(history, messages)
   plan
 }

@@ -215,7 +215,6 @@ proof fn checkpoints_can_rely_on(
       clashes.get(view.detail),
       view.value,
     )
-    shown_status_is_right(history, agreed, view)
   }
 }
 
@@ -234,19 +233,5 @@ proof fn shown_value_is_agreed(
 
   if instructions.first() is some(first) {
     prove stands(history, instructions, last_word(history, instructions, first))
-  }
-}
-
-proof fn shown_status_is_right(history: History, agreed: Map<Name, Agreed>, view: ApprovalView) {
-  require is_approval_right(history, agreed, view)
-  require (agreed.get(view.detail)?.value == view.value)
-    == is_agreed_value(history, view.detail, view.value)
-  claim history.position(view.given_in) is some(at)
-    and approval_status(history, at, view.detail) == view.status
-
-  if history.position(view.given_in) is some(at) {
-    prove every other in 0..history.entries.size {
-      is_change(history, view, at, other) == changes(history, other, at, view.detail, view.value)
-    }
   }
 }

@@ -10,7 +10,7 @@ pub spec fn is_agreed_value(history: History, detail: Name, value: Value) -> Boo
 }
 
 // The message at `other` gives the detail another value, after the one at `at` or crossing it.
-pub spec fn changes(history: History, other: Size, at: Size, detail: Name, value: Value) -> Bool {
+spec fn changes(history: History, other: Size, at: Size, detail: Name, value: Value) -> Bool {
   history.entries.get(other)?.message.set.get(detail) is some(given)
     and given != value
     and (history.had_seen(other, at) or history.crossed(other, at))
@@ -42,12 +42,12 @@ pub spec fn has_every_status(history: History, approvals: [ApprovalView]) -> Boo
     }
 }
 
-pub spec fn is_by(history: History, name: Name, at: Size) -> Bool {
+spec fn is_by(history: History, name: Name, at: Size) -> Bool {
   history.entries.get(at) is some(entry) and writer_of(entry.id) == name
 }
 
 // The message approves all of the details, and each of those approvals holds.
-pub spec fn is_signature(history: History, at: Size, details: [Name]) -> Bool {
+spec fn is_signature(history: History, at: Size, details: [Name]) -> Bool {
   every detail in details { approval_status(history, at, detail) == :holds }
 }
 

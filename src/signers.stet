@@ -64,7 +64,6 @@ fn named_signers(history: History) -> Map<Name, Signer> {
     for done, name in checkpoint.signers.sorted {
       invariant has_signers_of(history.entries[..at], signers)
       invariant every earlier in checkpoint.signers.sorted[..done] { signers.has(earlier) }
-      invariant every named, signer in signers { signer.is_of(history, named) }
 
       if not signers.has(name) { signers[name] = Signer.of(history, name) }
     }
@@ -162,8 +161,6 @@ fn signing(approved: Map<Name, Status>, details: [Name]) -> Signing {
 
   var all_hold = true, has_changed = false
   for done, detail in details {
-    invariant every earlier in details[..done] { approved.has(earlier) }
-    invariant all_hold == every earlier in details[..done] { approved.get(earlier) == :holds }
     invariant has_changed == any earlier in details[..done] { approved.get(earlier) == :changed }
 
     status = approved.get(detail) else return :unsigned
