@@ -1,6 +1,6 @@
 # Messages That Crossed in Transit
 
-An HTTP messaging service for art couriers. Each message says which messages its writer had seen, and may set or approve details such as the truck or the receiver. The service works out which messages crossed, and shows everyone on the trip the agreed plan, the open clashes and the approvals that no longer hold.
+An HTTP messaging service for art couriers. Each message says which messages its writer had seen, and may set or approve details such as the truck or the receiver. The service works out which messages crossed, and shows everyone on the trip the agreed plan, the open clashes, the approvals that no longer hold and whether a handover may go ahead.
 
 ## Running it
 
@@ -36,12 +36,42 @@ call $courier GET $trip/plan
                        {"value": "B", "set_by": "museum:2", "is_replaced": false}]},
  "approvals": [{"detail": "truck", "value": "A", "given_in": "courier:1", "status": "changed", "changed_by": "courier:2"}],
  "waiting": [],
- "latest": ["courier:2", "museum:2"]}
+ "latest": ["courier:2", "museum:2"],
+ "checkpoints": {}}
 ```
 To settle the clash, cite both sides, which `latest` always does, and set the detail:
 ```sh
 call $museum PUT $trip/messages/museum:3 '{"saw": ["courier:2", "museum:2"], "set": {"truck": "C"}}'
 ```
+
+### Clearing a handover
+The organizer sets a checkpoint, which says who has to sign for which details. People sign by approving all of those in one message.
+```sh
+both='"approve": {"truck": "C", "receiver": "Kim"}'
+call $museum PUT $trip/messages/museum:4 '{"saw": ["museum:3"], '"$both"',
+  "checkpoint": {"name": "handover", "details": ["truck", "receiver"], "signers": ["museum", "courier"]}}'
+call $museum GET $trip/plan
+```
+```json
+"checkpoints": {"handover": {
+  "status": "needs_signing",
+  "terms": [{"details": ["receiver", "truck"], "signers": ["courier", "museum"], "set_by": "museum:4", "is_replaced": false}],
+  "signers": {"courier": {"status": "unsigned", "unseen": ["truck"]},
+              "museum": {"status": "signed", "signed_in": "museum:4", "unseen": []}}}}
+```
+The courier has yet to be told how the truck was settled. They land, catch up and sign:
+```sh
+call $courier PUT $trip/messages/courier:3 '{"saw": ["museum:4"], '"$both"'}'
+call $museum GET $trip/plan
+```
+```json
+"checkpoints": {"handover": {
+  "status": "clear",
+  "terms": [{"details": ["receiver", "truck"], "signers": ["courier", "museum"], "set_by": "museum:4", "is_replaced": false}],
+  "signers": {"courier": {"status": "signed", "signed_in": "courier:3", "unseen": []},
+              "museum": {"status": "signed", "signed_in": "museum:4", "unseen": []}}}}
+```
+**`clear` can't know of messages that are waiting or unsent.** A change that's still on someone's phone, or is listed in `waiting`, can undo it once it counts. So before a painting changes hands, have everyone upload, read the plan again and look at `waiting`.
 
 ## Routes
 All but `/join`, `/login` and `/healthz` need `Authorization: Bearer TOKEN`. An error is `{"error": CODE, "message": WORDS}`, and a trip that you aren't on is a 404.
@@ -54,7 +84,7 @@ All but `/join`, `/login` and `/healthz` need `Authorization: Bearer TOKEN`. An 
 | `GET /trips`, `GET /trips/:trip` | Your trips, in pages (`?limit=`, and `?from=` the last page's `next`), or one of them |
 | `GET /trips?organizer=NAME` | Just those of your trips that NAME organizes, in the same order and in pages of their own, so send `organizer` with each `from`. An unknown name gives an empty list, and what can't be a name is a 400 |
 | `PUT`, `DELETE /trips/:trip/people/:name` | The organizer adds or removes someone, with no invitation. Anyone else on the trip may `DELETE` their own name, to leave, and otherwise gets 403 `not_organizer` |
-| `PUT /trips/:trip/messages/:id` | Uploads a message: 201, or 200 for a repeat, or 409 if the id has another message. The reply's `missing` lists those it cites that haven't been uploaded |
+| `PUT /trips/:trip/messages/:id` | Uploads a message: 201, or 200 for a repeat, or 409 if the id has another message. A checkpoint from anyone but the organizer gets 403 `not_organizer`. The reply's `missing` lists those it cites that haven't been uploaded |
 | `GET /trips/:trip/messages` | The whole thread, each message after those its writer had seen, with `waiting` and `latest` |
 | `GET /trips/:trip/messages/:id/crossed` | The messages that crossed this one, and the details that each disagrees on, even if they've been settled since |
 | `GET /trips/:trip/plan` | The plan, as above |
@@ -72,6 +102,7 @@ All but `/join`, `/login` and `/healthz` need `Authorization: Bearer TOKEN`. An 
 | `approve` | Up to 10 details, each with the value that you approve |
 | `text` | Up to 4,000 bytes |
 | `written_at` | An RFC 3339 time, which is only shown, in UTC. If that's outside the years 0 to 9999, it's left out |
+| `checkpoint` | Only from the organizer. A `name`, its `details` and its `signers`, all required. Each list has 1 to 10 different names, in any order, and is shown sorted. Signers needn't be on the trip, or have accounts |
 
 **A message that arrives before one that it cites** is saved and listed in `waiting`. It's read and counted only once all that its writer had seen has arrived.
 
@@ -79,27 +110,47 @@ All but `/join`, `/login` and `/healthz` need `Authorization: Bearer TOKEN`. An 
 
 **An approval's status** is `holds`, `changed` or `not_agreed`. It's `changed` once the detail is given another value by a message that the approver hadn't seen. It's `not_agreed` if nothing has changed, but the plan doesn't give that value, as during a clash.
 
-**An account may add 32 MB at once,** and gets that back in the course of a day. A new trip or person counts as 1 KB, and a message as 1 KB more than its contents, so that's about 25,000 short messages or 1,400 of the largest. Past it, those three routes reply 429 with `Retry-After`. Repeats and refusals use none of it, and a restart gives it all back. Leaving and removing someone are free, and work when it's spent.
+**A checkpoint's terms** are its two lists. They're replaced, agree, clash and are settled just as a detail's values are, and `terms` lists those that stand, or a clash's sides, in the thread's order. A checkpoint can't be removed. Its status, and each signer's, is the first that fits:
 
-A trip has at most 100 people and 2,000 messages (409 `trip_full`), of which one person may write 1,000 (409 `share_used`). Past either limit on messages, even one that would settle a clash is refused, so the order of uploads decides which are accepted. A full trip's people have to start a new one. A member organizes at most 10,000 trips. Each read works the plan out afresh. On a full trip of the largest messages, that took 0.3 s, or 2 s if every message crossed every other and agreed.
+| A checkpoint is | If |
+|-|-|
+| `terms_clash` | Its terms have an open clash. `signers` is then `{}` |
+| `not_agreed` | One of its details is unset, or in a clash |
+| `needs_signing` | Some signer isn't `signed` |
+| `clear` | None of those is so, and it may go ahead |
+
+| A signer is | If |
+|-|-|
+| `signed` | One message of theirs approves all of its details, and each of those approvals `holds`. `signed_in` names the first in the thread |
+| `lapsed` | One message of theirs approves all of its details, and one of those approvals is `changed` |
+| `unsigned` | Neither is so. Approvals in separate messages don't add up, and setting a value isn't approving it |
+
+A signer's `unseen` lists each of the checkpoint's details that has a standing instruction which they didn't write, and which none of their messages had seen. It's empty once they're `signed`.
+
+**An account may add 32 MB at once,** and gets that back in the course of a day. A new trip or person counts as 1 KB, and a message as 1 KB more than its contents, so that's about 25,000 short messages or 1,300 of the largest. Past it, those three routes reply 429 with `Retry-After`. Repeats and refusals use none of it, and a restart gives it all back. Leaving and removing someone are free, and work when it's spent.
+
+A trip has at most 100 people and 2,000 messages (409 `trip_full`), of which one person may write 1,000 (409 `share_used`). Past either limit on messages, even one that would settle a clash is refused, so the order of uploads decides which are accepted. A full trip's people have to start a new one. A member organizes at most 10,000 trips. Each read works the plan out afresh. On a full trip of the largest messages, with 1,000 checkpoints, that took 0.4 to 2 s, by how the messages crossed.
 
 ## What's proved, and what's tested
-**Proved of the plan,** for any messages. src/plan_rules.stet says what a plan has to show.
+**Proved of the plan,** for any messages. src/plan_rules.stet says what a plan has to show, with src/checkpoint_rules.stet and src/signer_rules.stet.
 - The plan is worked out from all of the trip's saved messages and no others, and no messages can make that work panic or run forever.
 - A message counts once all that its writer had seen has arrived, and never before. `waiting` lists just the others, each with what it waits for. A circle of citations never counts.
 - A writer has seen just the messages that they cite, and whatever those had seen. An instruction is replaced just when the writer of another for that detail had seen it, so clocks play no part.
 - A detail that has been set is among the clashes just when two instructions for it crossed and disagree, and none was written after seeing both. Otherwise it's agreed, `set_by` names just the instructions that stand, and whoever asked for a different value was seen by someone who asked for the agreed one. No other detail is shown.
 - A clash lists just the sides described above, each once, with its own value and whether it's replaced. At least two of them differ, and whoever cites them all has seen every instruction that counts for that detail.
 - Every approval in a message that counts is listed once, and no other. It's `changed` just when a different value came after it or crossed it, and `changed_by` names such a message. Otherwise it `holds` just when its value is the agreed one.
+- A checkpoint is listed just when a message that counts has set it. Its terms clash by the same rule as a detail's values, and `terms` is just those that stand or are a clash's sides, in the thread's order.
+- A checkpoint's status, and each signer's status, `signed_in` and `unseen`, are just as described above. So it's `clear` just when its terms are agreed, and each signer has approved all of its agreed values in one message with their own name in its id, and those approvals hold. The writer of that message had then seen every other message that counts and gives one of those details another value.
 - `latest` is just the messages that no other has seen, and to cite them is to cite all that count.
 - The same messages, in any order, give the same plan, down to the order of its lists. The order can still decide which messages are saved: at a limit on messages, when two share an id, and when their writer is removed in between.
 
 **Also proved:**
-- Everyone on a trip can get its thread. It has just the messages that count, each after all that its writer had seen, with its citations, text and details as they were sent. Its `waiting` and `latest` follow the plan's rules, and each time that it shows is in the years 0 to 9999.
+- Everyone on a trip can get its thread. It has just the messages that count, each after all that its writer had seen, with its citations, text, details and checkpoint as they were sent. Its `waiting` and `latest` follow the plan's rules, and each time that it shows is in the years 0 to 9999.
 - Everyone on a trip can get the crossings of a message that counts. They're just the messages that count and were written without knowledge either way, each with just the details that both set differently.
-- An upload is accepted just when its writer is on the trip, its id has their name, it doesn't cite itself, and it's either an exact repeat or a new id within both limits on messages. It's then saved as it was sent, and only its first upload gets 201. Before any of that, an upload has to fit the account's allowance.
+- An upload is accepted just when its writer is on the trip, its id has their name, it doesn't cite itself, it has no checkpoint unless they're the organizer, and it's either an exact repeat or a new id within both limits on messages. It's then saved as it was sent, and only its first upload gets 201. Before any of that, an upload has to fit the account's allowance.
 - A receipt's `missing` is just the cited messages that haven't been uploaded.
 - No route changes or removes a message, or adds one unless its writer is on the trip and its id has their name there.
+- No route adds a message with a checkpoint for anyone but the trip's organizer.
 - No route lets one person write over half of a trip's 2,000 messages. Which messages it counts as theirs is only tested.
 - No route removes a trip, replaces its organizer or takes them off it, or changes it for anyone but its organizer, except to take the caller off it and change nothing more of it.
 - Anyone on a trip but its organizer can leave it, and is then off it, while everyone else stays. Leaving changes no message and no other trip, nor the plan, thread or crossings that anyone else gets.
@@ -115,6 +166,7 @@ A trip has at most 100 people and 2,000 messages (409 `trip_full`), of which one
 - That the handlers pass on the right caller and inputs and send the answer, on drawn messages with shuffled and repeated uploads and a restart.
 - That the thread shows the time that was sent, that an upload replies with its receipt, and that no id comes twice in `set_by`, `latest` or the crossings.
 - That no byte of the plan changes with the clocks, or with the order of the citations and details inside a message.
+- That a checkpoint's lists are read in any order and refused if they break the limits, that a checkpoint from anyone else is refused as `not_organizer`, and that the plan gives checkpoints and their signers in order of name.
 - That a person's name on a trip is their account's, that the other routes tell an outsider nothing, and the other limits.
 - A list's order and pages, and that its `next` tells nothing of a trip that you aren't on.
 - That a write that's repeated under its `Idempotency-Key` is free and gets its first reply, whoever has been added, been removed or left since.
