@@ -1,7 +1,7 @@
 # Notes
 
 ## Open questions
-None.
+- Should a dismissed message still count if what it waits for arrives after all? It does, since the ticket only takes it out of `waiting`, and an accepted message is never lost (rule 5). Otherwise its writer could take back an instruction that others had already seen, and all that cites it would be stuck. The cost is that a message which `waiting` no longer shows can still change the plan, and undo a `clear`.
 
 ## What must always hold
 1. My instruction is replaced only by one whose writer had seen it, whatever the clocks say. "Seen" means cited, directly or through other messages.
@@ -18,6 +18,8 @@ None.
 12. A checkpoint is clear just when its terms are agreed, and each signer has approved all of its agreed values in one message, and those approvals still hold.
 13. Only the organizer decides who has to sign for what, and nobody can sign for me.
 14. The same accepted messages give the same checkpoints, whatever the clocks and the order of uploads.
+15. Nobody else can dismiss my message.
+16. A stuck message is listed in `waiting` just when no message that counts has dismissed it.
 
 ## Other rules
 - A citation is a plain id, taken on trust, so apps are to make labels at random.
@@ -27,7 +29,11 @@ None.
 - A clash stays open when its sides come to agree by chance, as when the courier writes "truck A" and then "truck B" offline, while the museum writes "truck B". Anyone who has seen both sides can end it by setting the truck again.
 - A message that cites both sides but doesn't set the detail leaves the clash open, even if it approves one side.
 - Your own earlier messages count as seen only if you cite them, since two desks may share an account.
-- A message that cites itself is refused. One that cites an id that never arrives, or is in a circle of citations, waits for good. Its writer can send it again under a new id.
+- A message that cites itself is refused. One that cites an id that never arrives, or is in a circle of citations, waits for good. Its writer can send it again under a new id, and dismiss the stuck copy.
+- A dismissal may name a message that already counts, which changes nothing, or one that hasn't arrived, which is then never listed in `waiting`. It isn't a citation, so it's never `missing`, and it can't be undone.
+- A dismissed message is still saved. It keeps its id and its place in the limits on messages, and its crossings get 409 `waiting` for as long as it's stuck.
+- A dismissal is a message, so someone who has left, or has reached a limit on messages, can't dismiss anything, and nobody can do it for them.
+- On a trip that you're on, dismissing the message itself gets 400 `dismisses_itself` before any 403. Dismissing someone else's gets its 403 after `not_organizer` and `cites_itself`, and before any 409.
 - If `latest` has over 100 ids, cite them through several messages, each of which also cites the one before.
 - An approval doesn't come back when its detail does. If the truck goes from A to B and back to A, whoever approved A without knowing of B has to approve it again.
 - An approval that has changed stays in the list, beside any newer one. If several messages changed it, `changed_by` names the first in the thread.
