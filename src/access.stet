@@ -68,6 +68,14 @@ pub fn Viewer.permit_writing(self, id: MessageId, sent: Message) {
   }
 }
 
+// Not even the organizer may dismiss someone else's message.
+pub fn Viewer.permit_dismissing(self, ids: [MessageId]) {
+  name = @trip.people[@member_id]
+  if ids.any(id => writer_of(id) != name) {
+    fail error.forbidden("You can dismiss only your own messages.", code: "not_your_id")
+  }
+}
+
 pub fn Viewer.message(self, state: State, id: MessageId) -> Message? {
   stored = try state.messages.get((@reader.owner, id))
   stored.read(@reader) else panic("a message belongs to the trip in its key")

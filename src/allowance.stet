@@ -6,12 +6,14 @@ import server/rate
 import server/rules
 import server/saved_state
 import ./message { Checkpoint, Details, Message }
+import ./names { MessageId }
 import ./state { database, State }
 
 // An account may add this many bytes at once, and gets them back in the course of a day.
 pub data Allowance { bytes: Int }
 
-// The default has room for one person's whole share of a trip, in the largest messages.
+// The default has room for one person's whole share of a trip, in the largest messages that dismiss
+// nothing.
 pub fn Allowance.from_settings() -> Allowance {
   bytes = settings.size("DAILY_ALLOWANCE", :decimal, min: 64_000, max: 2_000_000_000, unit: 1)
   Allowance { bytes: bytes else 32_000_000 }
@@ -22,10 +24,12 @@ pub const row_cost = 1_000
 
 // Roughly the memory that a message takes.
 pub fn cost_of(message: Message) -> Int {
-  ids = message.saw.keys().sum(id => id.size + 32)
+  ids = ids_cost(message.saw.keys()) + ids_cost(message.dismissed())
   details = details_cost(message.set) + details_cost(message.approve)
   row_cost + message.text.size + ids + details + (message.checkpoint.map(checkpoint_cost) else 0)
 }
+
+fn ids_cost(ids: [MessageId]) -> Int { ids.sum(id => id.size + 32) }
 
 fn checkpoint_cost(checkpoint: Checkpoint) -> Int {
   names = [checkpoint.name] + checkpoint.details.sorted + checkpoint.signers.sorted

@@ -382,6 +382,7 @@ fn set_up_customer(name: Str) -> Customer {
       json.object().put("truck", "{name}'s truck").put("receiver", "{name}'s porter"),
     )
     .put("written_at", "2027-03-01T09:00:00Z")
+    .put("dismiss", ["{name}:lost", "{name}:stuck"])
     .object(
       "checkpoint",
       json.object()
@@ -1257,5 +1258,130 @@ test "a second checkpoint counts earlier approvals, and may name someone with no
     expect loan.checkpoint("loading")
       == "needs_signing; museum signed in museum:1; nobody unsigned, unseen truck"
     expect loan.plan().json_at("checkpoints.handover") == handover
+  })
+}
+
+// A message's `dismiss` field, which has these ids.
+fn dismissing(ids: Str) -> Text {
+  `"dismiss":` + json.encode(ids.words().map(word => Text(word)))
+}
+
+// The courier's second message cites their first, which hasn't arrived.
+fn set_up_stuck_message() -> Loan {
+  loan = set_up_loan()
+  loan.write("museum:1", "", `"set":{"truck":"A"}`)
+  loan.write("courier:2", "courier:1", `"set":{"truck":"B"}`)
+  expect loan.waiting() == "courier:2 for courier:1"
+  loan
+}
+
+// What everyone's plan and thread list, as in "courier:2 for courier:1; office:1 for courier:2".
+fn Loan.waiting(self) -> Text {
+  listed = @plan().json_at("waiting")
+  for reader in [@museum, @courier, @office] {
+    for path in ["plan", "messages"] {
+      expect reader.get("{@trip}/{path}").json_at("waiting") == listed
+    }
+  }
+
+  waiting = json.decode<List<history.Waiting>>(listed)
+  waiting.map(held => "{held.id} for {held.waits_for.join(" ")}").join("; ")
+}
+
+test "nobody else can dismiss my message, not even the organizer" with scenarios {
+  with_server(() => {
+    Loan { trip, museum, courier, stranger, .. } = set_up_stuck_message()
+    thread = museum.get("{trip}/messages").body
+    for reply in [
+      send(museum, trip, "2", citing("museum:1", dismissing("courier:2"))),
+      send(museum, trip, "1", citing("", dismissing("courier:2"))),
+      museum.put("{trip}/messages/courier:3", citing("museum:1", dismissing("courier:2"))),
+      send(courier, trip, "3", citing("museum:1", dismissing("courier:2 office:1"))),
+      send(courier, trip, "3", citing("museum:1", dismissing("courier2:1"))),
+      send(courier, trip, "3", citing("museum:1", dismissing("cour:1"))),
+    ] {
+      expect reply.status() == 403 and reply.text_at("error") == "not_your_id"
+    }
+
+    expect send(stranger, trip, "1", citing("", dismissing("courier:2"))).status() == 404
+    expect museum.get("{trip}/messages").body == thread
+  })
+}
+
+fn courier_ids(count: Size) -> Text { List.filled_by(count, i => "courier:old{i}").join(" ") }
+
+test "a message dismisses 1 to 100 different ids, and not its own" with scenarios {
+  with_server(() => {
+    loan = set_up_stuck_message()
+    for field in [
+      dismissing(""),
+      dismissing(courier_ids(101)),
+      dismissing("courier:2 courier:2"),
+      dismissing("courier:2 courier:1 courier:2"),
+      dismissing("courier:3"),
+      dismissing("2"),
+      `"dismiss":[2]`,
+      `"dismiss":[null]`,
+      `"dismiss":"courier:2"`,
+    ] {
+      expect send(loan.courier, loan.trip, "3", citing("museum:1", field)).status() == 400
+    }
+
+    loan.write("courier:3", "museum:1", `"dismiss":null`)
+    expect send(loan.courier, loan.trip, "3", `{"saw":["museum:1"]}`).status() == 200
+    expect not loan.museum.get("{loan.trip}/messages").contains("dismiss")
+    loan.write("courier:4", "courier:3", dismissing(courier_ids(100)))
+    expect loan.waiting() == "courier:2 for courier:1"
+  })
+}
+
+test "a 400 comes before the 403 for dismissing someone else's message" with scenarios {
+  with_server(() => {
+    Loan { trip, courier, office, .. } = set_up_stuck_message()
+    itself = dismissing("courier:3 office:1")
+    handover = checkpoint_field("handover", "truck", "office")
+    for reply in [
+      send(courier, trip, "3", citing("", itself)),
+      send(courier, trip, "3", citing("", "{itself},{handover}")),
+      office.put("{trip}/messages/courier:3", citing("", itself)),
+    ] {
+      expect reply.status() == 400 and reply.text_at("error") == "dismisses_itself"
+    }
+
+    expect send(courier, trip, "3", citing("", dismissing("office:1 office:1"))).status() == 400
+    expect send(courier, trip, "3", citing("courier:3", dismissing("office:1"))).status() == 400
+  })
+}
+
+test "a dismissal is shown sorted in the thread, and compared in a repeat" with scenarios {
+  with_server(() => {
+    Loan { trip, museum, office, .. } = set_up_stuck_message()
+    first = send(office, trip, "3", citing("museum:1", dismissing("office:2 office:1")))
+    expect first.status() == 201 and first.json_at("missing") == "[]"
+
+    kill()
+    start([])
+    thread = museum.get("{trip}/messages")
+    expect not thread.json_at("messages.0").contains("dismiss")
+    expect thread.json_at("messages.1.dismiss") == `["office:1","office:2"]`
+
+    reversed = dismissing("office:1 office:2")
+    expect send(office, trip, "3", citing("museum:1", reversed)).status() == 200
+    for other in [dismissing("office:1"), `"dismiss":null`] {
+      refusal = send(office, trip, "3", citing("museum:1", other))
+      expect refusal.status() == 409 and refusal.text_at("error") == "id_used"
+    }
+  })
+}
+
+test "a dismissal is charged to the allowance as a citation is" with scenarios {
+  with_small_allowance(() => {
+    ids = json.encode(List.filled_by(100, i => "ann:{i.zero_pad(34)}"))
+    body = each(`{"saw":IDS}`, `{"saw":[],"dismiss":IDS}`).replace("IDS", ids)
+    ann = sign_up("ann")
+    expect send(ann, start_trip(ann), "1", body).status() == 201
+
+    // Of 64,000, the trip cost 1,000, and the message 1,000 and 70 for each of its ids.
+    expect spend_allowance(ann) == 55
   })
 }

@@ -1,6 +1,6 @@
 // A message, as its writer sends it.
 import json { Json }
-import ./names { MessageId, Name, NameList }
+import ./names { IdList, MessageId, Name, NameList }
 
 pub const max_cited = 100
 pub const max_details = 10
@@ -23,6 +23,15 @@ pub data Message {
   approve: Details = Map(),
   written_at: Moment? = none,  // By the writer's clock. It's shown, and decides nothing.
   checkpoint: Checkpoint? = none,
+  dismiss: IdList? = none,  // The writer's own messages, which `waiting` is to leave out.
 }
 
 pub Message is Json
+
+pub fn Message.dismissed(self) -> [MessageId] {
+  if @dismiss is some(ids) { ids.sorted } else { [] }
+}
+
+pub spec fn Message.dismisses(self, id: MessageId) -> Bool {
+  @dismiss is some(ids) and ids.sorted.has(id)
+}

@@ -17,7 +17,7 @@ expect Name.of(each("", "Truck", "a b", "a:b", "é", "a".repeat(41))) is none
 // changes neither `==` nor what's shown.
 pub data NameList { sorted: List<Name> } where 1 <= sorted.size <= 10 and is_rising(sorted)
 
-fn is_rising(names: [Name]) -> Bool {
+fn is_rising<T: Ordered>(names: [T]) -> Bool {
   every i in 1..names.size { names[i - 1] < names[i] }
 }
 
@@ -52,3 +52,17 @@ pub fn writer_of(id: Str) -> Str {
 
 expect MessageId.of("ann:7") is not none and writer_of("ann:7") == "ann"
 expect MessageId.of(each("", "ann", "ann:", ":7", "ann:7:8", "Ann:7")) is none
+
+// Different ids, which are kept sorted as a NameList's names are.
+pub data IdList { sorted: List<MessageId> } where 1 <= sorted.size <= 100 and is_rising(sorted)
+
+pub IdList is StandIn {
+  is_lossless = true
+  rejection = "must have 1 to 100 different ids"
+  fn stand_in(self) -> List<MessageId> { @sorted }
+
+  fn from_stand_in(take ids: List<MessageId>) -> IdList? {
+    ids.sort()
+    if 1 <= ids.size <= 100 and is_rising(ids) { IdList { sorted: ids } } else { none }
+  }
+}

@@ -159,6 +159,14 @@ pub State is saved_state.Stored {
     kept_terms = tx.keeps_rule("only a trip's organizer sets a checkpoint", terms_by_organizer)
     proved require kept_terms
 
+    dismissed_by_writer = messages.all_changes(before.messages, ((trip_id, id), _, new_row) => {
+      message = (new_row else return true).read(private_rows.read_as(trip_id)) else return false
+      message.dismissed().all(other => writer_of(other) == writer_of(id))
+    })
+
+    kept_own = tx.keeps_rule("only its writer dismisses a message", dismissed_by_writer)
+    proved require kept_own
+
     room_is_shared = messages.all_changes(before.messages, ((trip_id, id), _, _) => {
       2 * messages.keys_in(same_writer(trip_id, id)).size <= max_messages
     })

@@ -1,7 +1,7 @@
 // These tests break each rule in `State.rules` on purpose. The routes never do, so nothing else
 // would notice if a rule were weakened or removed.
 import ./message { Checkpoint }
-import ./names { NameList }
+import ./names { IdList, NameList }
 
 // Returns whether the rules let `user_id` make this edit, starting from a State with the trip
 // "vienna", which Ann organizes, Bo and Di are on and has the message ann:1.
@@ -89,6 +89,17 @@ fn put_checkpoint(edit state: State, id: Str) {
 test "only a trip's organizer sets a checkpoint" {
   expect is_allowed("ann", state => put_checkpoint(edit state, "ann:2"))
   expect not is_allowed("bo", state => put_checkpoint(edit state, "bo:1"))
+}
+
+fn put_dismissal(edit state: State, id: Str, sorted: [MessageId]) {
+  message = Message { saw: Set(), dismiss: IdList { sorted } }
+  state.messages.put(("vienna", id), Private("vienna", message))
+}
+
+test "only its writer dismisses a message" {
+  expect is_allowed("bo", state => put_dismissal(edit state, "bo:2", ["bo:1"]))
+  expect not is_allowed("ann", state => put_dismissal(edit state, "ann:2", ["bo:1"]))
+  expect not is_allowed("bo", state => put_dismissal(edit state, "bo:2", ["bo:1", "bob:1"]))
 }
 
 test "nobody takes over half of a trip's room" {

@@ -62,6 +62,9 @@ pub fn accept(
       and name == writer_of(id)
       and (sent.checkpoint is none or (old state).organizer_of(trip) == member_id)
       and not sent.saw.has(id)
+      and every other: MessageId {
+        if sent.dismisses(other) { other != id and name == writer_of(other) }
+      }
       and match (old state).saved_message(trip, id) {
         some(saved) => saved == sent
         none => (old state).messages.count_in(:under(trip)) < 2_000
@@ -77,10 +80,16 @@ pub fn accept(
   claim state.messages.differs_only_at((old state).messages, (trip, id))
 
   viewer = access.viewer_for(state, member_id, trip)
+  if sent.dismissed().has(id) {
+    fail error.bad_request("A message can't dismiss itself.", code: "dismisses_itself")
+  }
+
   viewer.permit_writing(id, sent)
   if sent.saw.has(id) {
     fail error.bad_request("A message can't cite itself.", code: "cites_itself")
   }
+
+  viewer.permit_dismissing(sent.dismissed())  // Either 400 comes before this 403.
 
   receipt = receipt_for(state, trip, id, sent)
   if viewer.message(state, id) is some(saved) {
