@@ -94,15 +94,26 @@ pub fn History.position(self, id: MessageId) -> Size? {
 // A message that's left out of the history, and those that it cites which aren't there either.
 pub data Waiting is Json { id: MessageId, waits_for: List<MessageId> }
 
-// Whether these are the messages that don't count, each once and with just what it waits for.
+// Whether a message that counts has dismissed this one.
+spec fn History.has_dismissed(self, id: MessageId) -> Bool {
+  any entry in @entries { entry.message.dismisses(id) }
+}
+
+// Whether these are the messages that don't count and haven't been dismissed, each once and with
+// just what it waits for.
 pub spec fn History.is_waiting(
   self,
   messages: Map<MessageId, Message>,
   waiting: [Waiting],
 ) -> Bool {
-  @are_absent(messages.keys(), waiting.map(held => held.id)) and every held in waiting {
-    messages.get(held.id) is some(sent) and @are_absent(sent.saw.keys(), held.waits_for)
-  }
+  ids = waiting.map(held => held.id)
+  ids.strictly_sorted((a, b) => a < b)
+    and every id: MessageId {
+      ids.has(id) == (messages.has(id) and not @has(id) and not @has_dismissed(id))
+    }
+    and every held in waiting {
+      messages.get(held.id) is some(sent) and @are_absent(sent.saw.keys(), held.waits_for)
+    }
 }
 
 // Whether `absent` is those of the ids that aren't in the history, in order.
@@ -149,10 +160,20 @@ proof fn waiting_is_fixed(
 pub fn History.waiting(self, messages: Map<MessageId, Message>) -> List<Waiting> {
   claim @is_waiting(messages, result)
 
-  ids = @absent(messages.keys())
+  dismissed = @dismissed()
+  ids = @absent(messages.keys()).filter(id => not dismissed.has(id))
   waiting = ids.map(id => Waiting { id, waits_for: @absent(messages[id].saw.keys()) })
   prove identical(waiting.map(held => held.id), ids)
   waiting
+}
+
+// Being dismissed only keeps a message out of `waiting`. It still counts if its past arrives.
+fn History.dismissed(self) -> Set<MessageId> {
+  claim every id: MessageId { result.has(id) == @has_dismissed(id) }
+
+  var ids = Set<MessageId>()
+  for entry in @entries { ids.extend(entry.message.dismissed()) }
+  ids
 }
 
 fn History.absent(self, ids: [MessageId]) -> List<MessageId> {

@@ -1,5 +1,7 @@
 import random
-import ./samples { complete, Draft, Messages, seen_by, written, wrote }
+import ./samples {
+  complete, Draft, Messages, model_waiting, seen_by, with_dismissal, written, wrote,
+}
 
 fn ids(history: History) -> List<MessageId> { history.entries.map(entry => entry.id) }
 
@@ -42,7 +44,7 @@ fn expect_history_matches_model(messages: Messages) {
   placed = ids(history)
   expect placed.sorted() == complete(messages)
   waiting = history.waiting(messages)
-  expect (placed + waiting.map(held => held.id)).sorted() == messages.keys().sorted()
+  expect waiting.map(held => held.id) == model_waiting(messages)
   for held in waiting {
     expect not held.waits_for.is_empty()
     expect held.waits_for == messages[held.id].saw.keys().filter(id => not placed.has(id)).sorted()
@@ -83,5 +85,21 @@ test "a history agrees with the model for every way that three messages can cite
     }))
 
     expect_history_matches_model(messages)
+  }
+}
+
+// Few drawn messages are stuck, and none is in a circle.
+test "a history agrees with the model for every way that three messages can cite one and dismiss" {
+  names = ["ann:1", "ann:2", "ann:3", "ann:lost", ""]
+  for citations in 0..125 {
+    for dismissals in 0..64 {
+      messages = Map.of_pairs(List.filled_by(3, at => {
+        (next, last) = (names[(at + 1) % 3], names[(at + 2) % 3])
+        dismissed = ["", "{next}", "{last}", "{next} {last}"][(dismissals >> (at * 2)) & 3]
+        with_dismissal(wrote(names[at], names[citations / Int(5).pow(at) % 5]), dismissed)
+      }))
+
+      expect_history_matches_model(messages)
+    }
   }
 }

@@ -1385,3 +1385,84 @@ test "a dismissal is charged to the allowance as a citation is" with scenarios {
     expect spend_allowance(ann) == 55
   })
 }
+
+test "I can send a stuck instruction again, and dismiss the dead copy" with scenarios {
+  with_server(() => {
+    loan = set_up_stuck_message()
+    loan.write("courier:3", "museum:1", `"set":{"truck":"B"},` + dismissing("courier:2"))
+    for restarts in [false, true] {
+      if restarts {
+        kill()
+        start([])
+      }
+
+      (plan, thread) = (loan.plan(), loan.office.get("{loan.trip}/messages"))
+      expect loan.waiting() == ""
+      expect plan.json_at("agreed") == `{"truck":{"value":"B","set_by":["courier:3"]}}`
+      expect plan.json_at("latest") == `["courier:3"]`
+      expect thread.int_at("messages.size") == 2
+      expect thread.text_at("messages.0.id") == "museum:1"
+      expect not thread.json_at("messages.0").contains("dismiss")
+      expect thread.text_at("messages.1.id") == "courier:3"
+      expect thread.json_at("messages.1.dismiss") == `["courier:2"]`
+    }
+  })
+}
+
+test "what waits for a dismissed message is listed until it's dismissed too" with scenarios {
+  with_server(() => {
+    loan = set_up_stuck_message()
+    for id in ["courier:3", "office:1"] { loan.write(id, "courier:2", `"text":"Noted."`) }
+    loan.write("courier:4", "museum:1", dismissing("courier:2"))
+    expect loan.waiting() == "courier:3 for courier:2; office:1 for courier:2"
+
+    loan.write("courier:5", "courier:4", dismissing("courier:3"))
+    expect loan.waiting() == "office:1 for courier:2"
+    expect loan.plan().text_at("agreed.truck.value") == "A"
+  })
+}
+
+test "a message dismisses nothing while it's waiting itself" with scenarios {
+  with_server(() => {
+    loan = set_up_stuck_message()
+    loan.write("courier:4", "courier:3", dismissing("courier:2"))
+    expect loan.waiting() == "courier:2 for courier:1; courier:4 for courier:3"
+
+    loan.write("courier:3", "museum:1", `"text":"Landed."`)
+    expect loan.waiting() == ""
+  })
+}
+
+test "a circle can be dismissed as it uploads, and stays so after its writer leaves"
+    with scenarios {
+  with_server(() => {
+    loan = set_up_stuck_message()
+    _ = simulate(only: [], () => tasks.map_index(3, i => match i {
+      0 => loan.write("office:1", "office:2", `"text":"Before."`)
+      1 => loan.write("office:2", "office:1", `"text":"After."`)
+      else => loan.write("office:3", "museum:1", dismissing("office:2 office:1"))
+    }))
+
+    expect loan.waiting() == "courier:2 for courier:1"
+
+    plan = loan.plan()
+    expect loan.office.delete("{loan.trip}/people/office").status() == 204
+    expect loan.plan().body == plan.body
+  })
+}
+
+test "a dismissed message is kept, and counts if its past arrives after all" with scenarios {
+  with_server(() => {
+    loan = set_up_stuck_message()
+    Loan { trip, courier, .. } = loan
+    loan.write("courier:3", "museum:1", `"set":{"truck":"C"},` + dismissing("courier:2"))
+    expect send(courier, trip, "2", citing("courier:1", `"set":{"truck":"B"}`)).status() == 200
+    expect send(courier, trip, "2", `{"saw":[]}`).text_at("error") == "id_used"
+    expect courier.get("{trip}/messages/courier:2/crossed").text_at("error") == "waiting"
+    expect loan.waiting() == "" and loan.plan().text_at("agreed.truck.value") == "C"
+
+    loan.write("courier:1", "museum:1", `"text":"Boarded."`)
+    expect loan.waiting() == "" and loan.plan().int_at("clashes.truck.size") == 2
+    expect courier.get("{trip}/messages").int_at("messages.size") == 4
+  })
+}

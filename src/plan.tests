@@ -41,6 +41,16 @@ test "neither the clocks nor the order of arrival changes a byte of the plan" (
   expect json.encode(Plan.of(changed)) == json.encode(Plan.of(messages))
 }
 
+test "dismissals change nothing in the plan but which messages `waiting` lists" (
+  drafts: List<Draft>,
+) {
+  messages = written(drafts)
+  plan = Plan.of(messages)
+  plain = Plan.of(Map.of(messages.keys(), id => (id, Message { ..messages[id], dismiss: none })))
+  expect json.encode(Plan { ..plan, waiting: plain.waiting }) == json.encode(plain)
+  expect plan.waiting.all(held => plain.waiting.has(held))
+}
+
 test "a message that cites `latest` settles the details that it sets, and no others" (
   drafts: List<Draft>,
 ) {

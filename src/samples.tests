@@ -1,6 +1,6 @@
 // Messages for tests, and a slow model of who had seen what, which is written from the spec.
 import ./message { Checkpoint, Message }
-import ./names { MessageId, Name, NameList }
+import ./names { IdList, MessageId, Name, NameList }
 
 pub type Messages = Map<MessageId, Message>
 
@@ -32,6 +32,13 @@ fn listed(text: Str) -> NameList {
   NameList { sorted: text.words().map(word => Name(word)).sorted() }
 }
 
+// The same message, which now dismisses just these ids.
+pub fn with_dismissal(sent: (MessageId, Message), ids: Str) -> (MessageId, Message) {
+  sorted = ids.words().map(word => MessageId(word)).sorted()
+  dismiss: IdList? = if sorted.is_empty() { none } else { IdList { sorted } }
+  (sent.0, Message { ..sent.1, dismiss })
+}
+
 // A generated message. Bit n of `saw` cites the one that was written n + 1 before it. Each of the
 // two details is set to one of three values or left alone, and is approved in the same way.
 pub data Draft {
@@ -43,6 +50,7 @@ pub data Draft {
   approves_receiver: Choice?,
   is_lost: Rare,
   checkpoint: DraftCheckpoint? = none,  // Only the writer `a` sends it, as a trip's organizer.
+  dismisses: u8 = 0,  // Bit n dismisses the writer's message n, which may be later or not exist.
 }
 
 // The choices stand for lists, in `written`.
@@ -75,6 +83,8 @@ pub fn written(drafts: [Draft]) -> Messages {
       )
     }
 
+    dismissed = List.filled_by(8, n => n).filter(n => n != at and ((draft.dismisses >> n) & 1) == 1)
+    sent = with_dismissal(sent, dismissed.map(n => "{draft.writer.name}:{n}").join(" "))
     if draft.is_lost != 7 { messages[sent.0] = sent.1 }
   }
 
@@ -99,6 +109,15 @@ pub fn seen_by(messages: Messages, id: MessageId) -> Set<MessageId> {
 pub fn complete(messages: Messages) -> List<MessageId> {
   messages.keys().sorted().filter(id => {
     seen_by(messages, id).all(seen => messages.has(seen) and not seen_by(messages, seen).has(seen))
+  })
+}
+
+// The stuck messages that no message that counts has dismissed.
+pub fn model_waiting(messages: Messages) -> List<MessageId> {
+  counted = complete(messages)
+  messages.keys().sorted().filter(id => {
+    not counted.has(id)
+      and not counted.any(other => messages[other].dismiss is some(ids) and ids.sorted.has(id))
   })
 }
 
