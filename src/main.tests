@@ -1466,3 +1466,24 @@ test "a dismissed message is kept, and counts if its past arrives after all" wit
     expect courier.get("{trip}/messages").int_at("messages.size") == 4
   })
 }
+
+// JSON takes six bytes for each byte of this message's text and values.
+test "a message may reach every limit at once" with scenarios {
+  with_server(() => {
+    writer = sign_up("w".repeat(40))
+    names = List.filled_by(10, i => i.zero_pad(40))
+    details = Map.of(names, name => (name, "\u{1}".repeat(200)))
+    ids = List.filled_by(200, i => "{writer.name}:{i.zero_pad(40)}")
+    checkpoint = json.object().put("name", names[0]).put("details", names).put("signers", names)
+    body = json.object()
+      .put("saw", ids[..100])
+      .put("text", "\u{1}".repeat(4_000))
+      .put("set", details)
+      .put("approve", details)
+      .put("written_at", "2027-03-01T10:00:00.123456+01:00")
+      .object("checkpoint", checkpoint)
+      .put("dismiss", ids[100..])
+
+    expect send(writer, start_trip(writer), "1", body.finish()).status() == 201
+  })
+}

@@ -15,9 +15,17 @@ import ./plan { Plan }
 import ./state { database, max_messages, max_messages_each, same_writer, State }
 
 pub fn add_routes(edit router: http.Router<Text>) {
-  // allow(mass-assignment): a Message is just what its writer sent. The writer is in its key.
-  router.write("PUT /trips/:trip/messages/:id", upload)
-  router.read("GET /trips/:trip/messages", list)
+  // The largest message takes about 67,000 bytes, if JSON has to escape all of its text and values.
+  router.with(http.Options { max_body: 72 << 10 }, group => {
+    // allow(mass-assignment): a Message is just what its writer sent. The writer is in its key.
+    group.write("PUT /trips/:trip/messages/:id", upload)
+  })
+
+  // A full trip of those is 132 MB of JSON, and takes more than the default 256 MiB to show.
+  router.with(http.Options { memory: 384 << 20 }, group => {
+    group.read("GET /trips/:trip/messages", list)
+  })
+
   router.read("GET /trips/:trip/messages/:id/crossed", list_crossings)
   router.read("GET /trips/:trip/plan", show_plan)
 }

@@ -20,6 +20,7 @@ data Sent is Json {
   set: Map<Text, Text>,
   approve: Map<Text, Text>,
   checkpoint: Checkpoint?,
+  dismiss: List<Text>?,
 }
 
 type Shape =
@@ -31,6 +32,8 @@ type Shape =
   // Nearly all cross and agree, and the last 100 cite them. Ten signers have seen every
   // instruction, and each of their messages falls short of a signature only at its last detail.
   | unsigned
+  // Like a sprawling one, but each also dismisses 100 ids that no other does.
+  | dismissing
 
 // The organizer writes half of a trip, one or nine others write the rest, and another finds it
 // full.
@@ -51,15 +54,16 @@ fn message(shape: Shape, n: Int) -> Sent {
   (first_cited, end) = match shape {
     :unanimous | :divided => (0, 0)
     :layered => (max(layer - max_cited, 0), layer)
-    :sprawling => (max(n - max_cited, 0), n)
+    :sprawling | :dismissing => (max(n - max_cited, 0), n)
     :unsigned => if n < 1_900 { (0, 0) } else { (n % 20 * 95, n % 20 * 95 + 95) }
   }
 
-  filler = if shape is :sprawling { "\u{1}" } else { "x" }
+  sprawls = shape is :sprawling | :dismissing
+  filler = if sprawls { "\u{1}" } else { "x" }
   value = filler.repeat(196) + (if shape is :unanimous | :unsigned { 0 } else { n }).zero_pad(4)
   var details = Map<Text, Text>()
   for i in 0..10 {
-    details[(if shape is :sprawling { n * 10 + i } else { i }).zero_pad(40)] = value
+    details[(if sprawls { n * 10 + i } else { i }).zero_pad(40)] = value
   }
 
   var saw = List.filled_by(end - first_cited, i => message_id(shape, first_cited + i))
@@ -73,7 +77,20 @@ fn message(shape: Shape, n: Int) -> Sent {
   }
 
   checkpoint = checkpoint_in(shape, n, details.keys())
-  Sent { saw, text: filler.repeat(4_000), set, approve, checkpoint }
+  Sent {
+    saw,
+    text: filler.repeat(4_000),
+    set,
+    approve,
+    checkpoint,
+    dismiss: dismissed_by(shape, n),
+  }
+}
+
+fn dismissed_by(shape: Shape, n: Int) -> List<Text>? {
+  if shape is not :dismissing { return none }
+  writer = name_of(shape, writer_of(shape, n))
+  List.filled_by(100, i => "{writer}:{(max_messages + 1 + n * 100 + i).zero_pad(40)}")
 }
 
 // Each of the organizer's messages sets a new checkpoint. On a divided trip, it gives other terms
@@ -82,7 +99,7 @@ fn checkpoint_in(shape: Shape, n: Int, details: [Text]) -> Checkpoint? {
   if writer_of(shape, n) != 0 { return none }
   signers = List.filled_by(10, i => match shape {
     :divided if i == 9 => "z".repeat(36) + n.zero_pad(4)
-    :sprawling => name_of(shape, n * 10 + i)
+    :sprawling | :dismissing => name_of(shape, n * 10 + i)
     else => name_of(shape, i)
   })
 
@@ -143,14 +160,14 @@ fn fill_and_read(url: Url, shape: Shape) {
     :unanimous => (10, 0, max_messages - 1)
     :divided => (0, 10, max_messages - 1)
     :layered => (0, 10, max_cited - 1)
-    :sprawling => (max_messages * 10, 0, 0)
+    :sprawling | :dismissing => (max_messages * 10, 0, 0)
     :unsigned => (10, 0, 1_899)
   }
 
   (checkpoints, status) = match shape {
     :divided => (1, "terms_clash")
     :layered => (1_000, "not_agreed")
-    :unanimous | :sprawling | :unsigned => (1_000, "needs_signing")
+    :unanimous | :sprawling | :unsigned | :dismissing => (1_000, "needs_signing")
   }
 
   plan = read(api, "/trips/{trip}/plan")
@@ -193,14 +210,30 @@ fn fill_and_list(url: Url) {
   expect_count("a page", read(courier, "/trips?limit=200").at("trips").items().count(), 200)
 }
 
-fn main() {
+fn start(variables: [exec.EnvVar]) -> exec.Child {
   program = settings.program("PROGRAM") else panic("PROGRAM isn't set")
-  options = exec.Start { output: :pipe, overrides: exec.any_environment() }
+  options = exec.Start { output: :pipe, settings: variables, overrides: exec.any_environment() }
   :started(server) = exec.start(program, options) else panic("the server didn't start")
   if Exec.stream(server, :output)?.next() is none { panic("the server didn't start") }
+  server
+}
 
+fn main() {
   url = settings.url("URL") else panic("URL isn't set")
-  for shape in Shape.all { fill_and_read(url, shape) }
+  var server = start([])
+  for shape in Shape.all {
+    if shape is not :dismissing { fill_and_read(url, shape) }
+  }
+
   fill_and_list(url)
+  _ = exec.stop(server, :term, 10s)
+
+  // A whole share of these costs more than the default allowance.
+  server = start([
+    exec.EnvVar { name: "DAILY_ALLOWANCE", value: "36M" },
+    exec.EnvVar { name: "DATA", value: "dismissing" },
+  ])
+
+  fill_and_read(url, :dismissing)
   _ = exec.stop(server, :term, 10s)
 }
