@@ -4,7 +4,7 @@ part placing
 
 import json { Json }
 import ./message { Message }
-import ./names { MessageId }
+import ./names { MessageId, writer_of }
 
 pub data Entry { id: MessageId, message: Message }
 
@@ -106,20 +106,41 @@ pub spec fn History.is_waiting(
   messages: Map<MessageId, Message>,
   waiting: [Waiting],
 ) -> Bool {
-  ids = waiting.map(held => held.id)
-  ids.strictly_sorted((a, b) => a < b)
-    and every id: MessageId {
-      ids.has(id) == (messages.has(id) and not @has(id) and not @has_dismissed(id))
-    }
-    and every held in waiting {
-      messages.get(held.id) is some(sent) and @are_absent(sent.saw.keys(), held.waits_for)
-    }
+  @are_listed(messages, waiting.map(held => held.id)) and every held in waiting {
+    messages.get(held.id) is some(sent) and @are_absent(sent.saw.keys(), held.waits_for)
+  }
+}
+
+spec fn History.are_listed(self, messages: Map<MessageId, Message>, ids: [MessageId]) -> Bool {
+  opaque
+  ids.strictly_sorted((a, b) => a < b) and every id: MessageId {
+    ids.has(id) == (messages.has(id) and not @has(id) and not @has_dismissed(id))
+  }
 }
 
 // Whether `absent` is those of the ids that aren't in the history, in order.
 spec fn History.are_absent(self, ids: [MessageId], absent: [MessageId]) -> Bool {
   absent.strictly_sorted((a, b) => a < b)
     and every id: MessageId { absent.has(id) == (ids.has(id) and not @has(id)) }
+}
+
+// My message never drops out of sight, unless I said so in one that everyone can read. The last
+// `require` is what `State.rules` asks of each message that's saved.
+pub proof fn only_its_writer_hides_a_message(
+  messages: Map<MessageId, Message>,
+  history: History,
+  waiting: [Waiting],
+  id: MessageId,
+) {
+  require messages.has(id) and history.follows_from(messages)
+  require history.is_waiting(messages, waiting)
+  require every other, sent in messages {
+    if sent.dismisses(id) { writer_of(other) == writer_of(id) }
+  }
+
+  claim history.has(id) or waiting.map(held => held.id).has(id) or any entry in history.entries {
+    writer_of(entry.id) == writer_of(id) and entry.message.dismisses(id)
+  }
 }
 
 pub proof fn waiting_ignores_order(a: Map<MessageId, Message>, b: Map<MessageId, Message>) {
@@ -160,11 +181,17 @@ proof fn waiting_is_fixed(
 pub fn History.waiting(self, messages: Map<MessageId, Message>) -> List<Waiting> {
   claim @is_waiting(messages, result)
 
-  dismissed = @dismissed()
-  ids = @absent(messages.keys()).filter(id => not dismissed.has(id))
+  ids = @ids_to_list(messages)
   waiting = ids.map(id => Waiting { id, waits_for: @absent(messages[id].saw.keys()) })
   prove identical(waiting.map(held => held.id), ids)
   waiting
+}
+
+fn History.ids_to_list(self, messages: Map<MessageId, Message>) -> List<MessageId> {
+  claim @are_listed(messages, result)
+
+  dismissed = @dismissed()
+  @absent(messages.keys()).filter(id => not dismissed.has(id))
 }
 
 // Being dismissed only keeps a message out of `waiting`. It still counts if its past arrives.
