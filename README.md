@@ -71,7 +71,30 @@ call $museum GET $trip/plan
   "signers": {"courier": {"status": "signed", "signed_in": "courier:3", "unseen": []},
               "museum": {"status": "signed", "signed_in": "museum:4", "unseen": []}}}}
 ```
-**`clear` can't know of messages that are waiting or unsent.** A change that's still on someone's phone, or is listed in `waiting`, can undo it once it counts. So before a painting changes hands, have everyone upload, read the plan again and look at `waiting`.
+**`clear` can't know of messages that are waiting or unsent.** A change that's still on someone's phone, or is stuck, can undo it once it counts, even if it has been dismissed. So before a painting changes hands, have everyone upload, read the plan again and look at `waiting`.
+
+### Recovering from a stuck message
+The courier's phone dies before `courier:4` has uploaded. `courier:5` cites it, and so is stuck:
+```sh
+call $courier PUT $trip/messages/courier:5 '{"saw": ["courier:4"], "set": {"time": "10:00"}}'
+call $courier GET $trip/plan
+```
+```json
+"waiting": [{"id": "courier:5", "waits_for": ["courier:4"]}],
+"latest": ["courier:3"]
+```
+If the missing message can still be uploaded, that's all it takes. If not, the stuck one's writer reads the thread, sends the instruction again under a new id, and dismisses the dead copy. **Cite `latest`, and not the stuck message,** or the new one will be stuck too, and will dismiss nothing.
+```sh
+call $courier PUT $trip/messages/courier:6 '{"saw": ["courier:3"], "set": {"time": "10:00"}, "dismiss": ["courier:5"]}'
+call $courier GET $trip/plan
+```
+```json
+"waiting": [],
+"latest": ["courier:6"]
+```
+Other messages that wait for a dismissed one are still listed, until their own writers do the same. Only its writer can dismiss a message, so do that before you leave the trip.
+
+**Dismissing doesn't take a message back.** If `courier:4` turns up after all, `courier:5` counts, and clashes with any instruction that crossed it and disagrees. So don't give a lost message's id to a new one.
 
 ## Routes
 All but `/join`, `/login` and `/healthz` need `Authorization: Bearer TOKEN`. An error is `{"error": CODE, "message": WORDS}`, and a trip that you aren't on is a 404.
@@ -84,7 +107,7 @@ All but `/join`, `/login` and `/healthz` need `Authorization: Bearer TOKEN`. An 
 | `GET /trips`, `GET /trips/:trip` | Your trips, in pages (`?limit=`, and `?from=` the last page's `next`), or one of them |
 | `GET /trips?organizer=NAME` | Just those of your trips that NAME organizes, in the same order and in pages of their own, so send `organizer` with each `from`. An unknown name gives an empty list, and what can't be a name is a 400 |
 | `PUT`, `DELETE /trips/:trip/people/:name` | The organizer adds or removes someone, with no invitation. Anyone else on the trip may `DELETE` their own name, to leave, and otherwise gets 403 `not_organizer` |
-| `PUT /trips/:trip/messages/:id` | Uploads a message: 201, or 200 for a repeat, or 409 if the id has another message. A checkpoint from anyone but the organizer gets 403 `not_organizer`. The reply's `missing` lists those it cites that haven't been uploaded |
+| `PUT /trips/:trip/messages/:id` | Uploads a message: 201, or 200 for a repeat, or 409 if the id has another message. A checkpoint from anyone but the organizer gets 403 `not_organizer`, and dismissing someone else's message gets 403 `not_your_id`. The reply's `missing` lists those it cites that haven't been uploaded |
 | `GET /trips/:trip/messages` | The whole thread, each message after those its writer had seen, with `waiting` and `latest` |
 | `GET /trips/:trip/messages/:id/crossed` | The messages that crossed this one, and the details that each disagrees on, even if they've been settled since |
 | `GET /trips/:trip/plan` | The plan, as above |
@@ -103,8 +126,9 @@ All but `/join`, `/login` and `/healthz` need `Authorization: Bearer TOKEN`. An 
 | `text` | Up to 4,000 bytes |
 | `written_at` | An RFC 3339 time, which is only shown, in UTC. If that's outside the years 0 to 9999, it's left out |
 | `checkpoint` | Only from the organizer. A `name`, its `details` and its `signers`, all required. Each list has 1 to 10 different names, in any order, and is shown sorted. Signers needn't be on the trip, or have accounts |
+| `dismiss` | 1 to 100 different ids, in any order, which are shown sorted. Each has to have your own name, and none can be this message's. Once this message counts, `waiting` leaves them out |
 
-**A message that arrives before one that it cites** is saved and listed in `waiting`. It's read and counted only once all that its writer had seen has arrived.
+**A message that arrives before one that it cites** is saved, and is listed in `waiting` unless it's dismissed. It's read and counted only once all that its writer had seen has arrived.
 
 **A clash** lists the instructions that stand, and any replaced one that crossed one of those and disagrees with it (`is_replaced`).
 
@@ -127,14 +151,14 @@ All but `/join`, `/login` and `/healthz` need `Authorization: Bearer TOKEN`. An 
 
 A signer's `unseen` lists each of the checkpoint's details that has a standing instruction which they didn't write, and which none of their messages had seen. It's empty once they're `signed`.
 
-**An account may add 32 MB at once,** and gets that back in the course of a day. A new trip or person counts as 1 KB, and a message as 1 KB more than its contents, so that's about 25,000 short messages or 1,300 of the largest. Past it, those three routes reply 429 with `Retry-After`. Repeats and refusals use none of it, and a restart gives it all back. Leaving and removing someone are free, and work when it's spent.
+**An account may add 32 MB at once,** and gets that back in the course of a day. A new trip or person counts as 1 KB, and a message as 1 KB more than its contents, so that's about 25,000 short messages or 900 of the largest. Past it, those three routes reply 429 with `Retry-After`. Repeats and refusals use none of it, and a restart gives it all back. Leaving and removing someone are free, and work when it's spent.
 
 A trip has at most 100 people and 2,000 messages (409 `trip_full`), of which one person may write 1,000 (409 `share_used`). Past either limit on messages, even one that would settle a clash is refused, so the order of uploads decides which are accepted. A full trip's people have to start a new one. A member organizes at most 10,000 trips. Each read works the plan out afresh. On a full trip of the largest messages, with 1,000 checkpoints, that took 0.4 to 2 s, by how the messages crossed.
 
 ## What's proved, and what's tested
 **Proved of the plan,** for any messages. src/plan_rules.stet says what a plan has to show, with src/checkpoint_rules.stet and src/signer_rules.stet.
 - The plan is worked out from all of the trip's saved messages and no others, and no messages can make that work panic or run forever.
-- A message counts once all that its writer had seen has arrived, and never before. `waiting` lists just the others, each with what it waits for. A circle of citations never counts.
+- A message counts once all that its writer had seen has arrived, and never before, whether or not it's dismissed. `waiting` lists just those of the others that no message that counts has dismissed, each with what it waits for. A circle of citations never counts.
 - A writer has seen just the messages that they cite, and whatever those had seen. An instruction is replaced just when the writer of another for that detail had seen it, so clocks play no part.
 - A detail that has been set is among the clashes just when two instructions for it crossed and disagree, and none was written after seeing both. Otherwise it's agreed, `set_by` names just the instructions that stand, and whoever asked for a different value was seen by someone who asked for the agreed one. No other detail is shown.
 - A clash lists just the sides described above, each once, with its own value and whether it's replaced. At least two of them differ, and whoever cites them all has seen every instruction that counts for that detail.
@@ -145,12 +169,13 @@ A trip has at most 100 people and 2,000 messages (409 `trip_full`), of which one
 - The same messages, in any order, give the same plan, down to the order of its lists. The order can still decide which messages are saved: at a limit on messages, when two share an id, and when their writer is removed in between.
 
 **Also proved:**
-- Everyone on a trip can get its thread. It has just the messages that count, each after all that its writer had seen, with its citations, text, details and checkpoint as they were sent. Its `waiting` and `latest` follow the plan's rules, and each time that it shows is in the years 0 to 9999.
+- Everyone on a trip can get its thread. It has just the messages that count, each after all that its writer had seen, with its citations, text, details, checkpoint and dismissals as they were sent. Its `waiting` and `latest` follow the plan's rules, and each time that it shows is in the years 0 to 9999.
 - Everyone on a trip can get the crossings of a message that counts. They're just the messages that count and were written without knowledge either way, each with just the details that both set differently.
-- An upload is accepted just when its writer is on the trip, its id has their name, it doesn't cite itself, it has no checkpoint unless they're the organizer, and it's either an exact repeat or a new id within both limits on messages. It's then saved as it was sent, and only its first upload gets 201. Before any of that, an upload has to fit the account's allowance.
+- An upload is accepted just when its writer is on the trip, its id has their name, it doesn't cite or dismiss itself, each id that it dismisses has their name, it has no checkpoint unless they're the organizer, and it's either an exact repeat or a new id within both limits on messages. It's then saved as it was sent, and only its first upload gets 201. Before any of that, an upload has to fit the account's allowance.
 - A receipt's `missing` is just the cited messages that haven't been uploaded.
 - No route changes or removes a message, or adds one unless its writer is on the trip and its id has their name there.
 - No route adds a message with a checkpoint for anyone but the trip's organizer.
+- No route adds a message that dismisses an id with anyone's name but its writer's. So a saved message counts, is listed in `waiting`, or was dismissed by its own writer in a message that counts.
 - No route lets one person write over half of a trip's 2,000 messages. Which messages it counts as theirs is only tested.
 - No route removes a trip, replaces its organizer or takes them off it, or changes it for anyone but its organizer, except to take the caller off it and change nothing more of it.
 - Anyone on a trip but its organizer can leave it, and is then off it, while everyone else stays. Leaving changes no message and no other trip, nor the plan, thread or crossings that anyone else gets.
@@ -167,9 +192,10 @@ A trip has at most 100 people and 2,000 messages (409 `trip_full`), of which one
 - That the thread shows the time that was sent, that an upload replies with its receipt, and that no id comes twice in `set_by`, `latest` or the crossings.
 - That no byte of the plan changes with the clocks, or with the order of the citations and details inside a message.
 - That a checkpoint's lists are read in any order and refused if they break the limits, that a checkpoint from anyone else is refused as `not_organizer`, and that the plan gives checkpoints and their signers in order of name.
+- That `dismiss` is read in any order and refused if it breaks the limits, that its refusals have the right codes and order, and that the thread leaves it out of a message that has none.
 - That a person's name on a trip is their account's, that the other routes tell an outsider nothing, and the other limits.
 - A list's order and pages, and that its `next` tells nothing of a trip that you aren't on.
 - That a write that's repeated under its `Idempotency-Key` is free and gets its first reply, whoever has been added, been removed or left since.
 - That an accepted message survives crashes, power losses and disk faults, and is saved once when uploads race or repeat.
 
-The tests also compare the plan with a slow model, on drawn messages and on every way that four can cite each other and set one detail. They compare the lists, and who may add or remove whom, with another, on drawn steps.
+The tests also compare the plan with a slow model, on drawn messages and on every way that four can cite each other and set one detail. They check `waiting` against it on every way that three messages can each cite at most one and dismiss the others. They compare the lists, and who may add or remove whom, with another, on drawn steps.
