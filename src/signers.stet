@@ -57,6 +57,7 @@ fn named_signers(history: History) -> Map<Name, Signer> {
 
   var signers = Map<Name, Signer>()
   for at, entry in history.entries {
+    // Each signer that the earlier messages name is here, and is right.
     invariant has_signers_of(history.entries[..at], signers)
     invariant every name, signer in signers { signer.is_of(history, name) }
 
