@@ -156,36 +156,49 @@ A signer's `unseen` lists each of the checkpoint's details that has a standing i
 A trip has at most 100 people and 2,000 messages (409 `trip_full`), of which one person may write 1,000 (409 `share_used`). Past either limit on messages, even one that would settle a clash is refused, so the order of uploads decides which are accepted. A full trip's people have to start a new one. A member organizes at most 10,000 trips. Each read works the plan out afresh. On a full trip of the largest messages, with 1,000 checkpoints, that took 0.4 to 2 s, by how the messages crossed.
 
 ## What's proved, and what's tested
+An *instruction* is the value that one message sets for one detail, and it *stands* until it's replaced. Two messages *crossed* if neither's writer had seen the other.
+
 **Proved of the plan,** for any messages. src/plan_rules.stet says what a plan has to show, with src/checkpoint_rules.stet and src/signer_rules.stet.
 - The plan is worked out from all of the trip's saved messages and no others, and no messages can make that work panic or run forever.
-- A message counts once all that its writer had seen has arrived, and never before, whether or not it's dismissed. `waiting` lists just those of the others that no message that counts has dismissed, each with what it waits for. A circle of citations never counts.
+- A message *counts* once all that its writer had seen has arrived, and never before. Until then it's *stuck*. Messages that cite each other in a circle stay stuck.
+- `waiting` lists each stuck message, with what it waits for, unless a message that counts has dismissed it. It lists nothing else.
+- Dismissing takes nothing back. If what a dismissed message waits for arrives, its instructions and approvals count, so it can make a checkpoint `clear`, or undo that.
 - A writer has seen just the messages that they cite, and whatever those had seen. An instruction is replaced just when the writer of another for that detail had seen it, so clocks play no part.
 - A detail that has been set is among the clashes just when two instructions for it crossed and disagree, and none was written after seeing both. Otherwise it's agreed, `set_by` names just the instructions that stand, and whoever asked for a different value was seen by someone who asked for the agreed one. No other detail is shown.
 - A clash lists just the sides described above, each once, with its own value and whether it's replaced. At least two of them differ, and whoever cites them all has seen every instruction that counts for that detail.
 - Every approval in a message that counts is listed once, and no other. It's `changed` just when a different value came after it or crossed it, and `changed_by` names such a message. Otherwise it `holds` just when its value is the agreed one.
 - A checkpoint is listed just when a message that counts has set it. Its terms clash by the same rule as a detail's values, and `terms` is just those that stand or are a clash's sides, in the thread's order.
-- A checkpoint's status, and each signer's status, `signed_in` and `unseen`, are just as described above. So it's `clear` just when its terms are agreed, and each signer has approved all of its agreed values in one message with their own name in its id, and those approvals hold. The writer of that message had then seen every other message that counts and gives one of those details another value.
+- A checkpoint's status, and each signer's status, `signed_in` and `unseen`, are just as described above.
+- So a checkpoint is `clear` just when its terms are agreed, and each signer has approved all of its agreed values in one message of their own, and those approvals hold. Each signer had then seen every other value that those details have been given, in the messages that count.
 - `latest` is just the messages that no other has seen, and to cite them is to cite all that count.
 - The same messages, in any order, give the same plan, down to the order of its lists. The order can still decide which messages are saved: at a limit on messages, when two share an id, and when their writer is removed in between.
 
 **Also proved:**
 - Everyone on a trip can get its thread. It has just the messages that count, each after all that its writer had seen, with its citations, text, details, checkpoint and dismissals as they were sent. Its `waiting` and `latest` follow the plan's rules, and each time that it shows is in the years 0 to 9999.
 - Everyone on a trip can get the crossings of a message that counts. They're just the messages that count and were written without knowledge either way, each with just the details that both set differently.
-- An upload is accepted just when its writer is on the trip, its id has their name, it doesn't cite or dismiss itself, each id that it dismisses has their name, it has no checkpoint unless they're the organizer, and it's either an exact repeat or a new id within both limits on messages. It's then saved as it was sent, and only its first upload gets 201. Before any of that, an upload has to fit the account's allowance.
+- A well-formed upload that the allowance lets through is accepted just when all of these are so. It's then saved as it was sent, and only its first upload gets 201.
+  - Its writer is on the trip, and is the organizer if it has a checkpoint.
+  - Its id has their name, and so does each id that it dismisses.
+  - It doesn't cite or dismiss itself.
+  - It's an exact repeat, or has a new id and is within both limits on messages.
 - A receipt's `missing` is just the cited messages that haven't been uploaded.
 - No route changes or removes a message, or adds one unless its writer is on the trip and its id has their name there.
 - No route adds a message with a checkpoint for anyone but the trip's organizer.
 - No route adds a message that dismisses an id with anyone's name but its writer's. So a saved message counts, is listed in `waiting`, or was dismissed by its own writer in a message that counts.
-- No route lets one person write over half of a trip's 2,000 messages. Which messages it counts as theirs is only tested.
-- No route removes a trip, replaces its organizer or takes them off it, or changes it for anyone but its organizer, except to take the caller off it and change nothing more of it.
+- No route lets one person write over half of a trip's 2,000 messages.
+- No route removes a trip, replaces its organizer or takes them off it.
+- Only its organizer can change a trip, except that anyone else may take themself off it, which changes nothing more of it.
 - Anyone on a trip but its organizer can leave it, and is then off it, while everyone else stays. Leaving changes no message and no other trip, nor the plan, thread or crossings that anyone else gets.
 - Each trip in your list is one that you're on, and in a narrowed list it has the organizer that you asked for. That none is left out is only tested.
-- Everyone on a trip can get its plan. Anyone else is refused it just as if there were no such trip, and a trip's contents are read only for a member who is on it, or by the rules on stored data.
+- Everyone on a trip can get its plan. Anyone else is refused it just as if there were no such trip.
+- Routes can open a saved trip or message only through the check that a member is on that trip. That doesn't cover messages' ids, or the indexes that find a person's trips.
 - A trip's messages make no difference to the plan, thread, crossings or upload reply that anyone who isn't on it gets, for any trip, refusals included. That says nothing of how long a reply takes.
 
 **Where the proofs stop.** They take each message's `saw` at its word, trust the library's store and sign-in, and don't cover running out of memory or time. Apart from the plan's own work, they say nothing of a call that panics. Those about replies are of the functions that the handlers in src/thread.stet and src/trips.stet call, so they leave out reading the request, passing on the caller and writing the JSON.
 
-**Checked on every write:** a member organizes at most 10,000 trips. The compiler also refuses a `database.write` that skips the allowance, except in the account routes and in leaving or removing a person. What a write is charged is only tested.
+The rules on who may write, sign for or dismiss a message go by a person's name on the trip. That this is their account's name is only tested, and so is finding which messages are theirs for the limit of 1,000.
+
+**Checked on every write:** a member organizes at most 10,000 trips. The compiler also refuses a `database.write` that skips the allowance, except in the account routes and in leaving or removing a person. What a write is charged, and when it gets 429, are only tested.
 
 **Only tested:**
 - That the handlers pass on the right caller and inputs and send the answer, on drawn messages with shuffled and repeated uploads and a restart.
@@ -193,9 +206,10 @@ A trip has at most 100 people and 2,000 messages (409 `trip_full`), of which one
 - That no byte of the plan changes with the clocks, or with the order of the citations and details inside a message.
 - That a checkpoint's lists are read in any order and refused if they break the limits, that a checkpoint from anyone else is refused as `not_organizer`, and that the plan gives checkpoints and their signers in order of name.
 - That `dismiss` is read in any order and refused if it breaks the limits, that its refusals have the right codes and order, and that the thread leaves it out of a message that has none.
-- That a person's name on a trip is their account's, that the other routes tell an outsider nothing, and the other limits.
+- That the organizer's adding or removing someone puts just that person on the trip, or takes them off it.
+- That the other routes tell an outsider nothing, and the other limits.
 - A list's order and pages, and that its `next` tells nothing of a trip that you aren't on.
 - That a write that's repeated under its `Idempotency-Key` is free and gets its first reply, whoever has been added, been removed or left since.
 - That an accepted message survives crashes, power losses and disk faults, and is saved once when uploads race or repeat.
 
-The tests also compare the plan with a slow model, on drawn messages and on every way that four can cite each other and set one detail. They check `waiting` against it on every way that three messages can each cite at most one and dismiss the others. They compare the lists, and who may add or remove whom, with another, on drawn steps.
+The tests also compare the plan with a slow model, on drawn messages and on every way that four can cite each other and set one detail. They check `waiting` against it on every way that three messages can each cite at most one and dismiss the others. A second model checks the lists of trips, and who may add or remove whom, on drawn steps.
