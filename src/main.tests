@@ -1487,3 +1487,112 @@ test "a message may reach every limit at once" with scenarios {
     expect send(writer, start_trip(writer), "1", body.finish()).status() == 201
   })
 }
+
+const approves_truck = `"approve":{"truck":"A"}`
+
+// The museum's first message sets truck A, and a handover that the courier has to sign it for.
+fn truck_handover() -> Text {
+  `"set":{"truck":"A"},` + checkpoint_field("handover", "truck", "courier")
+}
+
+fn set_up_truck_handover() -> Loan {
+  loan = set_up_loan()
+  loan.write("museum:1", "", truck_handover())
+  loan
+}
+
+// The plan's approvals, as in "courier:1 withdrawn; courier:3 holds".
+fn Loan.approvals(self) -> Text {
+  views = json.decode<List<plan.ApprovalView>>(@plan().json_at("approvals"))
+  views.map(view => "{view.given_in} {view.status.name}").join("; ")
+}
+
+const withdrawn_truck =
+  `[{"detail":"truck","value":"A","given_in":"courier:1","status":"withdrawn"}]`
+
+test "a stuck signature that I've dismissed clears nothing, in every order of uploads"
+    with scenarios {
+  with_server(() => {
+    loan = set_up_truck_handover()
+    do_not_go = `"text":"Do not go",` + dismissing("courier:1")
+    loan.write("courier:1", "office:1", approves_truck)
+    loan.write("courier:2", "museum:1", do_not_go)
+    expect loan.approvals() == "" and loan.waiting() == ""
+
+    loan.write("office:1", "museum:1", `"text":"Booked."`)
+    expect loan.checkpoint() == "needs_signing; courier unsigned"
+    plan = loan.plan()
+    expect plan.json_at("approvals") == withdrawn_truck
+    expect loan.office.get("{loan.trip}/messages").int_at("messages.size") == 4
+
+    for order in 0..24 {
+      other = Loan { ..loan, trip: start_trip(loan.museum, [loan.courier, loan.office]) }
+      var left: List<Int> = [0, 1, 2, 3], digits = order
+      for count in reverse 1..5 {
+        match left.remove(digits % count) {
+          0 => other.write("museum:1", "", truck_handover())
+          1 => other.write("courier:1", "office:1", approves_truck)
+          2 => other.write("courier:2", "museum:1", do_not_go)
+          else => other.write("office:1", "museum:1", `"text":"Booked."`)
+        }
+
+        digits /= count
+      }
+
+      expect other.plan().body == plan.body
+    }
+
+    kill()
+    start([])
+    expect loan.plan().body == plan.body
+  })
+}
+
+test "I can take back a signature that counts, and sign again" with scenarios {
+  with_server(() => {
+    loan = set_up_truck_handover()
+    loan.write("courier:1", "museum:1", approves_truck)
+    expect loan.checkpoint() == "clear; courier signed in courier:1"
+
+    loan.write("courier:2", "courier:1", dismissing("courier:1"))
+    expect loan.checkpoint() == "needs_signing; courier unsigned"
+
+    loan.write("courier:3", "courier:2", approves_truck)
+    expect loan.checkpoint() == "clear; courier signed in courier:3"
+    expect loan.approvals() == "courier:1 withdrawn; courier:3 holds"
+  })
+}
+
+test "a dismissal withdraws just the approvals, once it counts and for good" with scenarios {
+  with_server(() => {
+    loan = set_up_truck_handover()
+    loan.write("courier:1", "museum:1", `"set":{"time":"10:00"},` + approves_truck)
+    loan.write("courier:3", "courier:2", dismissing("courier:1"))
+    expect loan.checkpoint() == "clear; courier signed in courier:1"
+    expect loan.waiting() == "courier:3 for courier:2"
+
+    loan.write("courier:2", "courier:1", `"text":"Landed."`)
+    expect loan.checkpoint() == "needs_signing; courier unsigned"
+    expect loan.plan().json_at("agreed.time") == `{"value":"10:00","set_by":["courier:1"]}`
+
+    loan.write("museum:2", "courier:3", `"set":{"truck":"B"}`)
+    expect loan.plan().json_at("approvals") == withdrawn_truck
+    expect loan.checkpoint() == "needs_signing; courier unsigned, unseen truck"
+
+    loan.write("courier:4", "courier:3", dismissing("courier:3"))
+    expect loan.plan().json_at("approvals") == withdrawn_truck
+  })
+}
+
+test "one message can dismiss a stuck signature and sign in its place" with scenarios {
+  with_server(() => {
+    loan = set_up_truck_handover()
+    loan.write("courier:1", "office:1", approves_truck)
+    loan.write("courier:2", "museum:1", "{approves_truck},{dismissing("courier:1")}")
+    expect loan.checkpoint() == "clear; courier signed in courier:2"
+
+    loan.write("office:1", "museum:1", `"text":"Booked."`)
+    expect loan.checkpoint() == "clear; courier signed in courier:2"
+    expect loan.approvals() == "courier:2 holds; courier:1 withdrawn"
+  })
+}
