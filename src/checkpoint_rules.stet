@@ -69,7 +69,7 @@ spec fn approves_knowingly(history: History, at: Size, detail: Name) -> Bool {
 
 // The harm that mustn't happen is a handover behind a signer's back. So when a checkpoint is clear,
 // whoever is named by any terms that still stand has knowingly approved all that those cover, in
-// one message of their own.
+// one message of their own, which they haven't dismissed.
 pub proof fn nothing_clears_behind_a_signers_back(
   history: History,
   views: Map<Name, CheckpointView>,
@@ -83,6 +83,7 @@ pub proof fn nothing_clears_behind_a_signers_back(
 
   claim any at, entry in history.entries {
     writer_of(entry.id) == signer
+      and not history.has_dismissed(entry.id)
       and every detail in given.value.details.sorted { approves_knowingly(history, at, detail) }
   }
 

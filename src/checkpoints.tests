@@ -3,8 +3,8 @@ import ./message { Message }
 import ./names { MessageId }
 import ./plan { Plan, Status }
 import ./samples {
-  Choice, complete, Draft, DraftCheckpoint, Messages, model_value, seen_by, with_checkpoint,
-  written, wrote,
+  Choice, complete, Draft, DraftCheckpoint, is_dismissed, Messages, model_value, seen_by,
+  with_checkpoint, written, wrote,
 }
 import ./signers { Signing }
 
@@ -167,23 +167,25 @@ fn maybe_usual(edit rng: random.Rng, percent: Int) -> Choice? {
 }
 
 // Evenly drawn messages seldom clear anything.
+fn agreeable_drafts(edit rng: random.Rng) -> List<Draft> {
+  List.filled_by(10, _ => Draft {
+    writer: Choice.all[rng.below(3)],
+    saw: u8(rng.below(8)),
+    truck: maybe_usual(edit rng, 30),
+    receiver: maybe_usual(edit rng, 30),
+    approves_truck: maybe_usual(edit rng, 80),
+    approves_receiver: maybe_usual(edit rng, 80),
+    is_lost: rng.below(16),
+    checkpoint: maybe_usual(edit rng, 70).map(details => {
+      DraftCheckpoint { is_loading: rng.below(4) == 0, details, signers: usual(edit rng) }
+    }),
+  })
+}
+
 test "checkpoints match the model when people mostly agree, and every status comes up" {
   var rng = random.new(1), readinesses = List<Readiness>(), signings = List<Signing>()
   for _ in 0..1_000 {
-    drafts = List.filled_by(10, _ => Draft {
-      writer: Choice.all[rng.below(3)],
-      saw: u8(rng.below(8)),
-      truck: maybe_usual(edit rng, 30),
-      receiver: maybe_usual(edit rng, 30),
-      approves_truck: maybe_usual(edit rng, 80),
-      approves_receiver: maybe_usual(edit rng, 80),
-      is_lost: rng.below(16),
-      checkpoint: maybe_usual(edit rng, 70).map(details => {
-        DraftCheckpoint { is_loading: rng.below(4) == 0, details, signers: usual(edit rng) }
-      }),
-    })
-
-    for view in expect_checkpoints_match_model(written(drafts)) {
+    for view in expect_checkpoints_match_model(written(agreeable_drafts(edit rng))) {
       readinesses.push(view.status)
       for _, signer in view.signers { signings.push(signer.status) }
     }
@@ -191,4 +193,23 @@ test "checkpoints match the model when people mostly agree, and every status com
 
   for status in Readiness.all { expect readinesses.count(found => found == status) >= 50 }
   for status in Signing.all { expect signings.count(found => found == status) >= 50 }
+}
+
+test "whatever is dismissed, nobody is shown as signed in a message that they've dismissed" {
+  var rng = random.new(2), cleared = 0
+  for _ in 0..1_000 {
+    messages = written(agreeable_drafts(edit rng)
+      .map(draft => { Draft { ..draft, dismisses: u8(1 << rng.below(8)) } }))
+
+    for _, view in Plan.of(messages).checkpoints {
+      if view.status is :clear { cleared += 1 }
+      for _, signer in view.signers {
+        if signer.signed_in is some(id) { expect not is_dismissed(messages, id) }
+      }
+    }
+
+    _ = expect_checkpoints_match_model(messages)
+  }
+
+  expect cleared >= 25
 }

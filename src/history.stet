@@ -95,7 +95,7 @@ pub fn History.position(self, id: MessageId) -> Size? {
 pub data Waiting is Json { id: MessageId, waits_for: List<MessageId> }
 
 // Whether a message that counts has dismissed this one.
-spec fn History.has_dismissed(self, id: MessageId) -> Bool {
+pub spec fn History.has_dismissed(self, id: MessageId) -> Bool {
   any entry in @entries { entry.message.dismisses(id) }
 }
 

@@ -112,13 +112,15 @@ pub fn complete(messages: Messages) -> List<MessageId> {
   })
 }
 
+// Whether a message that counts has dismissed this one.
+pub fn is_dismissed(messages: Messages, id: MessageId) -> Bool {
+  complete(messages).any(other => messages[other].dismiss is some(ids) and ids.sorted.has(id))
+}
+
 // The stuck messages that no message that counts has dismissed.
 pub fn model_waiting(messages: Messages) -> List<MessageId> {
   counted = complete(messages)
-  messages.keys().sorted().filter(id => {
-    not counted.has(id)
-      and not counted.any(other => messages[other].dismiss is some(ids) and ids.sorted.has(id))
-  })
+  messages.keys().sorted().filter(id => not counted.has(id) and not is_dismissed(messages, id))
 }
 
 // The agreed value, straight from the spec's words.
