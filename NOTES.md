@@ -1,7 +1,7 @@
 # Notes
 
 ## Open questions
-- Should a dismissed message still count if what it waits for arrives after all? It does, since the ticket only takes it out of `waiting`, and an accepted message is never lost (rule 5). Otherwise its writer could take back an instruction that others had already seen, and all that cites it would be stuck. The cost is that a message which `waiting` no longer shows can still change the plan, and undo a `clear`.
+- Should I be able to take a signature back once I'm off the trip, or at a limit on messages? I can't, since a dismissal is a message like any other. So the handover can stay `clear` against my word, and whoever has my lost phone can bring that about, by signing and then using up my 1,000 messages. The only cure is for someone else to change a detail, or to start a new trip.
 
 ## What must always hold
 1. My instruction is replaced only by one whose writer had seen it, whatever the clocks say. "Seen" means cited, directly or through other messages.
@@ -20,6 +20,7 @@
 14. The same accepted messages give the same checkpoints, whatever the clocks and the order of uploads.
 15. Nobody else can dismiss my message.
 16. A stuck message is listed in `waiting` just when no message that counts has dismissed it.
+17. No checkpoint is clear on a signature that I've dismissed in a message that counts, and nobody else can withdraw mine.
 
 ## Other rules
 - A citation is a plain id, taken on trust, so apps are to make labels at random.
@@ -30,7 +31,7 @@
 - A message that cites both sides but doesn't set the detail leaves the clash open, even if it approves one side.
 - Your own earlier messages count as seen only if you cite them, since two desks may share an account.
 - A message that cites itself is refused. One that cites an id that never arrives, or is in a circle of citations, waits for good. Its writer can send it again under a new id, and dismiss the stuck copy.
-- A dismissal may name a message that already counts, which changes nothing, or one that hasn't arrived, which is then never listed in `waiting`. It isn't a citation, so it's never `missing`, and it can't be undone.
+- A dismissal may name a message that already counts, or one that hasn't arrived, which is then never listed in `waiting`. Either way it withdraws all of that message's approvals. It isn't a citation, so it's never `missing`, and it can't be undone, even by dismissing the message that it's in.
 - A dismissed message is still saved. It keeps its id and its place in the limits on messages, and its crossings get 409 `waiting` for as long as it's stuck.
 - A dismissal is a message, so someone who has left, or has reached a limit on messages, can't dismiss anything, and nobody can do it for them.
 - On a trip that you're on, dismissing the message itself gets 400 `dismisses_itself` before any 403. Dismissing someone else's gets its 403 after `not_organizer` and `cites_itself`, and before any 409.

@@ -85,6 +85,8 @@ fn Model.setters(self, detail: Name) -> List<MessageId> {
 
 fn Model.approval(self, id: MessageId, detail: Name) -> Status? {
   value = try @messages[id].approve.get(detail)
+  if is_dismissed(@messages, id) { return :withdrawn }
+
   is_changed = @setters(detail).any(other => {
     other != id and not @had_seen(id, other) and @messages[other].set[detail] != value
   })

@@ -194,8 +194,9 @@ fn History.ids_to_list(self, messages: Map<MessageId, Message>) -> List<MessageI
   @absent(messages.keys()).filter(id => not dismissed.has(id))
 }
 
-// Being dismissed only keeps a message out of `waiting`. It still counts if its past arrives.
-fn History.dismissed(self) -> Set<MessageId> {
+// Being dismissed keeps a message out of `waiting`, and withdraws its approvals. The rest of it
+// still counts if its past arrives.
+pub fn History.dismissed(self) -> Set<MessageId> {
   claim every id: MessageId { result.has(id) == @has_dismissed(id) }
 
   var ids = Set<MessageId>()

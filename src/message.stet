@@ -23,7 +23,7 @@ pub data Message {
   approve: Details = Map(),
   written_at: Moment? = none,  // By the writer's clock. It's shown, and decides nothing.
   checkpoint: Checkpoint? = none,
-  dismiss: IdList? = none,  // The writer's own messages, which `waiting` is to leave out.
+  dismiss: IdList? = none,  // The writer's own messages. See `History.dismissed`.
 }
 
 pub Message is Json

@@ -16,7 +16,7 @@ import ./signers { approval_status, has_every_status, is_agreed_value }
 pub data Agreed is Json { value: Value, set_by: List<MessageId> }
 pub data Side is Json { value: Value, set_by: MessageId, is_replaced: Bool }
 
-pub type Status = holds | changed | not_agreed
+pub type Status = withdrawn | holds | changed | not_agreed
 
 pub data ApprovalView is Json {
   detail: Name,
@@ -185,6 +185,7 @@ fn list_approvals(
     if view.status is :holds { agreed.get(view.detail)?.value == view.value }
   }
 
+  dismissed = history.dismissed()
   var views = List<ApprovalView>()
   for at, entry in history.entries {
     invariant every view in views {
@@ -198,7 +199,7 @@ fn list_approvals(
 
     details = entry.message.approve.keys().sorted()
     added = details.map(detail => {
-      show_approval(history, by_detail.get(detail) else [], agreed, at, detail)
+      show_approval(history, by_detail.get(detail) else [], agreed, dismissed, at, detail)
     })
 
     prove every i, view in added {
@@ -223,10 +224,12 @@ fn show_approval(
   history: History,
   instructions: [Instruction],
   agreed: Map<Name, Agreed>,
+  dismissed: Set<MessageId>,
   at: Size,
   detail: Name,
 ) -> ApprovalView {
   proved require instructions == instructions_for(history, detail)
+  proved require every id: MessageId { dismissed.has(id) == history.has_dismissed(id) }
   claim result.given_in == history.entries[at].id and result.detail == detail
   claim is_approval_right(history, agreed, result)
 
@@ -236,8 +239,9 @@ fn show_approval(
     history,
     instructions,
     agreed.get(detail)?.value,
-    Approval { at, value },
+    Approval { at, value, is_dismissed: dismissed.has(entry.id) },
   ) {
+    :withdrawn => (:withdrawn, none)
     :holds => (:holds, none)
     :changed_by(change) => (:changed, history.entries[change.at].id)
     :not_agreed => (:not_agreed, none)

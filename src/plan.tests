@@ -1,5 +1,5 @@
 import random
-import ./samples { complete, Draft, Messages, model_value, seen_by, written, wrote }
+import ./samples { complete, Draft, is_dismissed, Messages, model_value, seen_by, written, wrote }
 
 test "a clash shows each side, and leaves the other details agreed" {
   plan = Plan.of(Map.of_pairs([
@@ -41,13 +41,18 @@ test "neither the clocks nor the order of arrival changes a byte of the plan" (
   expect json.encode(Plan.of(changed)) == json.encode(Plan.of(messages))
 }
 
-test "dismissals change nothing in the plan but which messages `waiting` lists" (
+test "but for `waiting` and withdrawn approvals, a dismissed message just approves nothing" (
   drafts: List<Draft>,
 ) {
   messages = written(drafts)
   plan = Plan.of(messages)
-  plain = Plan.of(Map.of(messages.keys(), id => (id, Message { ..messages[id], dismiss: none })))
-  expect json.encode(Plan { ..plan, waiting: plain.waiting }) == json.encode(plain)
+  plain = Plan.of(Map.of(messages.keys(), id => {
+    approve = if is_dismissed(messages, id) { Map() } else { messages[id].approve }
+    (id, Message { ..messages[id], approve, dismiss: none })
+  }))
+
+  approvals = plan.approvals.filter(view => view.status is not :withdrawn)
+  expect json.encode(Plan { ..plan, approvals, waiting: plain.waiting }) == json.encode(plain)
   expect plan.waiting.all(held => plain.waiting.has(held))
 }
 
@@ -147,8 +152,11 @@ fn expect_approvals_match_model(messages: Messages, plan: Plan) {
     })
 
     is_agreed = plan.agreed.get(approval.detail)?.value == approval.value
-    expect (approval.changed_by is none) == unseen_changes.is_empty()
+    is_withdrawn = is_dismissed(messages, id)
+    expect (approval.status is :withdrawn) == is_withdrawn
+    expect (approval.changed_by is none) == (is_withdrawn or unseen_changes.is_empty())
     match approval.status {
+      :withdrawn => {}
       :holds => expect is_agreed and unseen_changes.is_empty()
       :changed => expect approval.changed_by is some(change) and unseen_changes.has(change)
       :not_agreed => expect not is_agreed and unseen_changes.is_empty()

@@ -165,7 +165,9 @@ spec fn is_approval_right(history: History, agreed: Map<Name, Agreed>, view: App
   at = history.position(view.given_in) else return false
   if history.entries[at].message.approve.get(view.detail) != view.value { return false }
 
-  if any other in 0..history.entries.size { is_change(history, view, at, other) } {
+  if history.has_dismissed(view.given_in) {
+    view.status is :withdrawn and view.changed_by is none
+  } else if any other in 0..history.entries.size { is_change(history, view, at, other) } {
     view.status is :changed
       and view.changed_by is some(id)
       and history.position(id) is some(other)

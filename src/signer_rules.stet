@@ -20,6 +20,7 @@ spec fn changes(history: History, other: Size, at: Size, detail: Name, value: Va
 pub spec fn approval_status(history: History, at: Size, detail: Name) -> Status? {
   opaque
   value = try (try history.entries.get(at)).message.approve.get(detail)
+  if history.has_dismissed(history.entries[at].id) { return :withdrawn }
   if any other in 0..history.entries.size { changes(history, other, at, detail, value) } {
     return :changed
   }
