@@ -10,7 +10,7 @@ import ./clashes {
 }
 import ./history { arrival_order_is_ignored, Entry, History, Waiting, waiting_ignores_order }
 import ./message { Message, Value }
-import ./names { MessageId, Name }
+import ./names { MessageId, Name, writer_of }
 import ./signers { approval_status, has_every_status, is_agreed_value }
 
 pub data Agreed is Json { value: Value, set_by: List<MessageId> }

@@ -186,6 +186,25 @@ spec fn is_change(history: History, view: ApprovalView, at: Size, other: Size) -
     and (history.had_seen(other, at) or history.crossed(other, at))
 }
 
+// My approval is withdrawn only if I said so, in a message that everyone can read. The last
+// `require` is what `State.rules` asks of each message that's saved.
+pub proof fn only_its_writer_withdraws_an_approval(
+  messages: Map<MessageId, Message>,
+  history: History,
+  plan: Plan,
+  view: ApprovalView,
+) {
+  require history.follows_from(messages) and plan.shows(history, messages)
+  require plan.approvals.has(view) and view.status is :withdrawn
+  require every other, sent in messages {
+    if sent.dismisses(view.given_in) { writer_of(other) == writer_of(view.given_in) }
+  }
+
+  claim any entry in history.entries {
+    writer_of(entry.id) == writer_of(view.given_in) and entry.message.dismisses(view.given_in)
+  }
+}
+
 // The checkpoints' rules speak of the messages, and their code reads the rest of the plan.
 proof fn checkpoints_can_rely_on(
   history: History,
