@@ -1596,3 +1596,76 @@ test "one message can dismiss a stuck signature and sign in its place" with scen
     expect loan.approvals() == "courier:2 holds; courier:1 withdrawn"
   })
 }
+
+fn change_password(client: TestClient, from: Str, to: Str = "a new password") -> Reply {
+  client.post("/password", json.object().put("old_password", from).put("new_password", to).finish())
+}
+
+fn try_password(name: Str, password: Str) -> Reply {
+  anonymous().post("/login", json.object().put("name", name).put("password", password).finish())
+}
+
+test "changing my password shuts out a lost phone, and I can then dismiss what it signed"
+    with scenarios {
+  with_server(() => {
+    loan = set_up_truck_handover()
+    Loan { trip, courier, .. } = loan
+    second_phone = log_in("courier")
+    loan.write("courier:1", "museum:1", approves_truck)
+    (plan, trips) = (loan.plan(), courier.get("/trips"))
+
+    changed = change_password(second_phone, "courier password")
+    expect changed.status() == 200 and changed.text_at("name") == "courier"
+    renewed = as_user("courier").with_login(changed)
+    for restarts in [false, true] {
+      if restarts {
+        kill()
+        start([])
+      }
+
+      for phone in [courier, second_phone] {
+        expect phone.get("{trip}/plan").status() == 401
+        expect send(phone, trip, "2", citing("courier:1", approves_truck)).status() == 401
+      }
+
+      expect try_password("courier", "courier password").status() == 401
+      login = try_password("courier", "a new password")
+      expect login.status() == 200
+      expect login.body.replace(login.text_at("token"), changed.text_at("token")) == changed.body
+      expect renewed.get("/trips").body == trips.body and loan.plan().body == plan.body
+      expect loan.checkpoint() == "clear; courier signed in courier:1"
+    }
+
+    expect send(renewed, trip, "2", citing("courier:1", dismissing("courier:1"))).status() == 201
+    expect loan.checkpoint() == "needs_signing; courier unsigned"
+  })
+}
+
+test "a change of password that's refused changes nothing" with scenarios {
+  with_server(() => {
+    Loan { trip, courier, .. } = set_up_truck_handover()
+    expect change_password(anonymous(), "courier password").status() == 401
+    for wrong in ["a wrong password", "museum password", ""] {
+      refusal = change_password(courier, wrong)
+      expect refusal.status() == 403 and refusal.text_at("error") == "bad_password"
+    }
+
+    for weak in ["abc", "", "password", "a".repeat(4_097)] {
+      joining = json.object().put("name", "porter").put("password", weak).finish()
+      expect anonymous().post("/join", joining).status() == 400
+      expect change_password(courier, "courier password", weak).status() == 400
+    }
+
+    for body in [
+      `{"new_password":"a new password"}`,
+      `{"old_password":null,"new_password":"a new password"}`,
+      `{"old_password":"courier password"}`,
+    ] {
+      expect courier.post("/password", body).status() == 400
+    }
+
+    expect courier.get("{trip}/plan").status() == 200
+    expect try_password("courier", "courier password").status() == 200
+    expect try_password("courier", "a new password").status() == 401
+  })
+}
