@@ -21,6 +21,7 @@
 15. Nobody else can dismiss my message.
 16. A stuck message is listed in `waiting` just when no message that counts has dismissed it.
 17. No checkpoint is clear on a signature that I've dismissed in a message that counts, and nobody else can withdraw mine.
+18. Once I've changed my password, no earlier token can read or write as me.
 
 ## Other rules
 - A citation is a plain id, taken on trust, so apps are to make labels at random.
@@ -46,7 +47,7 @@
 - `"checkpoint": null` is a message with no checkpoint, as `"written_at": null` is one with no time.
 - An organizer can add anyone, with no invitation, even someone who has left. They see all of the trip's past, and their earlier messages still count toward their 1,000.
 - Leaving is just like being removed. The trip goes from their list and is a 404 to them, but their messages still count, including any that are waiting, once what those cite arrives.
-- Leaving and removing use no allowance, and work when it's spent.
+- Leaving, removing and changing a password use no allowance, and work when it's spent.
 - The organizer can't leave or be replaced.
 - A list that's narrowed to one organizer has the same form and order as the whole list, and every page but the last is full. A name that nobody has gives the same empty list as one whose trips I'm not on.
 - A trip has at most 2,000 messages, and one person may write 1,000 of them. Past either limit a message is refused, even one that would settle a clash, so there the order of uploads decides which are accepted.
@@ -54,5 +55,6 @@
 - An upload's body may be 72 KiB, which has room for the largest message. Any other body may be 64 KiB. A larger one gets 413.
 - An upload ignores the `Idempotency-Key` header, since its id does that job. The other writes to trips honor it: for a day, a repeat gets the first reply and does nothing, whoever has been added or removed since. So a keyed retry of leaving gets its 204 again, and not a 404.
 - A token lasts 30 days, and an account's 21st login ends its least recently used token.
+- A new password may be the same as the old one, which still ends every earlier token. If the reply is lost, a retry gets 401, so log in with the new password.
 - The server's log has the id of each upload, so a label shouldn't hold anything private.
-- Anyone who can reach the service may sign up. Trips, messages and accounts are never deleted, and names and passwords never change.
+- Anyone who can reach the service may sign up. Trips, messages and accounts are never deleted, and names never change. A forgotten password can't be reset.

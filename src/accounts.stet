@@ -1,5 +1,5 @@
-// Signing up, logging in and logging out. An account can't be deleted or renamed, because its name
-// signs the messages that it wrote.
+// Signing up, logging in and out, and changing a password. An account can't be deleted or renamed,
+// because its name signs the messages that it wrote.
 import json { Json }
 import server/account
 import server/http { Anyone, NoLimit, Request, Response, SignedIn }
@@ -16,6 +16,7 @@ pub fn add_routes(edit router: http.Router<Text>) {
   router.with(members.slow, group => {
     group.write("POST /join", join)
     group.write("POST /login", log_in)
+    group.write("POST /password", change_password)
   })
 }
 
@@ -33,6 +34,14 @@ fn log_in(_: Anyone<NoLimit>, request: Request) -> Response {
 
 fn log_out(caller: SignedIn<Text>, request: Request) -> Response {
   members.log_out(request, caller, database)
+}
+
+data Passwords is Json { old_password: account.Password, new_password: account.Password }
+
+// This ends all of the account's tokens, and replies with a new one.
+fn change_password(caller: SignedIn<Text>, request: Request, sent: Passwords) -> Response {
+  (from, to) = (sent.old_password, sent.new_password)
+  members.new_password(request, caller, from, to, database, (_, member) => member.to_response())
 }
 
 // The name of the member that a change is made for.

@@ -393,6 +393,12 @@ fn set_up_customer(name: Str) -> Customer {
 
   expect send(organizer, trip, "2", answer.finish()).status() == 201
   second_session = log_in(name)
+
+  // This keeps the same password, so that it works each time that it's sent.
+  phone = sign_up("{name}-phone")
+  passwords = passwords_body("{phone.name} password", "{phone.name} password")
+  lost_phone = as_user(phone.name).with_login(phone.post("/password", passwords))
+  expect organizer.put("{trip}/people/{phone.name}", "").status() == 204
   Customer {
     people: [organizer, courier],
     refused: [(courier, "PUT DELETE /trips/:trip/people/:name")],
@@ -400,6 +406,7 @@ fn set_up_customer(name: Str) -> Customer {
       (spare, organizer.new_request("DELETE", "{trip}/people/{spare.name}", "")),
       (leaver, leaver.new_request("DELETE", "{trip}/people/{leaver.name}", "")),
       (second_session, second_session.new_request("POST", "/logout", "")),
+      (lost_phone, log_in(phone.name).new_request("POST", "/password", passwords)),
     ],
   }
 }
@@ -1597,8 +1604,12 @@ test "one message can dismiss a stuck signature and sign in its place" with scen
   })
 }
 
+fn passwords_body(from: Str, to: Str) -> Text {
+  json.object().put("old_password", from).put("new_password", to).finish()
+}
+
 fn change_password(client: TestClient, from: Str, to: Str = "a new password") -> Reply {
-  client.post("/password", json.object().put("old_password", from).put("new_password", to).finish())
+  client.post("/password", passwords_body(from, to))
 }
 
 fn try_password(name: Str, password: Str) -> Reply {
@@ -1667,5 +1678,51 @@ test "a change of password that's refused changes nothing" with scenarios {
     expect courier.get("{trip}/plan").status() == 200
     expect try_password("courier", "courier password").status() == 200
     expect try_password("courier", "a new password").status() == 401
+  })
+}
+
+test "guesses at my old password are slowed" with scenarios {
+  with_server(() => {
+    ann = sign_up("ann")
+    started = Clock.monotonic()
+    for n in 0..10 { expect change_password(ann, "guess {n}").status() == 403 }
+    expect Clock.monotonic() - started >= 7s  // Five are free, and then there's one every 1.5 s.
+
+    // After ten, there's one try every 30 s.
+    expect change_password(ann, "ann password").status() == 429
+    wait(30s)
+    expect change_password(ann, "ann password").status() == 200
+  })
+}
+
+test "changing my password is free, and works when my allowance is spent" with scenarios {
+  with_small_allowance(() => {
+    ann = as_user("ann").with_login(change_password(sign_up("ann"), "ann password"))
+    expect spend_allowance(ann) == 64
+    expect change_password(ann, "a new password", "another password").status() == 200
+  })
+}
+
+test "of two changes of password that race, one wins, and no login beside them outlasts it"
+    with scenarios {
+  with_server(() => {
+    phones = [sign_up("ann"), log_in("ann")]
+    replies = simulate(only: [], () => tasks.map_index(3, i => if i < 2 {
+      change_password(phones[i], "ann password", "new password {i}")
+    } else {
+      try_password("ann", "ann password")
+    }))
+
+    expect replies[..2].count(reply => reply.status() == 200) == 1
+    for i, reply in replies {
+      has_won = i < 2 and reply.status() == 200
+      expect try_password("ann", "new password {i}").status() == if has_won { 200 } else { 401 }
+      if reply.status() == 200 {
+        expect as_user("ann").with_login(reply).get("/trips").status()
+          == if has_won { 200 } else { 401 }
+      }
+    }
+
+    for phone in phones { expect phone.get("/trips").status() == 401 }
   })
 }
