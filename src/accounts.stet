@@ -1,6 +1,8 @@
 // Signing up, logging in and out, and changing a password. An account can't be deleted or renamed,
 // because its name signs the messages that it wrote.
+import error
 import json { Json }
+import unicode
 import server/account
 import server/http { Anyone, NoLimit, Request, Response, SignedIn }
 import server/members
@@ -36,11 +38,20 @@ fn log_out(caller: SignedIn<Text>, request: Request) -> Response {
   members.log_out(request, caller, database)
 }
 
-data Passwords is Json { old_password: account.Password, new_password: account.Password }
+// The new one is a Text because a Password can't be compared.
+data Passwords is Json { old_password: account.Password, new_password: Text }
 
 // This ends all of the account's tokens, and replies with a new one.
 fn change_password(caller: SignedIn<Text>, request: Request, sent: Passwords) -> Response {
-  (from, to) = (sent.old_password, sent.new_password)
+  // The library has this rule only at sign-up.
+  if database.members().get(caller.id)?.name == unicode.name_key(sent.new_password) {
+    fail error.bad_request(
+      "the password can't be the name that you sign in with",
+      code: "bad_password",
+    )
+  }
+
+  (from, to) = (sent.old_password, account.Password(sent.new_password))
   members.new_password(request, caller, from, to, database, (_, member) => member.to_response())
 }
 

@@ -1726,3 +1726,38 @@ test "of two changes of password that race, one wins, and no login beside them o
     for phone in phones { expect phone.get("/trips").status() == 401 }
   })
 }
+
+test "a new password is refused just if it would be at `/join`, even for being my name"
+    with scenarios {
+  with_server(() => {
+    password = each(
+      "NAME",
+      "UPPER",
+      " NAME\t",
+      "\u{a0}NAME",
+      "NAME1",
+      "NAME NAME",
+      "NAME\u{0}",
+      "\u{17f}hipper-LAST",
+      "iloveyou",
+      "7 chars",
+      "8 chars.",
+    )
+
+    chosen = ["shipper-a", "shipper-b"].map(name => {
+      password.replace("NAME", name).replace("UPPER", name.upper_ascii()).replace("LAST", name[8..])
+    })
+
+    joining = json.object().put("name", "shipper-a").put("password", chosen[0]).finish()
+    joined = anonymous().post("/join", joining)
+    phone = sign_up("shipper-b")
+    changed = change_password(phone, "shipper-b password", chosen[1])
+    if joined.status() == 201 {
+      expect changed.status() == 200 and try_password("shipper-b", chosen[1]).status() == 200
+    } else {
+      expect changed.status() == 400 and changed.body == joined.body
+      expect phone.get("/trips").status() == 200
+        and log_in("shipper-b").get("/trips").status() == 200
+    }
+  })
+}
