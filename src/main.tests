@@ -1761,3 +1761,36 @@ test "a new password is refused just if it would be at `/join`, even for being m
     }
   })
 }
+
+// A token is checked when a request's headers arrive, and its sender can then hold back the body.
+// The library checks it again only if that takes a few seconds.
+test "a request that a lost phone began earlier does nothing once I've changed my password"
+    with scenarios {
+  with_server(() => {
+    Loan { trip, museum, courier, .. } = set_up_truck_handover()
+    (method, path, body) = each(
+      ("GET", "/trips", `{}`),
+      ("GET", "TRIP", `{}`),
+      ("GET", "TRIP/plan", `{}`),
+      ("GET", "TRIP/messages", `{}`),
+      ("GET", "TRIP/messages/museum:1/crossed", `{}`),
+      ("GET", "TRIP/messages/museum:2/crossed", `{}`),
+      ("POST", "/trips", `{"title":"A loan"}`),
+      ("PUT", "TRIP/messages/museum:2", `{"saw":[]}`),
+      ("PUT", "TRIP/people/courier", `{}`),
+      ("PUT", "TRIP/people/stranger", `{}`),
+      ("DELETE", "TRIP/people/courier", `{}`),
+    )
+
+    (trips, plan) = (courier.get("/trips"), courier.get("{trip}/plan"))
+    statuses = tasks.map_index(2, i => if i == 0 {
+      museum.with_slow_body(1s).call(method, path.replace("TRIP", trip), body).status()
+    } else {
+      wait(200ms)
+      change_password(museum, "museum password").status()
+    })
+
+    expect statuses == [401, 200]
+    expect courier.get("/trips").body == trips.body and courier.get("{trip}/plan").body == plan.body
+  })
+}
