@@ -21,6 +21,10 @@ import ./trips
 // A trip's rows can be read only for someone who is on it, or by the rules on stored data.
 claim never uses private_rows.read_as except [access.viewer_for, state.State.rules]
 
+// A route reads only for a caller whose token hasn't ended since their request began.
+claim never uses saved_state.Database.read
+claim never uses saved_state.Database.state
+
 // A route that adds data pays for it from the caller's allowance.
 claim never uses saved_state.Database.write except [
   allowance.write,
