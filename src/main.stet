@@ -22,8 +22,7 @@ import ./trips
 claim never uses private_rows.read_as except [access.viewer_for, state.State.rules]
 
 // A route reads only for a caller whose token hasn't ended since their request began.
-claim never uses saved_state.Database.read
-claim never uses saved_state.Database.state
+claim never uses saved_state.Database.state except [accounts.read]
 
 // A route that adds data pays for it from the caller's allowance.
 claim never uses saved_state.Database.write except [

@@ -6,6 +6,7 @@ import server/http { Request, Response, SignedIn }
 import server/private_rows { Private }
 import server/verbs { Verbs }
 import ./access
+import ./accounts
 import ./allowance
 import ./crossings { are_crossings, Crossing, crossings_of }
 import ./history { Entry, History, Waiting }
@@ -166,7 +167,7 @@ spec fn MessageView.shows(self, entry: Entry) -> Bool {
 // This isn't in pages, so that whoever cites `latest` has really been sent all that it stands for.
 fn list(caller: SignedIn<Text>, request: Request, trip: Str) -> Response {
   // A long one is slow to encode, and in here that holds nobody up.
-  database.read(request, state => http.json_of(200, thread_for(state, caller.id, trip)))
+  accounts.read(request, caller, state => http.json_of(200, thread_for(state, caller.id, trip)))
 }
 
 pub fn thread_for(state: State, member_id: Str, trip: Str) -> ThreadView {
@@ -207,7 +208,7 @@ fn list_crossings(
   trip: Str,
   id: MessageId,
 ) -> CrossedView {
-  database.read(request, state => crossings_for(state, caller.id, trip, id))
+  accounts.read(request, caller, state => crossings_for(state, caller.id, trip, id))
 }
 
 pub fn crossings_for(state: State, member_id: Str, trip: Str, id: MessageId) -> CrossedView {
@@ -241,7 +242,7 @@ pub fn crossings_for(state: State, member_id: Str, trip: Str, id: MessageId) -> 
 }
 
 fn show_plan(caller: SignedIn<Text>, request: Request, trip: Str) -> Response {
-  database.read(request, state => http.json_of(200, plan_for(state, caller.id, trip)))
+  accounts.read(request, caller, state => http.json_of(200, plan_for(state, caller.id, trip)))
 }
 
 // Everyone on the trip, and nobody else, gets the plan of all of its saved messages.

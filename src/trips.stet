@@ -39,7 +39,11 @@ fn create(caller: SignedIn<Text>, request: Request, new: NewTrip) -> Response {
 }
 
 fn show(caller: SignedIn<Text>, request: Request, trip: Str) -> TripView {
-  database.read(request, state => trip_view(trip, access.viewer_for(state, caller.id, trip).trip))
+  accounts.read(
+    request,
+    caller,
+    state => trip_view(trip, access.viewer_for(state, caller.id, trip).trip),
+  )
 }
 
 type PageSize = Int where 1 <= it <= 200
@@ -50,7 +54,7 @@ data TripPage { trips: List<TripView>, next: Text? }
 TripPage is Json { writes_null = true }
 
 fn list(caller: SignedIn<Text>, request: Request, wanted: Wanted) -> TripPage {
-  database.read(request, state => page_for(state, caller.id, wanted))
+  accounts.read(request, caller, state => page_for(state, caller.id, wanted))
 }
 
 fn page_for(state: State, member_id: Str, wanted: Wanted) -> TripPage {
