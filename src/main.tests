@@ -1794,3 +1794,26 @@ test "a request that a lost phone began earlier does nothing once I've changed m
     expect courier.get("/trips").body == trips.body and courier.get("{trip}/plan").body == plan.body
   })
 }
+
+test "adding someone who is on the trip is free, but adding them after a removal isn't"
+    with scenarios {
+  with_small_allowance(() => {
+    Loan { trip, museum, .. } = set_up_truck_handover()
+    for name in ["courier", "museum"] {
+      for _ in 0..70 {
+        expect museum.put("{trip}/people/{name}", "").status() == 204
+      }
+    }
+
+    expect send(museum, trip, "2", `{"saw":["museum:1"]}`).status() == 201
+
+    // A trip, two people and two messages have cost a little over 5,000 of 64,000.
+    for n in 0..59 {
+      expect museum.delete("{trip}/people/office").status() == 204
+      expect museum.put("{trip}/people/office", "").status() == if n < 58 { 204 } else { 429 }
+    }
+
+    expect museum.put("{trip}/people/courier", "").status() == 204
+    expect change_password(museum, "museum password").status() == 200
+  })
+}
