@@ -4,7 +4,7 @@ import random
 import tasks
 import server/access_test { Customer }
 import server/request_search
-import server/scenarios { Reply, TestClient, anonymous, as_user, kill, start, wait }
+import server/scenarios { Reply, TestClient, anonymous, as_user, kill, start, stored_rows, wait }
 import server/two_worlds
 import ./checkpoints { CheckpointView }
 import ./history { History }
@@ -737,6 +737,40 @@ test "an account pays once for each trip and person that it adds, and for no oth
     }
 
     for at, client in clients { expect added[at] + spend_allowance(client) == 64 }
+  })
+}
+
+// This goes by what's stored, and not by which requests should be free.
+test "an account pays for each step that stores more, and for nothing else" (seed: u64)
+    with scenarios {
+  set_time_limit(120s)
+  with_small_allowance(() => {
+    clients = Choice.all.map(person => sign_up(person.name))
+    var ids = List<Text>(), paid = [0; 3], rng = random.new(seed), rows = stored_rows()
+    for step in drawn_steps(seed).first_items(60) {  // These fit in the allowance.
+      // A key may be new, or have been used for the same request or for another.
+      has_key = step is not :start(_) and rng.below(3) == 0
+      reply = step.send(if has_key { with_key(clients, rng.below(4)) } else { clients }, ids)
+      if step is :start(_) { ids.push(reply.text_at("id")) }
+      before = replace(edit rows, stored_rows())
+      match step {
+        :start(by) | :add(by, _, _) => if rows != before { paid[Int(by)] += 1 }
+        :remove(_, _, _) => {}
+      }
+    }
+
+    for at, client in clients { expect paid[at] + spend_allowance(client) == 64 }
+  })
+}
+
+test "adds that arrive together are paid for once, and under a new key each time" with scenarios {
+  with_small_allowance(() => {
+    (ann, _) = (sign_up("ann"), sign_up("bo"))
+    path = "{start_trip(ann)}/people/bo"
+    statuses = simulate(only: [], () => tasks.map_index(4, _ => ann.put(path, "").status()))
+    expect statuses == [204, 204, 204, 204]
+    for key in [1, 1, 2] { expect with_key([ann], key)[0].put(path, "").status() == 204 }
+    expect spend_allowance(ann) == 60
   })
 }
 
