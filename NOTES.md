@@ -22,6 +22,7 @@
 16. A stuck message is listed in `waiting` just when no message that counts has dismissed it.
 17. No checkpoint is clear on a signature that I've dismissed in a message that counts, and nobody else can withdraw mine.
 18. Once I've changed my password, no earlier token can read or write as me.
+19. A request that saves nothing costs no allowance.
 
 ## Other rules
 - A citation is a plain id, taken on trust, so apps are to make labels at random.
@@ -51,7 +52,7 @@
 - The organizer can't leave or be replaced.
 - A list that's narrowed to one organizer has the same form and order as the whole list, and every page but the last is full. A name that nobody has gives the same empty list as one whose trips I'm not on.
 - A trip has at most 2,000 messages, and one person may write 1,000 of them. Past either limit a message is refused, even one that would settle a clash, so there the order of uploads decides which are accepted.
-- An account may add 32 MB a day. A repeat is free, but like any other write it gets 429 while there's too little left for it.
+- An account may add 32 MB a day. A repeat is free, but like any other write it gets 429 while there's too little left for it. Adding someone who is on the trip, with no `Idempotency-Key`, gets its 204 even then.
 - An upload's body may be 72 KiB, which has room for the largest message. Any other body may be 64 KiB. A larger one gets 413.
 - An upload ignores the `Idempotency-Key` header, since its id does that job. The other writes to trips honor it: for a day, a repeat gets the first reply and does nothing, whoever has been added or removed since. So a keyed retry of leaving gets its 204 again, and not a 404.
 - A token lasts 30 days, and an account's 21st login ends its least recently used token.

@@ -41,7 +41,7 @@ fn details_cost(details: Details) -> Int {
 }
 
 // Makes a write that adds data, or fails with 429. It's free if it's refused or is a repeat, which
-// an upload shows by replying 200.
+// an upload shows by replying 200, and any other change by `as_repeat`.
 pub inline fn write(
   request: Request,
   caller: SignedIn<Text>,

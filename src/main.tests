@@ -538,7 +538,11 @@ fn with_small_allowance(scenario: fn()) {
 type UpTo100 = Int where 0 <= it <= 100
 
 // A write that adds data. A message's sizes are percentages of their limits.
-type Addition = trip | person | message(cited: UpTo100, details: UpTo100, text: UpTo100)
+type Addition =
+  | trip
+  | person
+  | kept_reply
+  | message(cited: UpTo100, details: UpTo100, text: UpTo100)
 
 test "whatever an account adds, it's stopped at its allowance, and only for a while" (
   first: Addition,
@@ -554,7 +558,11 @@ test "whatever an account adds, it's stopped at its allowance, and only for a wh
     for step in 0..100 {
       (reply, size) = match additions[step % additions.size] {
         :trip => (ann.post("/trips", `{"title":"A loan"}`), 1_000)
-        :person => (ann.put("{own_trip}/people/bo", ""), 1_000)
+        :person => {
+          _ = ann.delete("{own_trip}/people/bo")
+          (ann.put("{own_trip}/people/bo", ""), 1_000)
+        }
+        :kept_reply => (with_key([ann], step)[0].put("{own_trip}/people/ann", ""), 1_000)
         :message(cited, details, text) => {
           body = sized_body(cited, details / 10, text * 40, 200)
           (send(ann, trip, "{step}", body), max(body.size, 1_000))
@@ -769,6 +777,8 @@ test "adds that arrive together are paid for once, and under a new key each time
     path = "{start_trip(ann)}/people/bo"
     statuses = simulate(only: [], () => tasks.map_index(4, _ => ann.put(path, "").status()))
     expect statuses == [204, 204, 204, 204]
+    twice = ann.with_header("idempotency-key", "one\r\nidempotency-key: two")
+    expect twice.put(path, "").text_at("error") == "odd_key"
     for key in [1, 1, 2] { expect with_key([ann], key)[0].put(path, "").status() == 204 }
     expect spend_allowance(ann) == 60
   })

@@ -80,10 +80,24 @@ fn page_for(state: State, member_id: Str, wanted: Wanted) -> TripPage {
   TripPage { trips: page.items.map(((id, trip)) => trip_view(id, trip)), next: page.next }
 }
 
+// Adding someone who is on the trip is a free repeat, unless its reply has to be kept under a key.
 fn add_person(caller: SignedIn<Text>, request: Request, trip: Str, name: Name) -> Response {
+  // A key that can't be read is left for the write to refuse.
+  has_key = (request.header("idempotency-key") is not none) catch _ { true }
+  if not has_key
+      and accounts.read(request, caller, state => has_added(state, caller.id, trip, name)) {
+    return http.empty(204)  // Even if the allowance is spent.
+  }
+
   allowance.write(request, caller, row_cost, (state, tx) => {
     var changed = access.viewer_for(state, tx.user_id, trip).trip_to_organize()
     member = tx.members.by_name(name) else fail error.not_found("Nobody has that name.")
+
+    // Another request may have added them since that read.
+    if changed.people.has(member.id) {
+      return if has_key { http.empty(204) } else { http.empty(204).as_repeat() }
+    }
+
     changed.people[member.id] = name
     if changed.people.size > max_people {
       fail error.conflict("A trip has at most {max_people} people.", code: "too_many_people")
@@ -92,6 +106,12 @@ fn add_person(caller: SignedIn<Text>, request: Request, trip: Str, name: Name) -
     state.trips.put(trip, Private(trip, changed))
     http.empty(204)
   })
+}
+
+// Whether the member organizes the trip, and the person with this name is on it.
+fn has_added(state: State, member_id: Str, trip: Str, name: Name) -> Bool {
+  organized = access.viewer_for(state, member_id, trip).trip_to_organize() catch _ { return false }
+  organized.people.values().has(name)
 }
 
 pub fn remove_person(caller: SignedIn<Text>, request: Request, trip: Str, name: Name) -> Response {
