@@ -11,6 +11,29 @@ It listens on 127.0.0.1:8080 and saves its data in data/. Set `HOST`, `PORT` and
 
 **Let only people you trust reach it,** as by a private network or a proxy that checks who they are. Anyone who can reach it may sign up, nothing is ever deleted, and all data stays in memory. The allowance stops one account from filling the server quickly, but not many accounts, or years of use. Once it's full, everyone's messages get 507. Any account can also add anyone to its trips, under a name that looks like a museum's.
 
+### Backing up
+1. Stop the service, with Ctrl-C or SIGTERM, and wait until it has exited.
+2. Copy its data folder (`data`, or the one that `DATA` names) to a new one:
+   ```sh
+   mkdir backup && cp -a data/. backup
+   ```
+3. Start it again, and keep the copy on another machine. It has every message and each password's hash, so keep it private.
+
+### Restoring
+**The service has to be stopped for a restore.** If its folder is swapped while it runs, it can reply 201 to uploads that are gone after a restart.
+1. Stop the service, and wait until it has exited.
+2. Move its data folder aside, and put a copy of the backup in its place. If the folder is lost, just make the copy.
+   ```sh
+   mv data "data-replaced-$(date +%Y%m%d-%H%M%S)" && cp -a backup data
+   ```
+3. Start it again, as `DATA_THERE=1 tmp/main`, which refuses to start if the data is missing.
+4. Tell everyone when the backup was made.
+
+**Whatever was accepted after the copy is gone, password changes included.** So before any painting moves:
+- Whoever changed their password since has to log in with the old one and change it again. Until then a lost phone's token works again.
+- Everyone has to upload their later messages again, under the same ids. Until then a signature that they had taken back counts again, and a handover can be `clear` on it.
+- Later accounts, trips and changes to a trip's people have to be made again. Anyone who was removed since is back on the trip.
+
 ## An example
 The museum books a truck, which the courier approves before boarding. During the flight, both change it.
 
