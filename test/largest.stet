@@ -32,7 +32,8 @@ type Shape =
   // Nearly all cross and agree, and the last 100 cite them. Ten signers have seen every
   // instruction, and each of their messages falls short of a signature only at its last detail.
   | unsigned
-  // Like a sprawling one, but each also dismisses 100 ids that no other does.
+  // Like a sprawling one, but each also dismisses 100 ids that no other does. One of those is its
+  // writer's last message, if they have one.
   | dismissing
 
 // The organizer writes half of a trip, one or nine others write the rest, and another finds it
@@ -90,7 +91,9 @@ fn message(shape: Shape, n: Int) -> Sent {
 fn dismissed_by(shape: Shape, n: Int) -> List<Text>? {
   if shape is not :dismissing { return none }
   writer = name_of(shape, writer_of(shape, n))
-  List.filled_by(100, i => "{writer}:{(max_messages + 1 + n * 100 + i).zero_pad(40)}")
+  var ids = List.filled_by(100, i => "{writer}:{(max_messages + 1 + n * 100 + i).zero_pad(40)}")
+  if n % (max_messages / 2) > 0 { ids[0] = message_id(shape, n - 1) }
+  ids
 }
 
 // Each of the organizer's messages sets a new checkpoint. On a divided trip, it gives other terms
@@ -179,6 +182,11 @@ fn fill_and_read(url: Url, shape: Shape) {
   expect_count("agreed", plan.at("agreed").entries().count(), agreed)
   expect_count("clashes", plan.at("clashes").entries().count(), clashes)
   expect_count("approvals", plan.at("approvals").items().count(), max_messages * 10)
+  expect_count(
+    "withdrawn",
+    plan.at("approvals").items().filter(view => view.at("status").text() == "withdrawn").size,
+    if shape is :dismissing { (max_messages - 2) * 10 } else { 0 },
+  )
 
   thread = read(api, "/trips/{trip}/messages")
   expect_count("messages", thread.at("messages").items().count(), max_messages)
