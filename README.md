@@ -117,7 +117,27 @@ call $courier GET $trip/plan
 ```
 Other messages that wait for a dismissed one are still listed, until their own writers do the same. Only its writer can dismiss a message, so do that before you leave the trip.
 
-**Dismissing doesn't take a message back.** If `courier:4` turns up after all, `courier:5` counts, and clashes with any instruction that crossed it and disagrees. So don't give a lost message's id to a new one.
+**Dismissing takes back a message's approvals, and nothing else in it.** If `courier:4` turns up after all, `courier:5` counts, and clashes with any instruction that crossed it and disagrees. So don't give a lost message's id to a new one.
+
+### Taking a signature back
+Dismiss the message that you signed in, which `signed_in` names, whether it counts or is stuck. Cite `latest`, since a dismissal does nothing while it's stuck itself.
+```sh
+call $courier PUT $trip/messages/courier:7 '{"saw": ["courier:6"], "text": "Do not go.", "dismiss": ["courier:3"]}'
+call $courier GET $trip/plan
+```
+Each approval in `courier:3` is now `withdrawn`, for good, and the handover `needs_signing`. **Dismiss every message of yours that approves those details,** or another may become your signature, and then read the plan to be sure. To sign again, or to keep some of those approvals, give them in another message, which may be the one that dismisses.
+
+### After losing a phone
+Logging out ends only the token that you send. So log in on another phone, and change your password there:
+```sh
+courier=$(curl -s $api/login --json '{"name": "courier", "password": "another password"}' | field token)
+courier=$(call $courier POST /password '{"old_password": "another password", "new_password": "a new password"}' | field token)
+```
+Every earlier token of your account then gets 401, so your other phones have to log in again. **What the lost phone sent before that still counts.** So on each of your trips:
+1. Read the thread, and its `waiting`, for messages in your name that you didn't write.
+2. Dismiss them all, which withdraws whatever they signed. Include those that are waiting, since they can count later.
+3. Set again any detail or checkpoint that they changed, citing `latest`, since dismissing doesn't undo those.
+4. If you organize the trip, check its people. If it's gone from your list, ask its organizer to add you again, so that you can do the rest.
 
 ## Routes
 All but `/join`, `/login` and `/healthz` need `Authorization: Bearer TOKEN`. An error is `{"error": CODE, "message": WORDS}`, and a trip that you aren't on is a 404.
@@ -126,6 +146,7 @@ All but `/join`, `/login` and `/healthz` need `Authorization: Bearer TOKEN`. An 
 |-|-|
 | `POST /join`, `POST /login` | Take a `name` and a `password`, and return a `token` |
 | `POST /logout` | Ends the token |
+| `POST /password` | Takes your `old_password` and a `new_password`, ends all of your tokens, and replies as `/login` does, with a new one. A wrong old password gets 403 `bad_password`. After five, guesses are slowed, and after ten they get 429 but for one every 30 s. A new password that `/join` would refuse gets 400 |
 | `POST /trips` | Starts a trip with this `title`. You're its organizer |
 | `GET /trips`, `GET /trips/:trip` | Your trips, in pages (`?limit=`, and `?from=` the last page's `next`), or one of them |
 | `GET /trips?organizer=NAME` | Just those of your trips that NAME organizes, in the same order and in pages of their own, so send `organizer` with each `from`. An unknown name gives an empty list, and what can't be a name is a 400 |
@@ -149,13 +170,13 @@ All but `/join`, `/login` and `/healthz` need `Authorization: Bearer TOKEN`. An 
 | `text` | Up to 4,000 bytes |
 | `written_at` | An RFC 3339 time, which is only shown, in UTC. If that's outside the years 0 to 9999, it's left out |
 | `checkpoint` | Only from the organizer. A `name`, its `details` and its `signers`, all required. Each list has 1 to 10 different names, in any order, and is shown sorted. Signers needn't be on the trip, or have accounts |
-| `dismiss` | 1 to 100 different ids, in any order, which are shown sorted. Each has to have your own name, and none can be this message's. Once this message counts, `waiting` leaves them out |
+| `dismiss` | 1 to 100 different ids, in any order, which are shown sorted. Each has to have your own name, and none can be this message's. Once this message counts, `waiting` leaves them out, and their approvals are `withdrawn` |
 
 **A message that arrives before one that it cites** is saved, and is listed in `waiting` unless it's dismissed. It's read and counted only once all that its writer had seen has arrived.
 
 **A clash** lists the instructions that stand, and any replaced one that crossed one of those and disagrees with it (`is_replaced`).
 
-**An approval's status** is `holds`, `changed` or `not_agreed`. It's `changed` once the detail is given another value by a message that the approver hadn't seen. It's `not_agreed` if nothing has changed, but the plan doesn't give that value, as during a clash.
+**An approval's status** is `withdrawn`, `holds`, `changed` or `not_agreed`. It's `withdrawn`, for good, once a message that counts has dismissed the one that it's in, whichever arrived first. That comes before the other three, has no `changed_by`, and makes nobody `signed` or `lapsed`. Otherwise it's `changed` once the detail is given another value by a message that the approver hadn't seen. It's `not_agreed` if nothing has changed, but the plan doesn't give that value, as during a clash.
 
 **A checkpoint's terms** are its two lists. They're replaced, agree, clash and are settled just as a detail's values are, and `terms` lists those that stand, or a clash's sides, in the thread's order. A checkpoint can't be removed. Its status, and each signer's, is the first that fits:
 
@@ -174,7 +195,7 @@ All but `/join`, `/login` and `/healthz` need `Authorization: Bearer TOKEN`. An 
 
 A signer's `unseen` lists each of the checkpoint's details that has a standing instruction which they didn't write, and which none of their messages had seen. It's empty once they're `signed`.
 
-**An account may add 32 MB at once,** and gets that back in the course of a day. A new trip or person counts as 1 KB, and a message as 1 KB more than its contents, so that's about 25,000 short messages or 900 of the largest. Past it, those three routes reply 429 with `Retry-After`. Repeats and refusals use none of it, and a restart gives it all back. Leaving and removing someone are free, and work when it's spent.
+**An account may add 32 MB at once,** and gets that back in the course of a day. A new trip or person counts as 1 KB, and a message as 1 KB more than its contents, so that's about 25,000 short messages or 900 of the largest. Past it, those three routes reply 429 with `Retry-After`. Repeats and refusals use none of it, and a restart gives it all back. Leaving, removing someone and changing your password are free, and work when it's spent. So is adding someone who is already on the trip, except under a new `Idempotency-Key`, which costs 1 KB because its reply is kept.
 
 A trip has at most 100 people and 2,000 messages (409 `trip_full`), of which one person may write 1,000 (409 `share_used`). Past either limit on messages, even one that would settle a clash is refused, so the order of uploads decides which are accepted. A full trip's people have to start a new one. A member organizes at most 10,000 trips. Each read works the plan out afresh. On a full trip of the largest messages, with 1,000 checkpoints, that took 0.4 to 2 s, by how the messages crossed.
 
@@ -185,14 +206,14 @@ An *instruction* is the value that one message sets for one detail, and it *stan
 - The plan is worked out from all of the trip's saved messages and no others, and no messages can make that work panic or run forever.
 - A message *counts* once all that its writer had seen has arrived, and never before. Until then it's *stuck*. Messages that cite each other in a circle stay stuck.
 - `waiting` lists each stuck message, with what it waits for, unless a message that counts has dismissed it. It lists nothing else.
-- Dismissing takes nothing back. If what a dismissed message waits for arrives, its instructions and approvals count, so it can make a checkpoint `clear`, or undo that.
+- Dismissing takes back only approvals. If what a dismissed message waits for arrives, its instructions, checkpoint, citations and dismissals count, so it can still change whether a checkpoint is `clear`.
 - A writer has seen just the messages that they cite, and whatever those had seen. An instruction is replaced just when the writer of another for that detail had seen it, so clocks play no part.
 - A detail that has been set is among the clashes just when two instructions for it crossed and disagree, and none was written after seeing both. Otherwise it's agreed, `set_by` names just the instructions that stand, and whoever asked for a different value was seen by someone who asked for the agreed one. No other detail is shown.
 - A clash lists just the sides described above, each once, with its own value and whether it's replaced. At least two of them differ, and whoever cites them all has seen every instruction that counts for that detail.
-- Every approval in a message that counts is listed once, and no other. It's `changed` just when a different value came after it or crossed it, and `changed_by` names such a message. Otherwise it `holds` just when its value is the agreed one.
+- Every approval in a message that counts is listed once, and no other. It's `withdrawn` just when a message that counts has dismissed its own, and then has no `changed_by`. Otherwise it's `changed` just when a different value came after it or crossed it, and `changed_by` names such a message. Otherwise it `holds` just when its value is the agreed one.
 - A checkpoint is listed just when a message that counts has set it. Its terms clash by the same rule as a detail's values, and `terms` is just those that stand or are a clash's sides, in the thread's order.
 - A checkpoint's status, and each signer's status, `signed_in` and `unseen`, are just as described above.
-- So a checkpoint is `clear` just when its terms are agreed, and each signer has approved all of its agreed values in one message of their own, and those approvals hold. Each signer had then seen every other value that those details have been given, in the messages that count.
+- So a checkpoint is `clear` just when its terms are agreed, and each signer has approved all of its agreed values in one message of their own, and those approvals hold. Each signer had then seen every other value that those details have been given, in the messages that count. No message that counts has dismissed any of those signatures.
 - `latest` is just the messages that no other has seen, and to cite them is to cite all that count.
 - The same messages, in any order, give the same plan, down to the order of its lists. The order can still decide which messages are saved: at a limit on messages, when two share an id, and when their writer is removed in between.
 
@@ -207,7 +228,7 @@ An *instruction* is the value that one message sets for one detail, and it *stan
 - A receipt's `missing` is just the cited messages that haven't been uploaded.
 - No route changes or removes a message, or adds one unless its writer is on the trip and its id has their name there.
 - No route adds a message with a checkpoint for anyone but the trip's organizer.
-- No route adds a message that dismisses an id with anyone's name but its writer's. So a saved message counts, is listed in `waiting`, or was dismissed by its own writer in a message that counts.
+- No route adds a message that dismisses an id with anyone's name but its writer's. So a saved message counts, is listed in `waiting`, or was dismissed by its own writer in a message that counts. And an approval is `withdrawn` only if its own writer dismissed it.
 - No route lets one person write over half of a trip's 2,000 messages.
 - No route removes a trip, replaces its organizer or takes them off it.
 - Only its organizer can change a trip, except that anyone else may take themself off it, which changes nothing more of it.
@@ -221,7 +242,7 @@ An *instruction* is the value that one message sets for one detail, and it *stan
 
 The rules on who may write, sign for or dismiss a message go by a person's name on the trip. That this is their account's name is only tested, and so is finding which messages are theirs for the limit of 1,000.
 
-**Checked on every write:** a member organizes at most 10,000 trips. The compiler also refuses a `database.write` that skips the allowance, except in the account routes and in leaving or removing a person. What a write is charged, and when it gets 429, are only tested.
+**Checked on every write:** a member organizes at most 10,000 trips. The compiler also refuses a `database.write` that skips the allowance, except in the account routes and in leaving or removing a person. What a write is charged, and when it gets 429, are only tested. It also refuses a `database.read` that skips checking the caller's token again, and that check is only tested.
 
 **Only tested:**
 - That the handlers pass on the right caller and inputs and send the answer, on drawn messages with shuffled and repeated uploads and a restart.
@@ -233,6 +254,9 @@ The rules on who may write, sign for or dismiss a message go by a person's name 
 - That the other routes tell an outsider nothing, and the other limits.
 - A list's order and pages, and that its `next` tells nothing of a trip that you aren't on.
 - That a write that's repeated under its `Idempotency-Key` is free and gets its first reply, whoever has been added, been removed or left since.
+- That an account pays just for the new trips and adds that store something, on drawn steps with and without keys, and pays once when adds race.
+- That changing a password ends every earlier token, even for a request that had already begun or a login that races it, and all else that's said of `/password`.
+- That the steps for backing up and restoring work, on the built server.
 - That an accepted message survives crashes, power losses and disk faults, and is saved once when uploads race or repeat.
 
 The tests also compare the plan with a slow model, on drawn messages and on every way that four can cite each other and set one detail. They check `waiting` against it on every way that three messages can each cite at most one and dismiss the others. A second model checks the lists of trips, and who may add or remove whom, on drawn steps.
