@@ -1,9 +1,5 @@
 # Notes
 
-## Open questions
-- Should I be able to take a signature back once I'm off the trip, or at a limit on messages? I can't, since a dismissal is a message like any other. So the handover can stay `clear` against my word, and whoever has my lost phone can bring that about, by signing and then using up my 1,000 messages. Someone else then has to change a detail, or add me back if I'm off the trip.
-- Should whoever has my lost phone be able to hold up my change of password? They can. Wrong old passwords are counted for the whole account, so after ten, `/password` gets 429 even with the right one, but for one try every 30 s, and they can keep taking that try. Ending a token that guesses would stop it, but the ticket says that a wrong password changes nothing.
-
 ## What must always hold
 1. My instruction is replaced only by one whose writer had seen it, whatever the clocks say. "Seen" means cited, directly or through other messages.
 2. Instructions that crossed and disagree show as a clash, until someone who has seen both sides sets that detail.

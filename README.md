@@ -199,6 +199,12 @@ A signer's `unseen` lists each of the checkpoint's details that has a standing i
 
 A trip has at most 100 people and 2,000 messages (409 `trip_full`), of which one person may write 1,000 (409 `share_used`). Past either limit on messages, even one that would settle a clash is refused, so the order of uploads decides which are accepted. A full trip's people have to start a new one. A member organizes at most 10,000 trips. Each read works the plan out afresh. On a full trip of the largest messages, with 1,000 checkpoints, that took 0.4 to 2 s, by how the messages crossed.
 
+## Known limits
+- **Someone who is off the trip, or at a limit on messages, can't take a signature back,** because a dismissal is a message too. The checkpoint stays `clear` until someone else acts. The organizer can add a person who is off the trip again. Anyone who can still write can give one of the checkpoint's details another value, which makes the signature lapse for good, and the organizer can name other signers. On a full trip nobody can write, so its people have to start a new one.
+- **Whoever has a lost phone can hold up a change of password** by guessing at the old one. After ten wrong guesses the whole account gets one try every 30 s, and they can keep taking it. Meanwhile the account can be taken off any trip that it doesn't organize, so ask each organizer to remove you, which shuts the phone out of that trip.
+- **A full server can refuse a long trip's plan and thread with 503,** even after a restart, until `STET_MEMORY` is raised.
+- **`/healthz` says `ok` even while nothing can be saved,** as when memory is full or the data folder is gone. So watch for uploads that get 503 or 507 too.
+
 ## What's proved, and what's tested
 An *instruction* is the value that one message sets for one detail, and it *stands* until it's replaced. Two messages *crossed* if neither's writer had seen the other.
 
