@@ -15,16 +15,31 @@ import ./samples { Choice, complete, Draft, Messages, written }
 
 fn with_server(scenario: fn()) { scenarios.run(main, scenario) }
 
-fn login_body(name: Str) -> Text {
-  json.object().put("name", name).put("password", "{name} password").finish()
+// Kills the server, and starts it again on the same disk.
+fn restart() {
+  kill()
+  start([])
 }
 
+fn login_body(name: Str, password: Str) -> Text {
+  json.object().put("name", name).put("password", password).finish()
+}
+
+fn try_joining(name: Str, password: Str) -> Reply {
+  anonymous().post("/join", login_body(name, password))
+}
+
+fn try_password(name: Str, password: Str) -> Reply {
+  anonymous().post("/login", login_body(name, password))
+}
+
+// Ann's password is "ann password", and so on.
 fn sign_up(name: Str) -> TestClient {
-  as_user(name).with_login(anonymous().post("/join", login_body(name)))
+  as_user(name).with_login(try_joining(name, "{name} password"))
 }
 
 fn log_in(name: Str) -> TestClient {
-  as_user(name).with_login(anonymous().post("/login", login_body(name)))
+  as_user(name).with_login(try_password(name, "{name} password"))
 }
 
 // Returns the new trip's path.
@@ -44,8 +59,7 @@ test "a trip survives a crash, and only its people see it" with scenarios {
     (ann, bo) = (sign_up("ann"), sign_up("bo"))
     trip = start_trip(ann)
 
-    kill()
-    start([])
+    restart()
     expect ann.get(trip).text_at("title") == "ann's loan"
     expect ann.get(trip).json_at("people") == `["ann"]`
     expect bo.get(trip).status() == 404
@@ -56,9 +70,9 @@ test "a trip survives a crash, and only its people see it" with scenarios {
 test "a name has one spelling" with scenarios {
   with_server(() => {
     _ = sign_up("ann")
-    expect anonymous().post("/join", login_body("ann")).status() == 409
+    expect try_joining("ann", "ann password").status() == 409
     for name in ["Ann", "ann:1", "ann@example.com", ""] {
-      expect anonymous().post("/join", login_body(name)).status() == 400
+      expect try_joining(name, "{name} password").status() == 400
     }
   })
 }
@@ -104,8 +118,7 @@ test "a message is saved once, and its id can't be used again" with scenarios {
     body = `{"saw":[],"text":"Packed.","set":{"a":"1","b":"2"},"written_at":"2027-03-01T10:00:00.123456+01:00"}`
     expect send(ann, trip, "1", body).status() == 201
 
-    kill()
-    start([])
+    restart()
     expect send(ann, trip, "1", body.replace(`"a":"1","b":"2"`, `"b":"2","a":"1"`)).status() == 200
     expect send(ann, trip, "1", body.replace("Packed", "Unpacked")).text_at("error") == "id_used"
     thread = ann.get("{trip}/messages")
@@ -264,10 +277,7 @@ test "after each upload, the routes show the messages that have been sent" (
 
       // The same id on another trip is another message.
       _ = writer.put("{other_trip}/messages/{id}", `{"saw":[],"set":{"truck":"Z"}}`)
-      if step == restart_at {
-        kill()
-        start([])
-      }
+      if step == restart_at { restart() }
 
       expect_routes_show(clients.values()[step % 3], trip, sent)
     }
@@ -562,7 +572,7 @@ test "whatever an account adds, it's stopped at its allowance, and only for a wh
           _ = ann.delete("{own_trip}/people/bo")
           (ann.put("{own_trip}/people/bo", ""), 1_000)
         }
-        :kept_reply => (with_key([ann], step)[0].put("{own_trip}/people/ann", ""), 1_000)
+        :kept_reply => (with_key(ann, step).put("{own_trip}/people/ann", ""), 1_000)
         :message(cited, details, text) => {
           body = sized_body(cited, details / 10, text * 40, 200)
           (send(ann, trip, "{step}", body), max(body.size, 1_000))
@@ -616,7 +626,7 @@ test "no reply to an upload is stored, even under an idempotency key" with scena
   with_server(() => {
     ann = sign_up("ann")
     trip = start_trip(ann)
-    keyed = ann.with_header("idempotency-key", "one")
+    keyed = with_key(ann, 1)
     first = send(keyed, trip, "2", `{"saw":["ann:1"]}`)
     expect first.status() == 201 and first.json_at("missing") == `["ann:1"]`
 
@@ -631,7 +641,7 @@ test "being removed from a stranger's trip, or leaving it, doesn't spoil my retr
   with_server(() => {
     (museum, stranger) = (sign_up("museum"), sign_up("stranger"))
     _ = start_trip(museum)
-    keyed = museum.with_header("idempotency-key", "one")
+    keyed = with_key(museum, 1)
     first = keyed.post("/trips", `{"title":"A second loan"}`)
     expect first.status() == 201
 
@@ -669,16 +679,18 @@ fn drawn_steps(seed: u64) -> List<Step> {
 }
 
 // `clients` is in the order of `Choice.all`, and `ids` has each trip's id.
-fn Step.send(self, clients: [TestClient], ids: [Text]) -> Reply {
+fn Step.send(self, clients: [TestClient], ids: [Text], key: Int? = none) -> Reply {
+  senders =
+    clients.map(client => if key is some(number) { with_key(client, number) } else { client })
   match self {
-    :start(by) => clients[Int(by)].post("/trips", `{"title":"A loan"}`)
-    :add(by, trip, person) => clients[Int(by)].put("/trips/{ids[trip]}/people/{person.name}", "")
-    :remove(by, trip, person) => clients[Int(by)].delete("/trips/{ids[trip]}/people/{person.name}")
+    :start(by) => senders[Int(by)].post("/trips", `{"title":"A loan"}`)
+    :add(by, trip, person) => senders[Int(by)].put("/trips/{ids[trip]}/people/{person.name}", "")
+    :remove(by, trip, person) => senders[Int(by)].delete("/trips/{ids[trip]}/people/{person.name}")
   }
 }
 
-fn with_key(clients: [TestClient], key: Int) -> List<TestClient> {
-  clients.map(client => client.with_header("idempotency-key", "key-{key}"))
+fn with_key(client: TestClient, key: Int) -> TestClient {
+  client.with_header("idempotency-key", "key-{key}")
 }
 
 test "whatever anyone has done since, a keyed retry gets its first reply and changes nothing" (
@@ -690,16 +702,15 @@ test "whatever anyone has done since, a keyed retry gets its first reply and cha
     steps = drawn_steps(seed)
     var ids = List<Text>(), replies = List<Reply>()
     for at, step in steps {
-      replies.push(step.send(with_key(clients, at), ids))
+      replies.push(step.send(clients, ids, key: at))
       if step is :start(_) { ids.push(replies[at].text_at("id")) }
     }
 
     lists = clients.map(client => client.get("/trips?limit=200").json_at("trips"))
-    kill()
-    start([])
+    restart()
     for at, first in replies {
       if first.status() >= 400 { continue }  // A refusal isn't stored, so its retry runs afresh.
-      repeat = steps[at].send(with_key(clients, at), ids)
+      repeat = steps[at].send(clients, ids, key: at)
       expect repeat.status() == first.status() and repeat.body == first.body
     }
 
@@ -710,7 +721,7 @@ test "whatever anyone has done since, a keyed retry gets its first reply and cha
 test "retrying a new trip under its key uses none of the allowance" with scenarios {
   with_small_allowance(() => {
     ann = sign_up("ann")
-    keyed = ann.with_header("idempotency-key", "one")
+    keyed = with_key(ann, 1)
     trip = start_trip(keyed)
     for _ in 0..70 { expect start_trip(keyed) == trip }
     expect send(ann, trip, "1", `{"saw":[]}`).status() == 201
@@ -735,8 +746,8 @@ test "an account pays once for each trip and person that it adds, and for no oth
     clients = Choice.all.map(person => sign_up(person.name))
     var ids = List<Text>(), added = [0; 3]
     for at, step in drawn_steps(seed).first_items(60) {  // These fit in the allowance.
-      reply = step.send(with_key(clients, at), ids)
-      expect step.send(with_key(clients, at), ids).status() == reply.status()
+      reply = step.send(clients, ids, key: at)
+      expect step.send(clients, ids, key: at).status() == reply.status()
       if step is :start(_) { ids.push(reply.text_at("id")) }
       match step {
         :start(by) | :add(by, _, _) => if reply.status() < 400 { added[Int(by)] += 1 }
@@ -758,7 +769,7 @@ test "an account pays for each step that stores more, and for nothing else" (see
     for step in drawn_steps(seed).first_items(60) {  // These fit in the allowance.
       // A key may be new, or have been used for the same request or for another.
       has_key = step is not :start(_) and rng.below(3) == 0
-      reply = step.send(if has_key { with_key(clients, rng.below(4)) } else { clients }, ids)
+      reply = step.send(clients, ids, key: if has_key { rng.below(4) } else { none })
       if step is :start(_) { ids.push(reply.text_at("id")) }
       before = replace(edit rows, stored_rows())
       match step {
@@ -779,7 +790,7 @@ test "adds that arrive together are paid for once, and under a new key each time
     expect statuses == [204, 204, 204, 204]
     twice = ann.with_header("idempotency-key", "one\r\nidempotency-key: two")
     expect twice.put(path, "").text_at("error") == "odd_key"
-    for key in [1, 1, 2] { expect with_key([ann], key)[0].put(path, "").status() == 204 }
+    for key in [1, 1, 2] { expect with_key(ann, key).put(path, "").status() == 204 }
     expect spend_allowance(ann) == 60
   })
 }
@@ -793,10 +804,13 @@ data Loan {
   stranger: TestClient,
 }
 
-fn set_up_loan() -> Loan {
+// If there's an `opening`, the museum writes `museum:1`, which has those fields and cites nothing.
+fn set_up_loan(opening: Str? = none) -> Loan {
   (museum, courier, office) = (sign_up("museum"), sign_up("courier"), sign_up("office"))
   trip = start_trip(museum, [courier, office])
-  Loan { trip, museum, courier, office, stranger: sign_up("stranger") }
+  loan = Loan { trip, museum, courier, office, stranger: sign_up("stranger") }
+  if opening is some(fields) { loan.write("museum:1", "", fields) }
+  loan
 }
 
 const no_trips = `{"trips":[],"next":null}`
@@ -812,10 +826,7 @@ test "leaving shuts me out, and changes nothing else that the others see" with s
 
     expect courier.delete("{trip}/people/courier").status() == 204
     for restarts in [false, true] {
-      if restarts {
-        kill()
-        start([])
-      }
+      if restarts { restart() }
 
       expect museum.get("{trip}/plan").body == plan.body
       expect museum.get("{trip}/messages").body == thread.body
@@ -979,10 +990,7 @@ test "whoever is added, is removed or leaves, each list has just the model's tri
       reply = step.send(clients, ids)
       expect reply.status() == step.apply(edit trips)
       if step is :start(_) { ids.push(reply.text_at("id")) }
-      if at == 40 {
-        kill()
-        start([])
-      }
+      if at == 40 { restart() }
     }
 
     by_id = Map.of_pairs(List.filled_by(ids.size, at => (ids[at], trips[at])))
@@ -997,38 +1005,32 @@ test "whoever is added, is removed or leaves, each list has just the model's tri
   })
 }
 
+fn words_of(text: Str) -> List<Text> { text.words().map(word => Text(word)) }
+
 // A message's `checkpoint` field, whose lists have these words.
 fn checkpoint_field(name: Str, details: Str, signers: Str) -> Text {
   checkpoint = json.object()
     .put("name", name)
-    .put("details", details.words().map(word => Text(word)))
-    .put("signers", signers.words().map(word => Text(word)))
+    .put("details", words_of(details))
+    .put("signers", words_of(signers))
 
   `"checkpoint":` + checkpoint.finish()
 }
 
 // A message that cites these ids, and has these fields too.
-fn citing(saw: Str, fields: Str) -> Text {
-  "\{\"saw\":{json.encode(saw.words().map(word => Text(word)))},{fields}}"
-}
+fn citing(saw: Str, fields: Str) -> Text { "\{\"saw\":{json.encode(words_of(saw))},{fields}}" }
 
 const approves_both = `"approve":{"truck":"A","time":"10:00"}`
 
-// The museum's first message, which sets and approves a truck and a time, and sets a handover.
-fn first_message(details: Str = "truck time", signers: Str = "museum courier") -> Text {
+// The fields of a message that sets and approves a truck and a time, and sets a handover.
+fn joint_handover(details: Str = "truck time", signers: Str = "museum courier") -> Text {
   sets_both = `"set":{"truck":"A","time":"10:00"}`
-  citing("", "{sets_both},{approves_both},{checkpoint_field("handover", details, signers)}")
-}
-
-fn set_up_handover() -> Loan {
-  loan = set_up_loan()
-  expect send(loan.museum, loan.trip, "1", first_message()).status() == 201
-  loan
+  "{sets_both},{approves_both},{checkpoint_field("handover", details, signers)}"
 }
 
 test "only the organizer sets a checkpoint" with scenarios {
   with_server(() => {
-    Loan { trip, museum, office, stranger, .. } = set_up_handover()
+    Loan { trip, museum, office, stranger, .. } = set_up_loan(joint_handover())
     thread = museum.get("{trip}/messages").body
     body = citing("museum:1", checkpoint_field("handover", "truck", "office"))
     for id in ["office:1", "museum:1", "museum:2"] {
@@ -1045,7 +1047,7 @@ test "only the organizer sets a checkpoint" with scenarios {
 
 test "a checkpoint has a name, and two lists of 1 to 10 different names" with scenarios {
   with_server(() => {
-    Loan { trip, museum, .. } = set_up_handover()
+    Loan { trip, museum, .. } = set_up_loan(joint_handover())
     ten = "a b c d e f g h i j"
     for field in [
       `"checkpoint":{"details":["truck"],"signers":["museum"]}`,
@@ -1073,23 +1075,23 @@ test "a checkpoint has a name, and two lists of 1 to 10 different names" with sc
 
 test "a checkpoint is shown sorted in the thread, and compared in a repeat" with scenarios {
   with_server(() => {
-    Loan { trip, museum, courier, .. } = set_up_handover()
+    Loan { trip, museum, courier, .. } = set_up_loan(joint_handover())
     expect send(courier, trip, "1", citing("museum:1", approves_both)).status() == 201
 
-    kill()
-    start([])
+    restart()
     thread = courier.get("{trip}/messages")
     expect thread.json_at("messages.0.checkpoint")
       == `{"name":"handover","details":["time","truck"],"signers":["courier","museum"]}`
     expect not thread.json_at("messages.1").contains("checkpoint")
 
-    expect send(museum, trip, "1", first_message("time truck", "courier museum")).status() == 200
+    reordered = joint_handover("time truck", "courier museum")
+    expect send(museum, trip, "1", citing("", reordered)).status() == 200
     for other in [
-      first_message(signers: "museum office"),
-      first_message(details: "truck"),
-      first_message().replace("handover", "loading"),
+      joint_handover(signers: "museum office"),
+      joint_handover(details: "truck"),
+      joint_handover().replace("handover", "loading"),
     ] {
-      refusal = send(museum, trip, "1", other)
+      refusal = send(museum, trip, "1", citing("", other))
       expect refusal.status() == 409 and refusal.text_at("error") == "id_used"
     }
   })
@@ -1117,6 +1119,31 @@ fn Loan.write(self, id: Str, saw: Str, fields: Str) {
 
 fn Loan.plan(self) -> Reply { @museum.get("{@trip}/plan") }
 
+// Every order of the numbers from 0 up to `count`.
+fn every_order(count: Size) -> List<List<Int>> {
+  if count == 0 { return [[]] }
+  last: List<Int> = [count - 1]
+  every_order(count - 1)
+    .flat_map(rest => List.filled_by(count, at => rest[..at] + last + rest[at..]))
+}
+
+expect Set.of(every_order(4)).size == 24
+expect every_order(4).all(order => order.sorted() == [0, 1, 2, 3])
+
+// Uploads the messages in every order, each on a new trip, and expects this loan's plan each time.
+// A message is an id, its citations and its fields, as for `write`.
+fn Loan.expect_same_plan_in_every_order(self, messages: [(Text, Text, Text)]) {
+  for order in every_order(messages.size) {
+    other = Loan { ..self, trip: start_trip(@museum, [@courier, @office]) }
+    for at in order {
+      (id, saw, fields) = messages[at]
+      other.write(id, saw, fields)
+    }
+
+    for reader in [@museum, @office] { expect reader.get("{other.trip}/plan").body == @plan().body }
+  }
+}
+
 // A checkpoint's status and its signers', as in "needs_signing; courier lapsed, unseen truck".
 fn Loan.checkpoint(self, name: Str = "handover") -> Text {
   view = json.decode<CheckpointView>(@plan().json_at("checkpoints.{name}"))
@@ -1133,7 +1160,7 @@ fn Loan.checkpoint(self, name: Str = "handover") -> Text {
 const first_clearance = "clear; courier signed in courier:1; museum signed in museum:1"
 
 fn set_up_clear_handover() -> Loan {
-  loan = set_up_handover()
+  loan = set_up_loan(joint_handover())
   loan.write("courier:1", "museum:1", approves_both)
   expect loan.checkpoint() == first_clearance
   loan
@@ -1141,7 +1168,7 @@ fn set_up_clear_handover() -> Loan {
 
 test "a handover is clear once each signer has approved all of it in one message" with scenarios {
   with_server(() => {
-    loan = set_up_handover()
+    loan = set_up_loan(joint_handover())
     expect loan.museum.get("{start_trip(loan.museum)}/plan").json_at("checkpoints") == `{}`
     expect loan.checkpoint()
       == "needs_signing; courier unsigned, unseen time truck; museum signed in museum:1"
@@ -1154,8 +1181,7 @@ test "a handover is clear once each signer has approved all of it in one message
     expect loan.checkpoint() == "clear; courier signed in courier:3; museum signed in museum:1"
 
     plan = loan.plan()
-    kill()
-    start([])
+    restart()
     expect loan.plan().body == plan.body
   })
 }
@@ -1203,7 +1229,7 @@ test "a handover stays clear if a value is repeated, but not if it changes and c
 test "crossed changes to different details stop a handover, in every order of uploads"
     with scenarios {
   with_server(() => {
-    loan = set_up_handover()
+    loan = set_up_loan(joint_handover())
     later = `"set":{"time":"22:00"},"approve":{"truck":"A","time":"22:00"}`
     signers = "courier lapsed, unseen truck; museum lapsed, unseen time truck"
     loan.write("office:1", "museum:1", `"set":{"truck":"B"}`)
@@ -1214,23 +1240,12 @@ test "crossed changes to different details stop a handover, in every order of up
     loan.write("courier:2", "courier:1", `"set":{"truck":"C"}`)
     expect loan.checkpoint() == "not_agreed; {signers}"
 
-    for order in 0..24 {
-      trip = start_trip(loan.museum, [loan.courier, loan.office])
-      var left: List<Int> = [0, 1, 2, 3], digits = order
-      for count in reverse 1..5 {
-        reply = match left.remove(digits % count) {
-          0 => send(loan.museum, trip, "1", first_message())
-          1 => send(loan.office, trip, "1", citing("museum:1", `"set":{"truck":"B"}`))
-          2 => send(loan.courier, trip, "1", citing("museum:1", later))
-          else => send(loan.courier, trip, "2", citing("courier:1", `"set":{"truck":"C"}`))
-        }
-
-        expect reply.status() == 201
-        digits /= count
-      }
-
-      expect loan.office.get("{trip}/plan").body == loan.plan().body
-    }
+    loan.expect_same_plan_in_every_order([
+      ("museum:1", "", joint_handover()),
+      ("office:1", "museum:1", `"set":{"truck":"B"}`),
+      ("courier:1", "museum:1", later),
+      ("courier:2", "courier:1", `"set":{"truck":"C"}`),
+    ])
   })
 }
 
@@ -1245,8 +1260,8 @@ fn Loan.cross_terms(self, second_signers: Str) {
 // Terms that stand, as the plan shows them. The lists are given in sorted order.
 fn terms_json(details: Str, signers: Str, set_by: Str) -> Text {
   json.object()
-    .put("details", details.words().map(word => Text(word)))
-    .put("signers", signers.words().map(word => Text(word)))
+    .put("details", words_of(details))
+    .put("signers", words_of(signers))
     .put("set_by", set_by)
     .put("is_replaced", false)
     .finish()
@@ -1286,7 +1301,7 @@ test "terms that cross agree if they have the same names in another order" with 
 test "a waiting signature counts once its past arrives, and after its writer leaves"
     with scenarios {
   with_server(() => {
-    loan = set_up_handover()
+    loan = set_up_loan(joint_handover())
     loan.write("courier:2", "courier:1", approves_both)
     expect loan.checkpoint()
       == "needs_signing; courier unsigned, unseen time truck; museum signed in museum:1"
@@ -1303,7 +1318,7 @@ test "a waiting signature counts once its past arrives, and after its writer lea
 test "a second checkpoint counts earlier approvals, and may name someone with no account"
     with scenarios {
   with_server(() => {
-    loan = set_up_handover()
+    loan = set_up_loan(joint_handover())
     handover = loan.plan().json_at("checkpoints.handover")
     loan.write("museum:2", "museum:1", checkpoint_field("loading", "truck", "museum nobody"))
     expect loan.checkpoint("loading")
@@ -1313,14 +1328,11 @@ test "a second checkpoint counts earlier approvals, and may name someone with no
 }
 
 // A message's `dismiss` field, which has these ids.
-fn dismissing(ids: Str) -> Text {
-  `"dismiss":` + json.encode(ids.words().map(word => Text(word)))
-}
+fn dismissing(ids: Str) -> Text { `"dismiss":` + json.encode(words_of(ids)) }
 
 // The courier's second message cites their first, which hasn't arrived.
 fn set_up_stuck_message() -> Loan {
-  loan = set_up_loan()
-  loan.write("museum:1", "", `"set":{"truck":"A"}`)
+  loan = set_up_loan(`"set":{"truck":"A"}`)
   loan.write("courier:2", "courier:1", `"set":{"truck":"B"}`)
   expect loan.waiting() == "courier:2 for courier:1"
   loan
@@ -1410,8 +1422,7 @@ test "a dismissal is shown sorted in the thread, and compared in a repeat" with 
     first = send(office, trip, "3", citing("museum:1", dismissing("office:2 office:1")))
     expect first.status() == 201 and first.json_at("missing") == "[]"
 
-    kill()
-    start([])
+    restart()
     thread = museum.get("{trip}/messages")
     expect not thread.json_at("messages.0").contains("dismiss")
     expect thread.json_at("messages.1.dismiss") == `["office:1","office:2"]`
@@ -1442,10 +1453,7 @@ test "I can send a stuck instruction again, and dismiss the dead copy" with scen
     loan = set_up_stuck_message()
     loan.write("courier:3", "museum:1", `"set":{"truck":"B"},` + dismissing("courier:2"))
     for restarts in [false, true] {
-      if restarts {
-        kill()
-        start([])
-      }
+      if restarts { restart() }
 
       (plan, thread) = (loan.plan(), loan.office.get("{loan.trip}/messages"))
       expect loan.waiting() == ""
@@ -1541,15 +1549,9 @@ test "a message may reach every limit at once" with scenarios {
 
 const approves_truck = `"approve":{"truck":"A"}`
 
-// The museum's first message sets truck A, and a handover that the courier has to sign it for.
+// The fields of a message that sets truck A, and a handover that the courier has to sign it for.
 fn truck_handover() -> Text {
   `"set":{"truck":"A"},` + checkpoint_field("handover", "truck", "courier")
-}
-
-fn set_up_truck_handover() -> Loan {
-  loan = set_up_loan()
-  loan.write("museum:1", "", truck_handover())
-  loan
 }
 
 // The plan's approvals, as in "courier:1 withdrawn; courier:3 holds".
@@ -1564,7 +1566,7 @@ const withdrawn_truck =
 test "a stuck signature that I've dismissed clears nothing, in every order of uploads"
     with scenarios {
   with_server(() => {
-    loan = set_up_truck_handover()
+    loan = set_up_loan(truck_handover())
     do_not_go = `"text":"Do not go",` + dismissing("courier:1")
     loan.write("courier:1", "office:1", approves_truck)
     loan.write("courier:2", "museum:1", do_not_go)
@@ -1576,32 +1578,21 @@ test "a stuck signature that I've dismissed clears nothing, in every order of up
     expect plan.json_at("approvals") == withdrawn_truck
     expect loan.office.get("{loan.trip}/messages").int_at("messages.size") == 4
 
-    for order in 0..24 {
-      other = Loan { ..loan, trip: start_trip(loan.museum, [loan.courier, loan.office]) }
-      var left: List<Int> = [0, 1, 2, 3], digits = order
-      for count in reverse 1..5 {
-        match left.remove(digits % count) {
-          0 => other.write("museum:1", "", truck_handover())
-          1 => other.write("courier:1", "office:1", approves_truck)
-          2 => other.write("courier:2", "museum:1", do_not_go)
-          else => other.write("office:1", "museum:1", `"text":"Booked."`)
-        }
+    loan.expect_same_plan_in_every_order([
+      ("museum:1", "", truck_handover()),
+      ("courier:1", "office:1", approves_truck),
+      ("courier:2", "museum:1", do_not_go),
+      ("office:1", "museum:1", `"text":"Booked."`),
+    ])
 
-        digits /= count
-      }
-
-      expect other.plan().body == plan.body
-    }
-
-    kill()
-    start([])
+    restart()
     expect loan.plan().body == plan.body
   })
 }
 
 test "I can take back a signature that counts, and sign again" with scenarios {
   with_server(() => {
-    loan = set_up_truck_handover()
+    loan = set_up_loan(truck_handover())
     loan.write("courier:1", "museum:1", approves_truck)
     expect loan.checkpoint() == "clear; courier signed in courier:1"
 
@@ -1616,7 +1607,7 @@ test "I can take back a signature that counts, and sign again" with scenarios {
 
 test "a dismissal withdraws just the approvals, once it counts and for good" with scenarios {
   with_server(() => {
-    loan = set_up_truck_handover()
+    loan = set_up_loan(truck_handover())
     loan.write("courier:1", "museum:1", `"set":{"time":"10:00"},` + approves_truck)
     loan.write("courier:3", "courier:2", dismissing("courier:1"))
     expect loan.checkpoint() == "clear; courier signed in courier:1"
@@ -1637,7 +1628,7 @@ test "a dismissal withdraws just the approvals, once it counts and for good" wit
 
 test "one message can dismiss a stuck signature and sign in its place" with scenarios {
   with_server(() => {
-    loan = set_up_truck_handover()
+    loan = set_up_loan(truck_handover())
     loan.write("courier:1", "office:1", approves_truck)
     loan.write("courier:2", "museum:1", "{approves_truck},{dismissing("courier:1")}")
     expect loan.checkpoint() == "clear; courier signed in courier:2"
@@ -1656,14 +1647,10 @@ fn change_password(client: TestClient, from: Str, to: Str = "a new password") ->
   client.post("/password", passwords_body(from, to))
 }
 
-fn try_password(name: Str, password: Str) -> Reply {
-  anonymous().post("/login", json.object().put("name", name).put("password", password).finish())
-}
-
 test "changing my password shuts out a lost phone, and I can then dismiss what it signed"
     with scenarios {
   with_server(() => {
-    loan = set_up_truck_handover()
+    loan = set_up_loan(truck_handover())
     Loan { trip, courier, .. } = loan
     second_phone = log_in("courier")
     loan.write("courier:1", "museum:1", approves_truck)
@@ -1673,10 +1660,7 @@ test "changing my password shuts out a lost phone, and I can then dismiss what i
     expect changed.status() == 200 and changed.text_at("name") == "courier"
     renewed = as_user("courier").with_login(changed)
     for restarts in [false, true] {
-      if restarts {
-        kill()
-        start([])
-      }
+      if restarts { restart() }
 
       for phone in [courier, second_phone] {
         expect phone.get("{trip}/plan").status() == 401
@@ -1698,7 +1682,7 @@ test "changing my password shuts out a lost phone, and I can then dismiss what i
 
 test "a change of password that's refused changes nothing" with scenarios {
   with_server(() => {
-    Loan { trip, courier, .. } = set_up_truck_handover()
+    Loan { trip, courier, .. } = set_up_loan(truck_handover())
     expect change_password(anonymous(), "courier password").status() == 401
     for wrong in ["a wrong password", "museum password", ""] {
       refusal = change_password(courier, wrong)
@@ -1706,8 +1690,7 @@ test "a change of password that's refused changes nothing" with scenarios {
     }
 
     for weak in ["abc", "", "password", "a".repeat(4_097)] {
-      joining = json.object().put("name", "porter").put("password", weak).finish()
-      expect anonymous().post("/join", joining).status() == 400
+      expect try_joining("porter", weak).status() == 400
       expect change_password(courier, "courier password", weak).status() == 400
     }
 
@@ -1792,8 +1775,7 @@ test "a new password is refused just if it would be at `/join`, even for being m
       password.replace("NAME", name).replace("UPPER", name.upper_ascii()).replace("LAST", name[8..])
     })
 
-    joining = json.object().put("name", "shipper-a").put("password", chosen[0]).finish()
-    joined = anonymous().post("/join", joining)
+    joined = try_joining("shipper-a", chosen[0])
     phone = sign_up("shipper-b")
     changed = change_password(phone, "shipper-b password", chosen[1])
     if joined.status() == 201 {
@@ -1811,7 +1793,7 @@ test "a new password is refused just if it would be at `/join`, even for being m
 test "a request that a lost phone began earlier does nothing once I've changed my password"
     with scenarios {
   with_server(() => {
-    Loan { trip, museum, courier, .. } = set_up_truck_handover()
+    Loan { trip, museum, courier, .. } = set_up_loan(truck_handover())
     (method, path, body) = each(
       ("GET", "/trips", `{}`),
       ("GET", "TRIP", `{}`),
@@ -1842,7 +1824,7 @@ test "a request that a lost phone began earlier does nothing once I've changed m
 test "adding someone who is on the trip is free, but adding them after a removal isn't"
     with scenarios {
   with_small_allowance(() => {
-    Loan { trip, museum, .. } = set_up_truck_handover()
+    Loan { trip, museum, .. } = set_up_loan(truck_handover())
     for name in ["courier", "museum"] {
       for _ in 0..70 {
         expect museum.put("{trip}/people/{name}", "").status() == 204
