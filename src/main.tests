@@ -4,7 +4,7 @@ import random
 import tasks
 import server/access_test { Customer }
 import server/request_search
-import server/scenarios { Reply, TestClient, anonymous, as_user, kill, start, stored_rows, wait }
+import server/scenarios { anonymous, as_user, Reply, start, stored_rows, TestClient, wait }
 import server/two_worlds
 import ./checkpoints { CheckpointView }
 import ./history { History }
@@ -12,46 +12,13 @@ import ./message { Message }
 import ./names { writer_of }
 import ./plan { Plan }
 import ./samples { Choice, complete, Draft, Messages, written }
-
-fn with_server(scenario: fn()) { scenarios.run(main, scenario) }
-
-// Kills the server, and starts it again on the same disk.
-fn restart() {
-  kill()
-  start([])
+import ./scenes/helpers/bodies {
+  approves_both, approves_truck, checkpoint_field, citing, dismissing, joint_handover, sized_body,
+  truck_handover, words_of,
 }
-
-fn login_body(name: Str, password: Str) -> Text {
-  json.object().put("name", name).put("password", password).finish()
-}
-
-fn try_joining(name: Str, password: Str) -> Reply {
-  anonymous().post("/join", login_body(name, password))
-}
-
-fn try_password(name: Str, password: Str) -> Reply {
-  anonymous().post("/login", login_body(name, password))
-}
-
-// Ann's password is "ann password", and so on.
-fn sign_up(name: Str) -> TestClient {
-  as_user(name).with_login(try_joining(name, "{name} password"))
-}
-
-fn log_in(name: Str) -> TestClient {
-  as_user(name).with_login(try_password(name, "{name} password"))
-}
-
-// Returns the new trip's path.
-fn start_trip(organizer: TestClient, others: [TestClient] = []) -> Text {
-  reply = organizer.post("/trips", json.object().put("title", "{organizer.name}'s loan").finish())
-  expect reply.status() == 201
-  trip = "/trips/{reply.text_at("id")}"
-  for other in others {
-    expect organizer.put("{trip}/people/{other.name}", "").status() == 204
-  }
-
-  trip
+import ./scenes/helpers/calls {
+  change_password, log_in, passwords_body, restart, send, sign_up, spend_allowance, start_trip,
+  try_joining, try_password, with_key, with_server, with_small_allowance,
 }
 
 test "a trip survives a crash, and only its people see it" with scenarios {
@@ -106,11 +73,6 @@ test "trips are listed in pages" with scenarios {
   })
 }
 
-// Uploads a message under the writer's name and this label.
-fn send(writer: TestClient, trip: Str, label: Str, body: Str) -> Reply {
-  writer.put("{trip}/messages/{writer.name}:{label}", body)
-}
-
 test "a message is saved once, and its id can't be used again" with scenarios {
   with_server(() => {
     ann = sign_up("ann")
@@ -163,15 +125,6 @@ test "a message that arrives early waits, unread, for what its writer had seen" 
     thread = ann.get("{trip}/messages")
     expect thread.text_at("messages.1.text") == "Landed." and thread.json_at("waiting") == "[]"
   })
-}
-
-// A message with this many citations and details, and a text and values of these sizes.
-fn sized_body(cited: Size, details: Size, text: Size, value: Size) -> Text {
-  json.object()
-    .put("saw", List.filled_by(cited, i => "bo:{i}"))
-    .put("text", "a".repeat(text))
-    .put("set", Map.of_pairs(List.filled_by(details, i => ("detail{i}", "a".repeat(value)))))
-    .finish()
 }
 
 test "a message may reach each limit, but not pass it" with scenarios {
@@ -541,10 +494,6 @@ test "someone who floods a trip can't stop the others from settling a clash" wit
   })
 }
 
-fn with_small_allowance(scenario: fn()) {
-  scenarios.run(main, settings: ["DAILY_ALLOWANCE=64K"], scenario)
-}
-
 type UpTo100 = Int where 0 <= it <= 100
 
 // A write that adds data. A message's sizes are percentages of their limits.
@@ -689,10 +638,6 @@ fn Step.send(self, clients: [TestClient], ids: [Text], key: Int? = none) -> Repl
   }
 }
 
-fn with_key(client: TestClient, key: Int) -> TestClient {
-  client.with_header("idempotency-key", "key-{key}")
-}
-
 test "whatever anyone has done since, a keyed retry gets its first reply and changes nothing" (
   seed: u64,
 ) with scenarios {
@@ -726,17 +671,6 @@ test "retrying a new trip under its key uses none of the allowance" with scenari
     for _ in 0..70 { expect start_trip(keyed) == trip }
     expect send(ann, trip, "1", `{"saw":[]}`).status() == 201
   })
-}
-
-// Spends the rest of an allowance, and returns how many trips that paid for.
-fn spend_allowance(client: TestClient) -> Int {
-  var started = 0
-  loop {
-    status = client.post("/trips", `{"title":"A loan"}`).status()
-    if status == 429 { return started }
-    expect status == 201
-    started += 1
-  }
 }
 
 test "an account pays once for each trip and person that it adds, and for no other step" (seed: u64)
@@ -1005,29 +939,6 @@ test "whoever is added, is removed or leaves, each list has just the model's tri
   })
 }
 
-fn words_of(text: Str) -> List<Text> { text.words().map(word => Text(word)) }
-
-// A message's `checkpoint` field, whose lists have these words.
-fn checkpoint_field(name: Str, details: Str, signers: Str) -> Text {
-  checkpoint = json.object()
-    .put("name", name)
-    .put("details", words_of(details))
-    .put("signers", words_of(signers))
-
-  `"checkpoint":` + checkpoint.finish()
-}
-
-// A message that cites these ids, and has these fields too.
-fn citing(saw: Str, fields: Str) -> Text { "\{\"saw\":{json.encode(words_of(saw))},{fields}}" }
-
-const approves_both = `"approve":{"truck":"A","time":"10:00"}`
-
-// The fields of a message that sets and approves a truck and a time, and sets a handover.
-fn joint_handover(details: Str = "truck time", signers: Str = "museum courier") -> Text {
-  sets_both = `"set":{"truck":"A","time":"10:00"}`
-  "{sets_both},{approves_both},{checkpoint_field("handover", details, signers)}"
-}
-
 test "only the organizer sets a checkpoint" with scenarios {
   with_server(() => {
     Loan { trip, museum, office, stranger, .. } = set_up_loan(joint_handover())
@@ -1128,6 +1039,7 @@ fn every_order(count: Size) -> List<List<Int>> {
 }
 
 expect Set.of(every_order(4)).size == 24
+
 expect every_order(4).all(order => order.sorted() == [0, 1, 2, 3])
 
 // Uploads the messages in every order, each on a new trip, and expects this loan's plan each time.
@@ -1326,9 +1238,6 @@ test "a second checkpoint counts earlier approvals, and may name someone with no
     expect loan.plan().json_at("checkpoints.handover") == handover
   })
 }
-
-// A message's `dismiss` field, which has these ids.
-fn dismissing(ids: Str) -> Text { `"dismiss":` + json.encode(words_of(ids)) }
 
 // The courier's second message cites their first, which hasn't arrived.
 fn set_up_stuck_message() -> Loan {
@@ -1547,13 +1456,6 @@ test "a message may reach every limit at once" with scenarios {
   })
 }
 
-const approves_truck = `"approve":{"truck":"A"}`
-
-// The fields of a message that sets truck A, and a handover that the courier has to sign it for.
-fn truck_handover() -> Text {
-  `"set":{"truck":"A"},` + checkpoint_field("handover", "truck", "courier")
-}
-
 // The plan's approvals, as in "courier:1 withdrawn; courier:3 holds".
 fn Loan.approvals(self) -> Text {
   views = json.decode<List<plan.ApprovalView>>(@plan().json_at("approvals"))
@@ -1637,14 +1539,6 @@ test "one message can dismiss a stuck signature and sign in its place" with scen
     expect loan.checkpoint() == "clear; courier signed in courier:2"
     expect loan.approvals() == "courier:2 holds; courier:1 withdrawn"
   })
-}
-
-fn passwords_body(from: Str, to: Str) -> Text {
-  json.object().put("old_password", from).put("new_password", to).finish()
-}
-
-fn change_password(client: TestClient, from: Str, to: Str = "a new password") -> Reply {
-  client.post("/password", passwords_body(from, to))
 }
 
 test "changing my password shuts out a lost phone, and I can then dismiss what it signed"
