@@ -4,9 +4,8 @@ import random
 import tasks
 import server/access_test { Customer }
 import server/request_search
-import server/scenarios { anonymous, as_user, Reply, start, stored_rows, TestClient, wait }
+import server/scenarios { anonymous, as_user, Reply, stored_rows, TestClient, wait }
 import server/two_worlds
-import ./checkpoints { CheckpointView }
 import ./history { History }
 import ./message { Message }
 import ./names { writer_of }
@@ -20,6 +19,8 @@ import ./scenes/helpers/calls {
   change_password, log_in, passwords_body, restart, send, sign_up, spend_allowance, start_trip,
   try_joining, try_password, with_key, with_server, with_small_allowance,
 }
+import ./scenes/helpers/loans { Loan, set_up_loan }
+import ./scenes/helpers/steps { drawn_steps, Step }
 
 test "a trip survives a crash, and only its people see it" with scenarios {
   with_server(() => {
@@ -603,41 +604,6 @@ test "being removed from a stranger's trip, or leaving it, doesn't spoil my retr
   })
 }
 
-// What one of three accounts does. Trips are numbered in the order that they're started.
-type Step =
-  | start(by: Choice)
-  | add(by: Choice, trip: Int, person: Choice)
-  | remove(by: Choice, trip: Int, person: Choice)
-
-// Most steps are refused, so it takes many to get anywhere.
-fn drawn_steps(seed: u64) -> List<Step> {
-  var rng = random.new(seed), steps = List<Step>(), trips = 0
-  for _ in 0..80 {
-    (by, person) = (Choice.all[rng.below(3)], Choice.all[rng.below(3)])
-    if trips == 0 or rng.below(10) == 0 {
-      steps.push(:start(by))
-      trips += 1
-    } else if rng.below(3) == 0 {
-      steps.push(:remove(by, rng.below(trips), person))
-    } else {
-      steps.push(:add(by, rng.below(trips), person))
-    }
-  }
-
-  steps
-}
-
-// `clients` is in the order of `Choice.all`, and `ids` has each trip's id.
-fn Step.send(self, clients: [TestClient], ids: [Text], key: Int? = none) -> Reply {
-  senders =
-    clients.map(client => if key is some(number) { with_key(client, number) } else { client })
-  match self {
-    :start(by) => senders[Int(by)].post("/trips", `{"title":"A loan"}`)
-    :add(by, trip, person) => senders[Int(by)].put("/trips/{ids[trip]}/people/{person.name}", "")
-    :remove(by, trip, person) => senders[Int(by)].delete("/trips/{ids[trip]}/people/{person.name}")
-  }
-}
-
 test "whatever anyone has done since, a keyed retry gets its first reply and changes nothing" (
   seed: u64,
 ) with scenarios {
@@ -727,24 +693,6 @@ test "adds that arrive together are paid for once, and under a new key each time
     for key in [1, 1, 2] { expect with_key(ann, key).put(path, "").status() == 204 }
     expect spend_allowance(ann) == 60
   })
-}
-
-// A trip that the museum organizes, and that the courier and the office are on.
-data Loan {
-  trip: Text,
-  museum: TestClient,
-  courier: TestClient,
-  office: TestClient,
-  stranger: TestClient,
-}
-
-// If there's an `opening`, the museum writes `museum:1`, which has those fields and cites nothing.
-fn set_up_loan(opening: Str? = none) -> Loan {
-  (museum, courier, office) = (sign_up("museum"), sign_up("courier"), sign_up("office"))
-  trip = start_trip(museum, [courier, office])
-  loan = Loan { trip, museum, courier, office, stranger: sign_up("stranger") }
-  if opening is some(fields) { loan.write("museum:1", "", fields) }
-  loan
 }
 
 const no_trips = `{"trips":[],"next":null}`
@@ -1021,54 +969,6 @@ test "a checkpoint is charged to the allowance" with scenarios {
   })
 }
 
-// Uploads a new message from the person that its id names.
-fn Loan.write(self, id: Str, saw: Str, fields: Str) {
-  writer = [@museum, @courier, @office].first_where(person => person.name == writer_of(id))
-    else panic("the writer is on the trip")
-  expect writer.put("{@trip}/messages/{id}", citing(saw, fields)).status() == 201
-}
-
-fn Loan.plan(self) -> Reply { @museum.get("{@trip}/plan") }
-
-// Every order of the numbers from 0 up to `count`.
-fn every_order(count: Size) -> List<List<Int>> {
-  if count == 0 { return [[]] }
-  last: List<Int> = [count - 1]
-  every_order(count - 1)
-    .flat_map(rest => List.filled_by(count, at => rest[..at] + last + rest[at..]))
-}
-
-expect Set.of(every_order(4)).size == 24
-
-expect every_order(4).all(order => order.sorted() == [0, 1, 2, 3])
-
-// Uploads the messages in every order, each on a new trip, and expects this loan's plan each time.
-// A message is an id, its citations and its fields, as for `write`.
-fn Loan.expect_same_plan_in_every_order(self, messages: [(Text, Text, Text)]) {
-  for order in every_order(messages.size) {
-    other = Loan { ..self, trip: start_trip(@museum, [@courier, @office]) }
-    for at in order {
-      (id, saw, fields) = messages[at]
-      other.write(id, saw, fields)
-    }
-
-    for reader in [@museum, @office] { expect reader.get("{other.trip}/plan").body == @plan().body }
-  }
-}
-
-// A checkpoint's status and its signers', as in "needs_signing; courier lapsed, unseen truck".
-fn Loan.checkpoint(self, name: Str = "handover") -> Text {
-  view = json.decode<CheckpointView>(@plan().json_at("checkpoints.{name}"))
-  var words = Text(view.status.name)
-  for person, signer in view.signers {
-    words += "; {person} {signer.status.name}"
-    if signer.signed_in is some(id) { words += " in {id}" }
-    if not signer.unseen.is_empty() { words += ", unseen {signer.unseen.join(" ")}" }
-  }
-
-  words
-}
-
 const first_clearance = "clear; courier signed in courier:1; museum signed in museum:1"
 
 fn set_up_clear_handover() -> Loan {
@@ -1245,19 +1145,6 @@ fn set_up_stuck_message() -> Loan {
   loan.write("courier:2", "courier:1", `"set":{"truck":"B"}`)
   expect loan.waiting() == "courier:2 for courier:1"
   loan
-}
-
-// What everyone's plan and thread list, as in "courier:2 for courier:1; office:1 for courier:2".
-fn Loan.waiting(self) -> Text {
-  listed = @plan().json_at("waiting")
-  for reader in [@museum, @courier, @office] {
-    for path in ["plan", "messages"] {
-      expect reader.get("{@trip}/{path}").json_at("waiting") == listed
-    }
-  }
-
-  waiting = json.decode<List<history.Waiting>>(listed)
-  waiting.map(held => "{held.id} for {held.waits_for.join(" ")}").join("; ")
 }
 
 test "nobody else can dismiss my message, not even the organizer" with scenarios {
@@ -1454,12 +1341,6 @@ test "a message may reach every limit at once" with scenarios {
 
     expect send(writer, start_trip(writer), "1", body.finish()).status() == 201
   })
-}
-
-// The plan's approvals, as in "courier:1 withdrawn; courier:3 holds".
-fn Loan.approvals(self) -> Text {
-  views = json.decode<List<plan.ApprovalView>>(@plan().json_at("approvals"))
-  views.map(view => "{view.given_in} {view.status.name}").join("; ")
 }
 
 const withdrawn_truck =
