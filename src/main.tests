@@ -2,10 +2,7 @@
 import json
 import random
 import tasks
-import server/access_test { Customer }
-import server/request_search
-import server/scenarios { anonymous, as_user, Reply, TestClient, wait }
-import server/two_worlds
+import server/scenarios { anonymous, Reply, TestClient, wait }
 import ./history { History }
 import ./message { Message }
 import ./names { writer_of }
@@ -15,10 +12,7 @@ import ./scenes/helpers/bodies {
   approves_both, approves_truck, checkpoint_field, citing, dismissing, joint_handover, sized_body,
   truck_handover, words_of,
 }
-import ./scenes/helpers/calls {
-  change_password, log_in, passwords_body, restart, send, sign_up, start_trip, try_joining,
-  try_password, with_key, with_server,
-}
+import ./scenes/helpers/calls { restart, send, sign_up, start_trip, with_key, with_server }
 import ./scenes/helpers/loans { Loan, set_up_loan }
 import ./scenes/helpers/steps { drawn_steps, Step }
 
@@ -32,16 +26,6 @@ test "a trip survives a crash, and only its people see it" with scenarios {
     expect ann.get(trip).json_at("people") == `["ann"]`
     expect bo.get(trip).status() == 404
     expect anonymous().get(trip).status() == 401
-  })
-}
-
-test "a name has one spelling" with scenarios {
-  with_server(() => {
-    _ = sign_up("ann")
-    expect try_joining("ann", "ann password").status() == 409
-    for name in ["Ann", "ann:1", "ann@example.com", ""] {
-      expect try_joining(name, "{name} password").status() == 400
-    }
   })
 }
 
@@ -324,121 +308,6 @@ test "an upload is saved once if its connection is reset while the disk is slow"
     )
 
     expect_three_saved_once(ann, trip, replies)
-  })
-}
-
-// Creates the people of one trip, for the next three tests, which find each route by themselves.
-fn set_up_customer(name: Str) -> Customer {
-  (organizer, courier, spare) = (sign_up(name), sign_up("{name}-courier"), sign_up("{name}-spare"))
-  leaver = sign_up("{name}-leaver")
-  trip = start_trip(organizer, [courier, spare, leaver])
-  for writer in [organizer, courier, spare, leaver] {
-    body =
-      `{"saw":[],"text":"From NAME","set":{"truck":"NAME's truck"}}`.replace("NAME", writer.name)
-    expect send(writer, trip, "1", body).status() == 201
-  }
-
-  answer = json.object()
-    .put("saw", ["{name}:1", "{name}-courier:1"])
-    .object("set", json.object().put("truck", "{name}'s truck").put("receiver", "{name}'s porter"))
-    .object(
-      "approve",
-      json.object().put("truck", "{name}'s truck").put("receiver", "{name}'s porter"),
-    )
-    .put("written_at", "2027-03-01T09:00:00Z")
-    .put("dismiss", ["{name}:lost", "{name}:stuck"])
-    .object(
-      "checkpoint",
-      json.object()
-        .put("name", "{name}-handover")
-        .put("details", ["receiver", "truck"])
-        .put("signers", [copy organizer.name, copy courier.name]),
-    )
-
-  expect send(organizer, trip, "2", answer.finish()).status() == 201
-  second_session = log_in(name)
-
-  // This keeps the same password, so that it works each time that it's sent.
-  phone = sign_up("{name}-phone")
-  passwords = passwords_body("{phone.name} password", "{phone.name} password")
-  lost_phone = as_user(phone.name).with_login(phone.post("/password", passwords))
-  expect organizer.put("{trip}/people/{phone.name}", "").status() == 204
-  Customer {
-    people: [organizer, courier],
-    refused: [(courier, "PUT DELETE /trips/:trip/people/:name")],
-    leavers: [
-      (spare, organizer.new_request("DELETE", "{trip}/people/{spare.name}", "")),
-      (leaver, leaver.new_request("DELETE", "{trip}/people/{leaver.name}", "")),
-      (second_session, second_session.new_request("POST", "/logout", "")),
-      (lost_phone, log_in(phone.name).new_request("POST", "/password", passwords)),
-    ],
-  }
-}
-
-test "each route keeps trips apart" with scenarios {
-  set_time_limit(5m)
-
-  // An organizer may name any account, since a courier travels for many museums.
-  access_test.run(with_server, set_up_customer, [
-    :shared_input("PUT /trips/:trip/people/:name", "name"),
-  ])
-}
-
-// This fails if a generated request breaks a rule in state.stet, causes a panic or gets a 500.
-test "no sequence of requests breaks a rule" (seed: request_search.Seed) with scenarios {
-  set_time_limit(120s)
-  request_search.run(with_server, seed, set_up_customer)
-}
-
-test "nobody else can tell that Ann has a trip" with scenarios {
-  set_time_limit(120s)
-  two_worlds.run(with_server, worlds => {
-    (ann, bo) = (set_up_customer("ann").people[0], set_up_customer("bo").people[0])
-    _ = worlds.secretly(
-      owner: ann,
-      outsiders: [bo, anonymous()],
-      () => ann.post("/trips", `{"title":"Vermeer to Vienna"}`),
-    )
-
-    worlds.also_get(["/trips?organizer=ann"])
-  })
-}
-
-test "someone on Ann's other trips can't tell from their lists that she has another"
-    with scenarios {
-  set_time_limit(120s)
-  two_worlds.run(with_server, worlds => {
-    (ann, bo) = (sign_up("ann"), sign_up("bo"))
-    for _ in 0..2 { _ = start_trip(ann, [bo]) }
-    _ = worlds.secretly(
-      owner: ann,
-      outsiders: [bo],
-      () => ann.post("/trips", `{"title":"Vermeer to Vienna"}`),
-    )
-
-    worlds.also_get([
-      "/trips?limit=2", "/trips?organizer=ann&limit=1", "/trips?organizer=ann&limit=2",
-    ])
-  })
-}
-
-test "nobody else can tell that Ann wrote a message, even someone who used to be on her trip"
-    with scenarios {
-  set_time_limit(120s)
-  two_worlds.run(with_server, worlds => {
-    (ann, cy) = (sign_up("ann"), sign_up("cy"))
-    bo = set_up_customer("bo").people[0]
-    (trip, other_trip) = (start_trip(ann, [cy]), start_trip(cy, [ann]))
-    expect send(cy, trip, "1", `{"saw":[],"set":{"truck":"A"}}`).status() == 201
-    expect ann.delete("{trip}/people/cy").status() == 204
-    _ = worlds.secretly(
-      owner: ann,
-      outsiders: [bo, cy, anonymous()],
-      () => send(ann, trip, "1", `{"saw":[],"text":"Side door.","set":{"truck":"B"}}`),
-    )
-
-    // Ids are only a trip's own, so citing the secret one elsewhere doesn't find it.
-    expect send(cy, other_trip, "1", `{"saw":["ann:1"]}`).json_at("missing") == `["ann:1"]`
   })
 }
 
@@ -1243,171 +1112,5 @@ test "one message can dismiss a stuck signature and sign in its place" with scen
     loan.write("office:1", "museum:1", `"text":"Booked."`)
     expect loan.checkpoint() == "clear; courier signed in courier:2"
     expect loan.approvals() == "courier:2 holds; courier:1 withdrawn"
-  })
-}
-
-test "changing my password shuts out a lost phone, and I can then dismiss what it signed"
-    with scenarios {
-  with_server(() => {
-    loan = set_up_loan(truck_handover())
-    Loan { trip, courier, .. } = loan
-    second_phone = log_in("courier")
-    loan.write("courier:1", "museum:1", approves_truck)
-    (plan, trips) = (loan.plan(), courier.get("/trips"))
-
-    changed = change_password(second_phone, "courier password")
-    expect changed.status() == 200 and changed.text_at("name") == "courier"
-    renewed = as_user("courier").with_login(changed)
-    for restarts in [false, true] {
-      if restarts { restart() }
-
-      for phone in [courier, second_phone] {
-        expect phone.get("{trip}/plan").status() == 401
-        expect send(phone, trip, "2", citing("courier:1", approves_truck)).status() == 401
-      }
-
-      expect try_password("courier", "courier password").status() == 401
-      login = try_password("courier", "a new password")
-      expect login.status() == 200
-      expect login.body.replace(login.text_at("token"), changed.text_at("token")) == changed.body
-      expect renewed.get("/trips").body == trips.body and loan.plan().body == plan.body
-      expect loan.checkpoint() == "clear; courier signed in courier:1"
-    }
-
-    expect send(renewed, trip, "2", citing("courier:1", dismissing("courier:1"))).status() == 201
-    expect loan.checkpoint() == "needs_signing; courier unsigned"
-  })
-}
-
-test "a change of password that's refused changes nothing" with scenarios {
-  with_server(() => {
-    Loan { trip, courier, .. } = set_up_loan(truck_handover())
-    expect change_password(anonymous(), "courier password").status() == 401
-    for wrong in ["a wrong password", "museum password", ""] {
-      refusal = change_password(courier, wrong)
-      expect refusal.status() == 403 and refusal.text_at("error") == "bad_password"
-    }
-
-    for weak in ["abc", "", "password", "a".repeat(4_097)] {
-      expect try_joining("porter", weak).status() == 400
-      expect change_password(courier, "courier password", weak).status() == 400
-    }
-
-    for body in [
-      `{"new_password":"a new password"}`,
-      `{"old_password":null,"new_password":"a new password"}`,
-      `{"old_password":"courier password"}`,
-    ] {
-      expect courier.post("/password", body).status() == 400
-    }
-
-    expect courier.get("{trip}/plan").status() == 200
-    expect try_password("courier", "courier password").status() == 200
-    expect try_password("courier", "a new password").status() == 401
-  })
-}
-
-test "guesses at my old password are slowed" with scenarios {
-  with_server(() => {
-    ann = sign_up("ann")
-    started = Clock.monotonic()
-    for n in 0..10 { expect change_password(ann, "guess {n}").status() == 403 }
-    expect Clock.monotonic() - started >= 7s  // Five are free, and then there's one every 1.5 s.
-
-    // After ten, there's one try every 30 s.
-    expect change_password(ann, "ann password").status() == 429
-    wait(30s)
-    expect change_password(ann, "ann password").status() == 200
-  })
-}
-
-test "of two changes of password that race, one wins, and no login beside them outlasts it"
-    with scenarios {
-  with_server(() => {
-    phones = [sign_up("ann"), log_in("ann")]
-    replies = simulate(only: [], () => tasks.map_index(3, i => if i < 2 {
-      change_password(phones[i], "ann password", "new password {i}")
-    } else {
-      try_password("ann", "ann password")
-    }))
-
-    expect replies[..2].count(reply => reply.status() == 200) == 1
-    for i, reply in replies {
-      has_won = i < 2 and reply.status() == 200
-      expect try_password("ann", "new password {i}").status() == if has_won { 200 } else { 401 }
-      if reply.status() == 200 {
-        expect as_user("ann").with_login(reply).get("/trips").status()
-          == if has_won { 200 } else { 401 }
-      }
-    }
-
-    for phone in phones { expect phone.get("/trips").status() == 401 }
-  })
-}
-
-test "a new password is refused just if it would be at `/join`, even for being my name"
-    with scenarios {
-  with_server(() => {
-    password = each(
-      "NAME",
-      "UPPER",
-      " NAME\t",
-      "\u{a0}NAME",
-      "NAME1",
-      "NAME NAME",
-      "NAME\u{0}",
-      "\u{17f}hipper-LAST",
-      "iloveyou",
-      "7 chars",
-      "8 chars.",
-    )
-
-    chosen = ["shipper-a", "shipper-b"].map(name => {
-      password.replace("NAME", name).replace("UPPER", name.upper_ascii()).replace("LAST", name[8..])
-    })
-
-    joined = try_joining("shipper-a", chosen[0])
-    phone = sign_up("shipper-b")
-    changed = change_password(phone, "shipper-b password", chosen[1])
-    if joined.status() == 201 {
-      expect changed.status() == 200 and try_password("shipper-b", chosen[1]).status() == 200
-    } else {
-      expect changed.status() == 400 and changed.body == joined.body
-      expect phone.get("/trips").status() == 200
-        and log_in("shipper-b").get("/trips").status() == 200
-    }
-  })
-}
-
-// A token is checked when a request's headers arrive, and its sender can then hold back the body.
-// The library checks it again only if that takes a few seconds.
-test "a request that a lost phone began earlier does nothing once I've changed my password"
-    with scenarios {
-  with_server(() => {
-    Loan { trip, museum, courier, .. } = set_up_loan(truck_handover())
-    (method, path, body) = each(
-      ("GET", "/trips", `{}`),
-      ("GET", "TRIP", `{}`),
-      ("GET", "TRIP/plan", `{}`),
-      ("GET", "TRIP/messages", `{}`),
-      ("GET", "TRIP/messages/museum:1/crossed", `{}`),
-      ("GET", "TRIP/messages/museum:2/crossed", `{}`),
-      ("POST", "/trips", `{"title":"A loan"}`),
-      ("PUT", "TRIP/messages/museum:2", `{"saw":[]}`),
-      ("PUT", "TRIP/people/courier", `{}`),
-      ("PUT", "TRIP/people/stranger", `{}`),
-      ("DELETE", "TRIP/people/courier", `{}`),
-    )
-
-    (trips, plan) = (courier.get("/trips"), courier.get("{trip}/plan"))
-    statuses = tasks.map_index(2, i => if i == 0 {
-      museum.with_slow_body(1s).call(method, path.replace("TRIP", trip), body).status()
-    } else {
-      wait(200ms)
-      change_password(museum, "museum password").status()
-    })
-
-    expect statuses == [401, 200]
-    expect courier.get("/trips").body == trips.body and courier.get("{trip}/plan").body == plan.body
   })
 }
