@@ -2,7 +2,7 @@
 import json
 import random
 import tasks
-import server/scenarios { anonymous, Reply, TestClient, wait }
+import server/scenarios { Reply, TestClient, wait }
 import ./history { History }
 import ./message { Message }
 import ./names { writer_of }
@@ -12,51 +12,8 @@ import ./scenes/helpers/bodies {
   approves_both, approves_truck, checkpoint_field, citing, dismissing, joint_handover, sized_body,
   truck_handover, words_of,
 }
-import ./scenes/helpers/calls { restart, send, sign_up, start_trip, with_key, with_server }
+import ./scenes/helpers/calls { restart, send, sign_up, start_trip, with_server }
 import ./scenes/helpers/loans { Loan, set_up_loan }
-import ./scenes/helpers/steps { drawn_steps, Step }
-
-test "a trip survives a crash, and only its people see it" with scenarios {
-  with_server(() => {
-    (ann, bo) = (sign_up("ann"), sign_up("bo"))
-    trip = start_trip(ann)
-
-    restart()
-    expect ann.get(trip).text_at("title") == "ann's loan"
-    expect ann.get(trip).json_at("people") == `["ann"]`
-    expect bo.get(trip).status() == 404
-    expect anonymous().get(trip).status() == 401
-  })
-}
-
-test "only the organizer adds people and removes others" with scenarios {
-  with_server(() => {
-    (ann, bo, cy) = (sign_up("ann"), sign_up("bo"), sign_up("cy"))
-    trip = start_trip(ann, [bo])
-    expect bo.get(trip).json_at("people") == `["ann","bo"]`
-    expect bo.get("/trips").int_at("trips.size") == 1
-    expect bo.put("{trip}/people/cy", "").status() == 403
-    expect bo.delete("{trip}/people/ann").status() == 403
-    expect cy.put("{trip}/people/cy", "").status() == 404
-    expect ann.put("{trip}/people/nobody", "").status() == 404
-    expect ann.delete("{trip}/people/ann").status() == 409
-
-    expect ann.delete("{trip}/people/bo").status() == 204
-    expect bo.get(trip).status() == 404
-    expect bo.get("/trips").int_at("trips.size") == 0
-  })
-}
-
-test "trips are listed in pages" with scenarios {
-  with_server(() => {
-    ann = sign_up("ann")
-    for _ in 0..3 { _ = start_trip(ann) }
-    first = ann.get("/trips?limit=2")
-    last = ann.get("/trips?limit=2&from={first.text_at("next")}")
-    expect first.int_at("trips.size") == 2 and last.int_at("trips.size") == 1
-    expect last.json_at("next") == "null"
-  })
-}
 
 test "a message is saved once, and its id can't be used again" with scenarios {
   with_server(() => {
@@ -121,29 +78,6 @@ test "a message may reach each limit, but not pass it" with scenarios {
     expect send(ann, trip, "2", sized_body(100, 11, 4_000, 200)).status() == 400
     expect send(ann, trip, "2", sized_body(100, 10, 4_001, 200)).status() == 400
     expect send(ann, trip, "2", sized_body(100, 10, 4_000, 201)).status() == 400
-  })
-}
-
-test "a trip has at most 100 people" with scenarios {
-  with_server(() => {
-    ann = sign_up("ann")
-    trip = start_trip(ann, List.filled_by(99, i => sign_up("person{i}")))
-    _ = sign_up("bo")
-    expect ann.put("{trip}/people/bo", "").text_at("error") == "too_many_people"
-    expect ann.put("{trip}/people/person0", "").status() == 204
-  })
-}
-
-test "removing someone shuts them out, but doesn't end their clash" with scenarios {
-  with_server(() => {
-    (ann, bo) = (sign_up("ann"), sign_up("bo"))
-    trip = start_trip(ann, [bo])
-    _ = send(ann, trip, "1", `{"saw":[],"set":{"truck":"A"}}`)
-    _ = send(bo, trip, "1", `{"saw":[],"set":{"truck":"B"}}`)
-    expect ann.delete("{trip}/people/bo").status() == 204
-    expect send(bo, trip, "2", `{"saw":["ann:1","bo:1"],"set":{"truck":"B"}}`).status() == 404
-    expect bo.get("{trip}/plan").status() == 404
-    expect ann.get("{trip}/plan").int_at("clashes.truck.size") == 2
   })
 }
 
@@ -361,247 +295,6 @@ test "someone who floods a trip can't stop the others from settling a clash" wit
 
     expect send(ann, trip, "2", `{"saw":["ann:1","bo:1"],"set":{"truck":"A"}}`).status() == 201
     expect ann.get("{trip}/plan").text_at("agreed.truck.value") == "A"
-  })
-}
-
-// A stored reply would take memory for a day, and a repeat is free.
-test "no reply to an upload is stored, even under an idempotency key" with scenarios {
-  with_server(() => {
-    ann = sign_up("ann")
-    trip = start_trip(ann)
-    keyed = with_key(ann, 1)
-    first = send(keyed, trip, "2", `{"saw":["ann:1"]}`)
-    expect first.status() == 201 and first.json_at("missing") == `["ann:1"]`
-
-    _ = send(ann, trip, "1", `{"saw":[]}`)
-    repeat = send(keyed, trip, "2", `{"saw":["ann:1"]}`)
-    expect repeat.status() == 200 and repeat.json_at("missing") == "[]"
-  })
-}
-
-test "being removed from a stranger's trip, or leaving it, doesn't spoil my retry of a new trip"
-    with scenarios {
-  with_server(() => {
-    (museum, stranger) = (sign_up("museum"), sign_up("stranger"))
-    _ = start_trip(museum)
-    keyed = with_key(museum, 1)
-    first = keyed.post("/trips", `{"title":"A second loan"}`)
-    expect first.status() == 201
-
-    for remover in [stranger, museum] {
-      expect remover.delete("{start_trip(stranger, [museum])}/people/museum").status() == 204
-      repeat = keyed.post("/trips", `{"title":"A second loan"}`)
-      expect repeat.status() == 201 and repeat.body == first.body
-      expect museum.get("/trips").int_at("trips.size") == 2
-    }
-  })
-}
-
-test "whatever anyone has done since, a keyed retry gets its first reply and changes nothing" (
-  seed: u64,
-) with scenarios {
-  set_time_limit(120s)
-  with_server(() => {
-    clients = Choice.all.map(person => sign_up(person.name))
-    steps = drawn_steps(seed)
-    var ids = List<Text>(), replies = List<Reply>()
-    for at, step in steps {
-      replies.push(step.send(clients, ids, key: at))
-      if step is :start(_) { ids.push(replies[at].text_at("id")) }
-    }
-
-    lists = clients.map(client => client.get("/trips?limit=200").json_at("trips"))
-    restart()
-    for at, first in replies {
-      if first.status() >= 400 { continue }  // A refusal isn't stored, so its retry runs afresh.
-      repeat = steps[at].send(clients, ids, key: at)
-      expect repeat.status() == first.status() and repeat.body == first.body
-    }
-
-    expect clients.map(client => client.get("/trips?limit=200").json_at("trips")) == lists
-  })
-}
-
-const no_trips = `{"trips":[],"next":null}`
-
-test "leaving shuts me out, and changes nothing else that the others see" with scenarios {
-  with_server(() => {
-    Loan { trip, museum, courier, office, .. } = set_up_loan()
-    truck_a = `{"saw":[],"set":{"truck":"A"}}`
-    expect send(courier, trip, "1", truck_a).status() == 201
-    expect send(office, trip, "1", `{"saw":[],"set":{"truck":"B"}}`).status() == 201
-    (plan, thread) = (museum.get("{trip}/plan"), museum.get("{trip}/messages"))
-    expect plan.int_at("clashes.truck.size") == 2
-
-    expect courier.delete("{trip}/people/courier").status() == 204
-    for restarts in [false, true] {
-      if restarts { restart() }
-
-      expect museum.get("{trip}/plan").body == plan.body
-      expect museum.get("{trip}/messages").body == thread.body
-      expect museum.get(trip).json_at("people") == `["museum","office"]`
-      expect courier.get("/trips").body == no_trips
-      for path in ["", "/plan", "/messages", "/messages/courier:1/crossed"] {
-        expect courier.get("{trip}{path}").status() == 404
-      }
-
-      expect send(courier, trip, "1", truck_a).status() == 404
-      expect courier.put("{trip}/people/courier", "").status() == 404
-      expect courier.delete("{trip}/people/courier").status() == 404
-    }
-  })
-}
-
-test "my waiting message counts after I leave, and I see it all if I'm added again" with scenarios {
-  with_server(() => {
-    Loan { trip, museum, courier, office, .. } = set_up_loan()
-    truck_c = `{"saw":["office:1"],"set":{"truck":"C"}}`
-    expect send(courier, trip, "1", truck_c).status() == 201
-    expect courier.delete("{trip}/people/courier").status() == 204
-    expect send(office, trip, "1", `{"saw":[],"set":{"truck":"B"}}`).status() == 201
-    plan = museum.get("{trip}/plan")
-    expect plan.json_at("agreed") == `{"truck":{"value":"C","set_by":["courier:1"]}}`
-    expect plan.json_at("waiting") == "[]"
-
-    expect museum.put("{trip}/people/courier", "").status() == 204
-    expect courier.get("{trip}/plan").body == plan.body
-    expect send(courier, trip, "1", truck_c).status() == 200
-  })
-}
-
-test "the organizer can't leave, and the others can do no more than leave" with scenarios {
-  with_server(() => {
-    Loan { trip, museum, courier, stranger, .. } = set_up_loan()
-    removals =
-      ["office", "museum", "stranger", "nobody"].map(name => courier.delete("{trip}/people/{name}"))
-    for reply in removals + [courier.put("{trip}/people/courier", "")] {
-      expect reply.status() == 403 and reply.text_at("error") == "not_organizer"
-    }
-
-    refusal = museum.delete("{trip}/people/museum")
-    expect refusal.status() == 409 and refusal.text_at("error") == "is_organizer"
-    expect museum.delete("{trip}/people/stranger").status() == 404
-    expect museum.delete("{trip}/people/nobody").status() == 404
-    expect stranger.delete("{trip}/people/stranger").status() == 404
-    expect museum.get(trip).json_at("people") == `["courier","museum","office"]`
-  })
-}
-
-test "people who leave at once, as others are added and removed, each go once" with scenarios {
-  with_server(() => {
-    Loan { trip, museum, courier, office, .. } = set_up_loan()
-    statuses = simulate(only: [], () => tasks.map_index(5, i => match i {
-      0 => courier.delete("{trip}/people/courier").status()
-      1 => museum.delete("{trip}/people/courier").status()
-      2 => office.delete("{trip}/people/office").status()
-      3 => museum.put("{trip}/people/stranger", "").status()
-      else => send(courier, trip, "1", `{"saw":[]}`).status()
-    }))
-
-    expect statuses[..2].sorted() == [204, 404] and statuses[2..4] == [204, 204]
-    expect museum.get(trip).json_at("people") == `["museum","stranger"]`
-    expect statuses[4]
-      == if museum.get("{trip}/messages").contains("courier:1") { 201 } else { 404 }
-  })
-}
-
-test "a stranger's trips don't bury those of the organizer that I ask for" with scenarios {
-  with_server(() => {
-    Loan { trip, museum, courier, stranger, .. } = set_up_loan()
-    for _ in 0..3 { _ = start_trip(stranger, [courier]) }
-    _ = start_trip(museum)
-    last_trip = start_trip(museum, [courier])
-
-    first = courier.get("/trips?organizer=museum&limit=1")
-    expect first.json_at("trips") == "[{courier.get(trip).body}]"
-    last = courier.get("/trips?organizer=museum&limit=1&from={first.text_at("next")}")
-    expect last.json_at("trips") == "[{courier.get(last_trip).body}]"
-    expect last.json_at("next") == "null"
-    expect courier.get("/trips?organizer=stranger").int_at("trips.size") == 3
-    expect courier.get("/trips").int_at("trips.size") == 5
-  })
-}
-
-test "an unknown organizer looks like one whose trips I'm not on, and a bad name is refused"
-    with scenarios {
-  with_server(() => {
-    Loan { courier, office, .. } = set_up_loan()
-    for office_has_trip in [false, true] {
-      if office_has_trip { _ = start_trip(office) }
-      for name in ["nobody", "office", "muse", "museums"] {
-        expect courier.get("/trips?organizer={name}").body == no_trips
-      }
-    }
-
-    for name in ["", "a%20b", "Museum", "museum%00", "a".repeat(41)] {
-      expect courier.get("/trips?organizer={name}").status() == 400
-    }
-  })
-}
-
-// A slow model of who is on a trip, which is written from the rules in NOTES.md.
-data ModelTrip { organizer: Choice, people: List<Choice> }
-
-// Returns the status that the step should get.
-fn Step.apply(self, edit trips: List<ModelTrip>) -> Int {
-  match self {
-    :start(by) => {
-      trips.push(ModelTrip { organizer: by, people: [by] })
-      201
-    }
-    :add(by, trip, person) => {
-      if not trips[trip].people.has(by) { return 404 }
-      if by != trips[trip].organizer { return 403 }
-      trips[trip].people.push_unique(person)
-      204
-    }
-    :remove(by, trip, person) => {
-      if not trips[trip].people.has(by) { return 404 }
-      if by != trips[trip].organizer and by != person { return 403 }
-      if person == trips[trip].organizer { return 409 }
-      if not trips[trip].people.has(person) { return 404 }
-      trips[trip].people.retain(other => other != person)
-      204
-    }
-  }
-}
-
-// Reads a list in pages of two, and returns its trips' ids.
-fn listed_ids(client: TestClient, filter: Str) -> List<Text> {
-  var ids = List<Text>(), from = ""
-  loop {
-    page = client.get("/trips?limit=2&from={from}{filter}")
-    size = page.int_at("trips.size")
-    expect size <= 2 and (size > 0 or ids.is_empty())
-    for at in 0..size { ids.push(page.text_at("trips.{at}.id")) }
-    if page.json_at("next") == "null" { return ids }
-    expect size == 2
-    from = page.text_at("next")
-  }
-}
-
-test "whoever is added, is removed or leaves, each list has just the model's trips" (seed: u64)
-    with scenarios {
-  set_time_limit(120s)
-  with_server(() => {
-    clients = Choice.all.map(person => sign_up(person.name))
-    var ids = List<Text>(), trips = List<ModelTrip>()
-    for at, step in drawn_steps(seed) {
-      reply = step.send(clients, ids)
-      expect reply.status() == step.apply(edit trips)
-      if step is :start(_) { ids.push(reply.text_at("id")) }
-      if at == 40 { restart() }
-    }
-
-    by_id = Map.of_pairs(List.filled_by(ids.size, at => (ids[at], trips[at])))
-    for at, person in Choice.all {
-      own = ids.filter(id => by_id[id].people.has(person))
-      expect listed_ids(clients[at], "") == own
-      for organizer in Choice.all {
-        expect listed_ids(clients[at], "&organizer={organizer.name}")
-          == own.filter(id => by_id[id].organizer == organizer)
-      }
-    }
   })
 }
 

@@ -60,6 +60,9 @@ pub fn start_trip(organizer: TestClient, others: [TestClient] = []) -> Text {
   trip
 }
 
+// The body of an empty list of trips.
+pub const no_trips = `{"trips":[],"next":null}`
+
 // Uploads a message under the writer's name and this label.
 pub fn send(writer: TestClient, trip: Str, label: Str, body: Str) -> Reply {
   writer.put("{trip}/messages/{writer.name}:{label}", body)
