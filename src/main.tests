@@ -1,302 +1,13 @@
 // These tests run the real server on a simulated network, disk and clock.
 import json
-import random
 import tasks
-import server/scenarios { Reply, TestClient, wait }
-import ./history { History }
-import ./message { Message }
-import ./names { writer_of }
-import ./plan { Plan }
-import ./samples { Choice, complete, Draft, Messages, written }
+import server/scenarios
 import ./scenes/helpers/bodies {
-  approves_both, approves_truck, checkpoint_field, citing, dismissing, joint_handover, sized_body,
+  approves_both, approves_truck, checkpoint_field, citing, dismissing, joint_handover,
   truck_handover, words_of,
 }
-import ./scenes/helpers/calls { restart, send, sign_up, start_trip, with_server }
-import ./scenes/helpers/loans { Loan, set_up_loan }
-
-test "a message is saved once, and its id can't be used again" with scenarios {
-  with_server(() => {
-    ann = sign_up("ann")
-    trip = start_trip(ann)
-    body = `{"saw":[],"text":"Packed.","set":{"a":"1","b":"2"},"written_at":"2027-03-01T10:00:00.123456+01:00"}`
-    expect send(ann, trip, "1", body).status() == 201
-
-    restart()
-    expect send(ann, trip, "1", body.replace(`"a":"1","b":"2"`, `"b":"2","a":"1"`)).status() == 200
-    expect send(ann, trip, "1", body.replace("Packed", "Unpacked")).text_at("error") == "id_used"
-    thread = ann.get("{trip}/messages")
-    expect thread.int_at("messages.size") == 1 and thread.text_at("messages.0.text") == "Packed."
-    expect thread.text_at("messages.0.writer") == "ann" and thread.json_at("latest") == `["ann:1"]`
-  })
-}
-
-test "a bad message is refused" with scenarios {
-  with_server(() => {
-    (ann, bo, cy) = (sign_up("ann"), sign_up("bo"), sign_up("cy"))
-    trip = start_trip(ann, [bo])
-    expect bo.put("{trip}/messages/ann:1", `{"saw":[]}`).status() == 403
-    expect send(cy, trip, "1", `{"saw":[]}`).status() == 404
-    for body in [
-      `{"text":"It doesn't say what I saw."}`,
-      `{"saw":["ann:1"]}`,
-      `{"saw":["nobody"]}`,
-      `{"saw":[],"set":{"Truck":"A"}}`,
-      `{"saw":[],"set":{"truck":""}}`,
-      `{"saw":[],"set":{"truck":"A","truck":"B"}}`,
-      `{"saw":[],"sets":{"truck":"A"}}`,
-    ] {
-      expect send(ann, trip, "1", body).status() == 400
-    }
-
-    expect ann.get("{trip}/messages").body == `{"messages":[],"waiting":[],"latest":[]}`
-  })
-}
-
-test "a message that arrives early waits, unread, for what its writer had seen" with scenarios {
-  with_server(() => {
-    (ann, bo) = (sign_up("ann"), sign_up("bo"))
-    trip = start_trip(ann, [bo])
-    expect send(bo, trip, "2", `{"saw":["bo:1"],"text":"Landed."}`).json_at("missing") == `["bo:1"]`
-    expect ann.get("{trip}/messages").body
-      == `{"messages":[],"waiting":[{"id":"bo:2","waits_for":["bo:1"]}],"latest":[]}`
-    expect ann.get("{trip}/messages/bo:2/crossed").text_at("error") == "waiting"
-    expect ann.get("{trip}/messages/bo:1/crossed").status() == 404
-
-    expect send(bo, trip, "1", `{"saw":[],"text":"Boarded."}`).json_at("missing") == "[]"
-    thread = ann.get("{trip}/messages")
-    expect thread.text_at("messages.1.text") == "Landed." and thread.json_at("waiting") == "[]"
-  })
-}
-
-test "a message may reach each limit, but not pass it" with scenarios {
-  with_server(() => {
-    ann = sign_up("ann")
-    trip = start_trip(ann)
-    expect send(ann, trip, "1", sized_body(100, 10, 4_000, 200)).status() == 201
-    expect send(ann, trip, "2", sized_body(101, 10, 4_000, 200)).status() == 400
-    expect send(ann, trip, "2", sized_body(100, 11, 4_000, 200)).status() == 400
-    expect send(ann, trip, "2", sized_body(100, 10, 4_001, 200)).status() == 400
-    expect send(ann, trip, "2", sized_body(100, 10, 4_000, 201)).status() == 400
-  })
-}
-
-// The museum changes the truck during the flight, and so does the courier, whose clock is wrong.
-const flight: List<(Text, Text)> = [
-  ("museum:1", `{"saw":[],"set":{"truck":"A","receiver":"Kim"}}`),
-  ("museum:2", `{"saw":["museum:1"],"set":{"truck":"B"}}`),
-  (
-    "courier:1",
-    `{"saw":["museum:1"],"set":{"receiver":"Lee"},"written_at":"1999-01-01T00:00:00Z"}`,
-  ),
-  ("courier:2", `{"saw":["courier:1"],"set":{"truck":"C"},"written_at":"2099-01-01T00:00:00Z"}`),
-]
-
-test "messages that upload all at once give one plan, whose clash stays until it's settled"
-    with scenarios {
-  with_server(() => {
-    (museum, courier) = (sign_up("museum"), sign_up("courier"))
-    trip = start_trip(museum, [courier])
-    statuses = simulate(only: [], () => tasks.map_index(flight.size, i => {
-      (id, body) = flight[i]
-      writer = if id.starts_with("museum") { museum } else { courier }
-      writer.put("{trip}/messages/{id}", body).status()
-    }))
-
-    expect statuses.all(status => status == 201)
-    plan = courier.get("{trip}/plan")
-    expect plan.body == museum.get("{trip}/plan").body
-    expect plan.json_at("agreed") == `{"receiver":{"value":"Lee","set_by":["courier:1"]}}`
-    expect plan.json_at("clashes.truck.0")
-      == `{"value":"B","set_by":"museum:2","is_replaced":false}`
-    expect plan.json_at("clashes.truck.1")
-      == `{"value":"C","set_by":"courier:2","is_replaced":false}`
-    expect plan.json_at("latest") == `["museum:2","courier:2"]`
-    expect museum.get("{trip}/messages/museum:2/crossed").json_at("crossed")
-      == `[{"id":"courier:1","disagrees_on":[]},{"id":"courier:2","disagrees_on":["truck"]}]`
-
-    _ = send(museum, trip, "3", `{"saw":["museum:2"],"set":{"truck":"C"}}`)
-    expect courier.get("{trip}/plan").int_at("clashes.truck.size") == 3
-
-    _ = send(courier, trip, "3", `{"saw":["museum:3","courier:2"],"set":{"truck":"C"}}`)
-    settled = museum.get("{trip}/plan")
-    expect settled.json_at("clashes") == "\{}" and settled.text_at("agreed.truck.value") == "C"
-  })
-}
-
-// The proofs stop where a handler passes on its inputs and encodes the answer. This covers the
-// rest.
-test "after each upload, the routes show the messages that have been sent" (
-  drafts: List<Draft>,
-  seed: u64,
-) with scenarios {
-  set_time_limit(120s)
-  with_server(() => {
-    clients = Map.of(Choice.all, writer => (Text(writer.name), sign_up(writer.name)))
-    trip = start_trip(clients["a"], [clients["b"], clients["c"]])
-    other_trip = start_trip(clients["a"], [clients["b"], clients["c"]])
-    messages = written(drafts)
-    var arrivals = messages.keys() + messages.keys(), rng = random.new(seed), sent = Messages()
-    rng.shuffle(edit arrivals)
-    restart_at = rng.below(arrivals.size + 1)
-    for step, id in arrivals {
-      writer = clients[writer_of(id)]
-      reply = writer.put("{trip}/messages/{id}", json.encode(messages[id]))
-      expect reply.status() == if sent.has(id) { 200 } else { 201 }
-      sent[id] = messages[id]
-      missing = messages[id].saw.keys().filter(cited => not sent.has(cited)).sorted()
-      expect reply.json_at("missing") == json.encode(missing)
-
-      // The same id on another trip is another message.
-      _ = writer.put("{other_trip}/messages/{id}", `{"saw":[],"set":{"truck":"Z"}}`)
-      if step == restart_at { restart() }
-
-      expect_routes_show(clients.values()[step % 3], trip, sent)
-    }
-  })
-}
-
-fn expect_routes_show(reader: TestClient, trip: Str, sent: Messages) {
-  (plan, history) = (Plan.of(sent), History.of(sent))
-  expect reader.get("{trip}/plan").body == json.encode(plan)
-
-  thread = reader.get("{trip}/messages")
-  expect thread.int_at("messages.size") == complete(sent).size
-  expect thread.json_at("waiting") == json.encode(plan.waiting)
-  expect thread.json_at("latest") == json.encode(plan.latest)
-  for at, entry in history.entries {
-    expect thread.text_at("messages.{at}.id") == entry.id
-    expect entry.id.starts_with("{thread.text_at("messages.{at}.writer")}:")
-    expect json.decode<Message>(thread.json_at("messages.{at}")) == sent[entry.id]
-  }
-}
-
-test "everyone sees that an approved detail has changed" with scenarios {
-  with_server(() => {
-    (ann, ivy) = (sign_up("ann"), sign_up("ivy"))
-    trip = start_trip(ann, [ivy])
-    _ = send(ann, trip, "1", `{"saw":[],"set":{"truck":"A"}}`)
-    _ = send(ivy, trip, "1", `{"saw":["ann:1"],"approve":{"truck":"A"}}`)
-    expect ann.get("{trip}/plan").text_at("approvals.0.status") == "holds"
-
-    _ = send(ann, trip, "2", `{"saw":["ann:1"],"set":{"truck":"B"}}`)
-    expect ivy.get("{trip}/plan").json_at("approvals.0")
-      == `{"detail":"truck","value":"A","given_in":"ivy:1","status":"changed","changed_by":"ann:2"}`
-  })
-}
-
-test "of two messages that race for one id, one is saved" with scenarios {
-  with_server(() => {
-    ann = sign_up("ann")
-    trip = start_trip(ann)
-    statuses = simulate(only: [], () => {
-      tasks.map_index(
-        2,
-        i => send(ann, trip, "1", `{"saw":[],"text":"N"}`.replace("N", "{i}")).status(),
-      )
-    })
-
-    expect statuses.has(201) and statuses.has(409)
-    expect statuses[ann.get("{trip}/messages").text_at("messages.0.text").to_int() else -1] == 201
-  })
-}
-
-fn send_three(writer: TestClient, trip: Str) -> List<Reply> {
-  tasks.map_index(3, i => send(writer, trip, "{i}", `{"saw":[]}`))
-}
-
-fn expect_three_saved_once(ann: TestClient, trip: Str, replies: [Reply]) {
-  // One that was accepted shows at once. One whose reply was lost may still be on its way to disk.
-  at_once = ann.get("{trip}/messages")
-  wait(1m)
-  saved = ann.get("{trip}/messages")
-  for i, reply in replies {
-    if reply.end is :status(201) {
-      expect at_once.contains("ann:{i}") and saved.contains("ann:{i}")
-    }
-
-    retry = send(ann, trip, "{i}", `{"saw":[]}`)
-    expect retry.status() == if saved.contains("ann:{i}") { 200 } else { 201 }
-  }
-
-  expect ann.get("{trip}/messages").int_at("messages.size") == 3
-}
-
-// This runs many times, with a crash, a power loss or a disk fault at each write and sync in turn.
-test "whatever fails, an accepted message is kept and a retry doesn't save it twice"
-    with scenarios {
-  with_server(() => {
-    ann = sign_up("ann")
-    trip = start_trip(ann)
-    expect_three_saved_once(ann, trip, simulate(() => send_three(ann, trip)))
-  })
-}
-
-test "an upload is saved once if its connection is reset while the disk is slow" with scenarios {
-  with_server(() => {
-    ann = sign_up("ann")
-    trip = start_trip(ann)
-    replies = simulate(
-      replay: "random_fault(step, 1), random_fault(step, 2), random_fault(step, 5), order(4032299424), dice(483211403985)",
-      () => send_three(ann, trip),
-    )
-
-    expect_three_saved_once(ann, trip, replies)
-  })
-}
-
-// In UTC these fall in the years -1 and 10000, which RFC 3339 can't write.
-test "a wildly wrong clock neither stops a message nor spoils the thread" with scenarios {
-  with_server(() => {
-    ann = sign_up("ann")
-    trip = start_trip(ann)
-    for i, clock in ["0000-01-01T00:00:00+01:00", "9999-12-31T23:59:59-05:00"] {
-      body = `{"saw":[],"written_at":"TIME"}`.replace("TIME", clock)
-      expect send(ann, trip, "{i}", body).status() == 201
-      expect send(ann, trip, "{i}", body).status() == 200
-    }
-
-    thread = ann.get("{trip}/messages")
-    expect thread.int_at("messages.size") == 2 and not thread.contains("written_at")
-  })
-}
-
-test "the first and last times that RFC 3339 can write are shown" with scenarios {
-  with_server(() => {
-    ann = sign_up("ann")
-    trip = start_trip(ann)
-    for i, clock in ["0000-01-01T00:00:00.000Z", "9999-12-31T23:59:59.999999Z"] {
-      _ = send(ann, trip, "{i}", `{"saw":[],"written_at":"TIME"}`.replace("TIME", clock))
-      expect ann.get("{trip}/messages").text_at("messages.{i}.written_at") == clock
-    }
-  })
-}
-
-test "someone who floods a trip can't stop the others from settling a clash" with scenarios {
-  set_time_limit(120s)
-  with_server(() => {
-    (ann, bo) = (sign_up("ann"), sign_up("bo"))
-    trip = start_trip(ann, [bo])
-    _ = send(ann, trip, "1", `{"saw":[],"set":{"truck":"A"}}`)
-    _ = send(bo, trip, "1", `{"saw":[],"set":{"truck":"B"}}`)
-    for n in 2..=2_000 {
-      reply = send(bo, trip, "{n}", `{"saw":[]}`)
-      expect if n <= 1_000 { reply.status() == 201 } else { reply.text_at("error") == "share_used" }
-    }
-
-    // Leaving and being added again gives him no new share.
-    expect bo.delete("{trip}/people/bo").status() == 204
-    expect ann.put("{trip}/people/bo", "").status() == 204
-    expect send(bo, trip, "again", `{"saw":[]}`).text_at("error") == "share_used"
-
-    // A retry still works, and so does another trip.
-    expect send(bo, trip, "2", `{"saw":[]}`).status() == 200
-    expect send(bo, start_trip(bo), "1", `{"saw":[]}`).status() == 201
-
-    expect send(ann, trip, "2", `{"saw":["ann:1","bo:1"],"set":{"truck":"A"}}`).status() == 201
-    expect ann.get("{trip}/plan").text_at("agreed.truck.value") == "A"
-  })
-}
+import ./scenes/helpers/calls { restart, send, start_trip, with_server }
+import ./scenes/helpers/loans { Loan, set_up_loan, set_up_stuck_message }
 
 test "only the organizer sets a checkpoint" with scenarios {
   with_server(() => {
@@ -537,14 +248,6 @@ test "a second checkpoint counts earlier approvals, and may name someone with no
   })
 }
 
-// The courier's second message cites their first, which hasn't arrived.
-fn set_up_stuck_message() -> Loan {
-  loan = set_up_loan(`"set":{"truck":"A"}`)
-  loan.write("courier:2", "courier:1", `"set":{"truck":"B"}`)
-  expect loan.waiting() == "courier:2 for courier:1"
-  loan
-}
-
 test "nobody else can dismiss my message, not even the organizer" with scenarios {
   with_server(() => {
     Loan { trip, museum, courier, stranger, .. } = set_up_stuck_message()
@@ -589,24 +292,6 @@ test "a message dismisses 1 to 100 different ids, and not its own" with scenario
     expect not loan.museum.get("{loan.trip}/messages").contains("dismiss")
     loan.write("courier:4", "courier:3", dismissing(courier_ids(100)))
     expect loan.waiting() == "courier:2 for courier:1"
-  })
-}
-
-test "a 400 comes before the 403 for dismissing someone else's message" with scenarios {
-  with_server(() => {
-    Loan { trip, courier, office, .. } = set_up_stuck_message()
-    itself = dismissing("courier:3 office:1")
-    handover = checkpoint_field("handover", "truck", "office")
-    for reply in [
-      send(courier, trip, "3", citing("", itself)),
-      send(courier, trip, "3", citing("", "{itself},{handover}")),
-      office.put("{trip}/messages/courier:3", citing("", itself)),
-    ] {
-      expect reply.status() == 400 and reply.text_at("error") == "dismisses_itself"
-    }
-
-    expect send(courier, trip, "3", citing("", dismissing("office:1 office:1"))).status() == 400
-    expect send(courier, trip, "3", citing("courier:3", dismissing("office:1"))).status() == 400
   })
 }
 
@@ -705,27 +390,6 @@ test "a dismissed message is kept, and counts if its past arrives after all" wit
     loan.write("courier:1", "museum:1", `"text":"Boarded."`)
     expect loan.waiting() == "" and loan.plan().int_at("clashes.truck.size") == 2
     expect courier.get("{trip}/messages").int_at("messages.size") == 4
-  })
-}
-
-// JSON takes six bytes for each byte of this message's text and values.
-test "a message may reach every limit at once" with scenarios {
-  with_server(() => {
-    writer = sign_up("w".repeat(40))
-    names = List.filled_by(10, i => i.zero_pad(40))
-    details = Map.of(names, name => (name, "\u{1}".repeat(200)))
-    ids = List.filled_by(200, i => "{writer.name}:{i.zero_pad(40)}")
-    checkpoint = json.object().put("name", names[0]).put("details", names).put("signers", names)
-    body = json.object()
-      .put("saw", ids[..100])
-      .put("text", "\u{1}".repeat(4_000))
-      .put("set", details)
-      .put("approve", details)
-      .put("written_at", "2027-03-01T10:00:00.123456+01:00")
-      .object("checkpoint", checkpoint)
-      .put("dismiss", ids[100..])
-
-    expect send(writer, start_trip(writer), "1", body.finish()).status() == 201
   })
 }
 

@@ -27,6 +27,14 @@ pub fn set_up_loan(opening: Str? = none) -> Loan {
   loan
 }
 
+// The courier's second message cites their first, which hasn't arrived.
+pub fn set_up_stuck_message() -> Loan {
+  loan = set_up_loan(`"set":{"truck":"A"}`)
+  loan.write("courier:2", "courier:1", `"set":{"truck":"B"}`)
+  expect loan.waiting() == "courier:2 for courier:1"
+  loan
+}
+
 // Uploads a new message from the person that its id names.
 pub fn Loan.write(self, id: Str, saw: Str, fields: Str) {
   writer = [@museum, @courier, @office].first_where(person => person.name == writer_of(id))
