@@ -67,7 +67,7 @@ test "a signer has been told all that any of their messages had seen, unless it'
     == "needs_signing, unsigned in -, unseen [truck]"
 }
 
-// A slow model of the checkpoints, which is written from the ticket's words. `thread` is the
+// A slow model of the checkpoints, which is written from README.md's rules. `thread` is the
 // messages that count, in the thread's order.
 data Model { messages: Messages, thread: List<MessageId> }
 

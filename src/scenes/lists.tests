@@ -50,7 +50,7 @@ test "an unknown organizer looks like one whose trips I'm not on, and a bad name
   })
 }
 
-// A slow model of who is on a trip, which is written from the rules in NOTES.md.
+// A slow model of who is on a trip, which is written from README.md's rules.
 data ModelTrip { organizer: Choice, people: List<Choice> }
 
 // Returns the status that the step should get.

@@ -1,9 +1,9 @@
-// These tests run the real server on a simulated network, disk and clock.
+// Dismissing a stuck message, and taking a signature back.
 import tasks
 import server/scenarios
-import ./scenes/helpers/bodies { approves_truck, citing, dismissing, truck_handover }
-import ./scenes/helpers/calls { restart, send, with_server }
-import ./scenes/helpers/loans { Loan, set_up_loan, set_up_stuck_message }
+import ./helpers/bodies { approves_truck, citing, dismissing, truck_handover }
+import ./helpers/calls { restart, send, with_server }
+import ./helpers/loans { Loan, set_up_loan, set_up_stuck_message }
 
 test "nobody else can dismiss my message, not even the organizer" with scenarios {
   with_server(() => {
