@@ -50,6 +50,19 @@ test "changing my password shuts out a lost phone, and I can then dismiss what i
   })
 }
 
+test "changing my password to the one that it is still ends every earlier token" with scenarios {
+  with_server(() => {
+    Loan { trip, courier, .. } = set_up_loan(truck_handover())
+    second_phone = log_in("courier")
+    changed = change_password(second_phone, "courier password", "courier password")
+    expect changed.status() == 200
+    expect change_password(second_phone, "courier password", "courier password").status() == 401
+    for phone in [courier, second_phone] { expect phone.get("{trip}/plan").status() == 401 }
+    expect as_user("courier").with_login(changed).get("{trip}/plan").status() == 200
+    expect try_password("courier", "courier password").status() == 200
+  })
+}
+
 // A token is checked when a request's headers arrive, and its sender can then hold back the body.
 // The library checks it again only if that takes a few seconds.
 test "a request that a lost phone began earlier does nothing once I've changed my password"

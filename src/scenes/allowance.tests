@@ -2,11 +2,12 @@
 import json
 import random
 import tasks
-import server/scenarios { as_user, stored_rows, wait }
+import server/scenarios { as_user, stored_rows, TestClient, wait }
 import ../samples { Choice }
 import ./helpers/bodies { checkpoint_field, citing, sized_body, truck_handover }
 import ./helpers/calls {
-  change_password, send, sign_up, spend_allowance, start_trip, with_key, with_small_allowance,
+  change_password, restart, send, sign_up, spend_allowance, start_trip, with_key,
+  with_small_allowance,
 }
 import ./helpers/loans { Loan, set_up_loan }
 import ./helpers/steps { drawn_steps }
@@ -178,14 +179,43 @@ test "adding someone who is on the trip is free, but adding them after a removal
   })
 }
 
+test "once my allowance is spent, I can add someone who is on the trip only without a key"
+    with scenarios {
+  with_small_allowance(() => {
+    Loan { trip, museum, courier, .. } = set_up_loan(truck_handover())
+    _ = spend_allowance(museum)
+    expect museum.put("{trip}/people/courier", "").status() == 204
+    expect with_key(museum, 1).put("{trip}/people/courier", "").status() == 429
+    expect courier.put("{trip}/people/office", "").status() == 403
+
+    restart()
+    expect with_key(museum, 1).put("{trip}/people/courier", "").status() == 204
+  })
+}
+
+fn with_two_keys(client: TestClient) -> TestClient {
+  client.with_header("idempotency-key", "one\r\nidempotency-key: two")
+}
+
+test "once my allowance is spent, an add that would be refused gets 429 first" with scenarios {
+  with_small_allowance(() => {
+    Loan { trip, museum, courier, stranger, .. } = set_up_loan()
+    for client in [museum, courier, stranger] { _ = spend_allowance(client) }
+    for client in [with_two_keys(museum), courier, stranger] {
+      expect client.put("{trip}/people/office", "").status() == 429
+    }
+
+    expect museum.put("{trip}/people/nobody", "").status() == 429
+  })
+}
+
 test "adds that arrive together are paid for once, and under a new key each time" with scenarios {
   with_small_allowance(() => {
     (ann, _) = (sign_up("ann"), sign_up("bo"))
     path = "{start_trip(ann)}/people/bo"
     statuses = simulate(only: [], () => tasks.map_index(4, _ => ann.put(path, "").status()))
     expect statuses == [204, 204, 204, 204]
-    twice = ann.with_header("idempotency-key", "one\r\nidempotency-key: two")
-    expect twice.put(path, "").text_at("error") == "odd_key"
+    expect with_two_keys(ann).put(path, "").text_at("error") == "odd_key"
     for key in [1, 1, 2] { expect with_key(ann, key).put(path, "").status() == 204 }
     expect spend_allowance(ann) == 60
   })

@@ -195,6 +195,21 @@ test "I can take back a signature that counts, and sign again" with scenarios {
   })
 }
 
+test "if I've signed twice, I have to dismiss both" with scenarios {
+  with_server(() => {
+    loan = set_up_loan(truck_handover())
+    loan.write("courier:1", "museum:1", approves_truck)
+    loan.write("courier:2", "courier:1", approves_truck)
+    expect loan.checkpoint() == "clear; courier signed in courier:1"
+
+    loan.write("courier:3", "courier:2", dismissing("courier:1"))
+    expect loan.checkpoint() == "clear; courier signed in courier:2"
+
+    loan.write("courier:4", "courier:3", dismissing("courier:2"))
+    expect loan.checkpoint() == "needs_signing; courier unsigned"
+  })
+}
+
 test "a dismissal withdraws just the approvals, once it counts and for good" with scenarios {
   with_server(() => {
     loan = set_up_loan(truck_handover())
@@ -226,5 +241,21 @@ test "one message can dismiss a stuck signature and sign in its place" with scen
     loan.write("office:1", "museum:1", `"text":"Booked."`)
     expect loan.checkpoint() == "clear; courier signed in courier:2"
     expect loan.approvals() == "courier:2 holds; courier:1 withdrawn"
+  })
+}
+
+test "at my limit on messages I can't take a signature back, but someone else can make it lapse"
+    with scenarios {
+  set_time_limit(120s)
+  with_server(() => {
+    loan = set_up_loan(truck_handover())
+    loan.write("courier:1", "museum:1", approves_truck)
+    for n in 2..=1_000 { loan.write("courier:{n}", "courier:{n - 1}", `"text":""`) }
+    refusal = send(loan.courier, loan.trip, "1001", citing("courier:1000", dismissing("courier:1")))
+    expect refusal.status() == 409 and refusal.text_at("error") == "share_used"
+    expect loan.checkpoint() == "clear; courier signed in courier:1"
+
+    loan.write("office:1", "courier:1000", `"set":{"truck":"B"}`)
+    expect loan.checkpoint() == "needs_signing; courier lapsed, unseen truck"
   })
 }

@@ -61,3 +61,16 @@ test "no reply to an upload is stored, even under an idempotency key" with scena
     expect repeat.status() == 200 and repeat.json_at("missing") == "[]"
   })
 }
+
+test "a reply that was kept under a key is marked as already done, unlike other repeats"
+    with scenarios {
+  with_server(() => {
+    ann = sign_up("ann")
+    trip = start_trip(ann)
+    for is_repeat in [false, true] {
+      expect with_key(ann, 1).put("{trip}/people/ann", "").contains("x-already-done") == is_repeat
+      expect not ann.put("{trip}/people/ann", "").contains("x-already-done")
+      expect not send(ann, trip, "1", `{"saw":[]}`).contains("x-already-done")
+    }
+  })
+}

@@ -16,6 +16,15 @@ test "trips are listed in pages" with scenarios {
   })
 }
 
+test "a page has room for 1 to 200 trips" with scenarios {
+  with_server(() => {
+    museum = set_up_loan().museum
+    for (limit, status) in [(200, 200), (0, 400), (201, 400)] {
+      expect museum.get("/trips?limit={limit}").status() == status
+    }
+  })
+}
+
 test "a stranger's trips don't bury those of the organizer that I ask for" with scenarios {
   with_server(() => {
     Loan { trip, museum, courier, stranger, .. } = set_up_loan()

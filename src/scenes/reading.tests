@@ -8,7 +8,9 @@ import ../message { Message }
 import ../names { writer_of }
 import ../plan { Plan }
 import ../samples { Choice, complete, Draft, Messages, written }
+import ./helpers/bodies { approves_truck, truck_handover }
 import ./helpers/calls { restart, send, sign_up, start_trip, with_server }
+import ./helpers/loans { set_up_loan }
 
 test "a message that arrives early waits, unread, for what its writer had seen" with scenarios {
   with_server(() => {
@@ -96,6 +98,31 @@ fn expect_routes_show(reader: TestClient, trip: Str, sent: Messages) {
     expect entry.id.starts_with("{thread.text_at("messages.{at}.writer")}:")
     expect json.decode<Message>(thread.json_at("messages.{at}")) == sent[entry.id]
   }
+}
+
+test "`changed_by` is the first change in the thread, and not the first to arrive" with scenarios {
+  with_server(() => {
+    loan = set_up_loan(truck_handover())
+    loan.write("courier:1", "museum:1", approves_truck)
+    loan.write("museum:2", "office:1", `"set":{"truck":"C"}`)
+    loan.write("office:1", "courier:1", `"set":{"truck":"B"}`)
+    expect loan.plan().text_at("agreed.truck.value") == "C"
+    expect loan.approvals() == "courier:1 changed"
+    expect loan.plan().text_at("approvals.0.changed_by") == "office:1"
+  })
+}
+
+test "values are compared exactly" with scenarios {
+  with_server(() => {
+    loan = set_up_loan(truck_handover())
+    loan.write("office:1", "museum:1", `"set":{"time":"10:00","receiver":"Kim"}`)
+    loan.write("courier:1", "museum:1", `"set":{"time":"10.00","receiver":"kim"}`)
+    plan = loan.plan()
+    expect plan.int_at("clashes.time.size") == 2 and plan.int_at("clashes.receiver.size") == 2
+    expect plan.json_at("agreed") == `{"truck":{"value":"A","set_by":["museum:1"]}}`
+    expect loan.museum.get("{loan.trip}/messages/office:1/crossed").body
+      == `{"crossed":[{"id":"courier:1","disagrees_on":["receiver","time"]}]}`
+  })
 }
 
 // The proofs stop where a handler passes on its inputs and encodes the answer. This covers the

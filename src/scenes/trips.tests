@@ -1,6 +1,8 @@
 // Trips and their people: starting one, adding, removing and leaving.
+import json
 import tasks
 import server/scenarios { anonymous }
+import ./helpers/bodies { padded, truck_handover }
 import ./helpers/calls { no_trips, restart, send, sign_up, start_trip, with_server }
 import ./helpers/loans { Loan, set_up_loan }
 
@@ -14,6 +16,18 @@ test "a trip survives a crash, and only its people see it" with scenarios {
     expect ann.get(trip).json_at("people") == `["ann"]`
     expect bo.get(trip).status() == 404
     expect anonymous().get(trip).status() == 401
+  })
+}
+
+test "a title has 1 to 200 characters, in a body of up to 64 KiB" with scenarios {
+  with_server(() => {
+    museum = set_up_loan(truck_handover()).museum
+    expect museum.post("/trips", padded(`{"title":"A loan"}`, 65_537)).status() == 413
+    expect museum.post("/trips", padded(`{"title":"A loan"}`, 65_536)).status() == 201
+    for (length, status) in [(200, 201), (201, 400), (0, 400)] {
+      body = json.object().put("title", "é".repeat(length)).finish()
+      expect museum.post("/trips", body).status() == status
+    }
   })
 }
 

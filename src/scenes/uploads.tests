@@ -2,9 +2,9 @@
 import json
 import tasks
 import server/scenarios { Reply, TestClient, wait }
-import ./helpers/bodies { checkpoint_field, citing, dismissing, sized_body }
+import ./helpers/bodies { checkpoint_field, citing, dismissing, padded, sized_body, truck_handover }
 import ./helpers/calls { restart, send, sign_up, start_trip, with_server }
-import ./helpers/loans { Loan, set_up_stuck_message }
+import ./helpers/loans { Loan, set_up_loan, set_up_stuck_message }
 
 test "a bad message is refused" with scenarios {
   with_server(() => {
@@ -25,6 +25,21 @@ test "a bad message is refused" with scenarios {
     }
 
     expect ann.get("{trip}/messages").body == `{"messages":[],"waiting":[],"latest":[]}`
+  })
+}
+
+test "a message that cites itself and breaks other rules gets the first refusal" with scenarios {
+  with_server(() => {
+    Loan { trip, courier, .. } = set_up_loan(truck_handover())
+    for (id, fields, status, code) in [
+      ("courier:1", `"text":""`, 400, "cites_itself"),
+      ("courier:1", checkpoint_field("handover", "truck", "courier"), 403, "not_organizer"),
+      ("office:1", `"text":""`, 403, "not_your_id"),
+      ("office:1", dismissing("office:1"), 400, "dismisses_itself"),
+    ] {
+      refusal = courier.put("{trip}/messages/{id}", citing(id, fields))
+      expect refusal.status() == status and refusal.text_at("error") == code
+    }
   })
 }
 
@@ -76,6 +91,14 @@ test "a message may reach every limit at once" with scenarios {
       .put("dismiss", ids[100..])
 
     expect send(writer, start_trip(writer), "1", body.finish()).status() == 201
+  })
+}
+
+test "an upload's body may be 72 KiB" with scenarios {
+  with_server(() => {
+    Loan { trip, museum, .. } = set_up_loan(truck_handover())
+    expect send(museum, trip, "2", padded(`{"saw":["museum:1"]}`, 73_729)).status() == 413
+    expect send(museum, trip, "2", padded(`{"saw":["museum:1"]}`, 73_728)).status() == 201
   })
 }
 

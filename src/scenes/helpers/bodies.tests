@@ -43,3 +43,6 @@ pub fn sized_body(cited: Size, details: Size, text: Size, value: Size) -> Text {
     .put("set", Map.of_pairs(List.filled_by(details, i => ("detail{i}", "a".repeat(value)))))
     .finish()
 }
+
+// The same JSON, with spaces after it up to this many bytes.
+pub fn padded(body: Str, size: Size) -> Text { body + " ".repeat(size - body.size) }
