@@ -9,29 +9,45 @@ import ./state { State, Trip }
 // Someone who is on a trip. The reader is private, so that handlers can't read a row themselves.
 pub check Viewer { reader: Reader, member_id: Text, pub readonly trip: Trip }
 
+// Returns none if the member isn't on the trip, or there's no such trip.
+pub fn find_viewer(state: State, member_id: Str, trip_id: Str) -> Viewer? {
+  claim (result is none) == (state.name_on(trip_id, member_id) is none)
+  claim if result is some(viewer) { viewer.is_for(state, member_id, trip_id) }
+
+  reader = private_rows.read_as(trip_id)
+  trip = try (try state.trips.get(trip_id)).read(reader)
+  if trip.people.has(member_id) { Viewer { reader, member_id, trip } } else { none }
+}
+
 // Anyone who isn't on the trip gets 404, as if it didn't exist.
 pub fn viewer_for(state: State, member_id: Str, trip_id: Str) -> Viewer {
   claim succeeds == (state.name_on(trip_id, member_id) is not none)
   claim if fails refusal { identical(refusal, error.not_found()) }
-  claim if succeeds {
-    result.reader.owner == trip_id
-      and result.member_id == member_id
-      and state.trips.row(trip_id) is some(stored)
-      and stored.read(result.reader) is some(saved)
-      and saved.people.has(member_id)
-      and identical(saved, result.trip)
-  }
+  claim if succeeds { result.is_for(state, member_id, trip_id) }
 
-  reader = private_rows.read_as(trip_id)
-  stored = error.found(state.trips.get(trip_id))
-  trip = error.found(stored.read(reader))
-  if not trip.people.has(member_id) { fail error.not_found() }
-  Viewer { reader, member_id, trip }
+  find_viewer(state, member_id, trip_id) else fail error.not_found()
+}
+
+// It's this member's, who is on this trip, and it has the trip as that's saved.
+spec fn Viewer.is_for(self, state: State, member_id: Str, trip_id: Str) -> Bool {
+  @reader.owner == trip_id
+    and @member_id == member_id
+    and state.trips.row(trip_id) is some(stored)
+    and stored.read(@reader) is some(saved)
+    and saved.people.has(member_id)
+    and identical(saved, @trip)
+}
+
+fn Viewer.is_organizer(self) -> Bool { @trip.organizer == @member_id }
+
+// Whether the viewer organizes the trip, and the person with this name is already on it.
+pub fn Viewer.has_added(self, name: Name) -> Bool {
+  @is_organizer() and @trip.people.any((_, other) => other == name)
 }
 
 // Returns the trip, for a change to its people.
 pub fn Viewer.trip_to_organize(self) -> Trip {
-  if @trip.organizer != @member_id {
+  if not @is_organizer() {
     fail error.forbidden(
       "Only the trip's organizer can add people, or remove someone else.",
       code: "not_organizer",
@@ -59,7 +75,7 @@ pub fn Viewer.member_to_remove(self, name: Name) -> Text {
 }
 
 pub fn Viewer.permit_writing(self, id: MessageId, sent: Message) {
-  if sent.checkpoint is not none and @trip.organizer != @member_id {
+  if sent.checkpoint is not none and not @is_organizer() {
     fail error.forbidden("Only the trip's organizer can set a checkpoint.", code: "not_organizer")
   }
 

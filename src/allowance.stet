@@ -40,12 +40,15 @@ fn details_cost(details: Details) -> Int {
   details.map((name, value) => name.size + value.size + 64).sum()
 }
 
-// Makes a write that adds data, or fails with 429. It's free if it's refused or is a repeat, which
-// an upload shows by replying 200, and any other change by `as_repeat`.
+// Makes a write that adds data, or fails with 429 if the caller has less than `cost` left.
+//
+// An account pays only for what's stored. So the cost is given back if the write is refused, or if
+// it's a repeat, which only the route can tell from its reply.
 pub inline fn write(
   request: Request,
   caller: SignedIn<Text>,
   cost: Int,
+  is_repeat: fn(Response) -> Bool,
   ignores_idempotency_key: Bool = false,
   change: saved_state.Edit<State, Response>,
 ) -> Response {
@@ -64,7 +67,6 @@ pub inline fn write(
     fail refusal
   }
 
-  is_repeat = response.is_repeat or response.status == 200
-  if is_repeat { rate.refund(daily, take receipt) } else { rate.commit(take receipt) }
+  if is_repeat(response) { rate.refund(daily, take receipt) } else { rate.commit(take receipt) }
   response
 }

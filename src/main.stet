@@ -19,7 +19,7 @@ import ./thread
 import ./trips
 
 // A trip's rows can be read only for someone who is on it, or by the rules on stored data.
-claim never uses private_rows.read_as except [access.viewer_for, state.State.rules]
+claim never uses private_rows.read_as except [access.find_viewer, state.State.rules]
 
 // A route reads only for a caller whose token hasn't ended since their request began.
 claim never uses saved_state.Database.state except [accounts.read]

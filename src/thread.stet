@@ -52,10 +52,13 @@ fn upload(
 ) -> Response {
   // Its id already makes a retry safe. A stored reply would go stale, and take unpaid memory.
   cost = allowance.cost_of(sent)
-  allowance.write(request, caller, cost, ignores_idempotency_key: true, (state, tx) => {
+  allowance.write(request, caller, cost, is_repeat, ignores_idempotency_key: true, (state, tx) => {
     accept(edit state, tx.user_id, trip, id, sent)
   })
 }
+
+// Only a message's first upload gets 201. Marking the others by `as_repeat` would add a header.
+fn is_repeat(response: Response) -> Bool { response.status == 200 }
 
 pub fn accept(
   edit state: State,

@@ -4,6 +4,7 @@ import json { Json }
 import system
 import server/http { Created, Reply, Request, Response, SignedIn }
 import server/private_rows { Private }
+import server/saved_state { Tx }
 import server/verbs { Verbs }
 import ./access
 import ./accounts
@@ -26,10 +27,14 @@ fn trip_view(id: Str, trip: Trip) -> TripView {
   TripView { id, title: trip.title, organizer, people: trip.people.values().sorted() }
 }
 
+// The store marks a reply that it sends again under an idempotency key, and `add_person` marks its
+// own repeats in the same way.
+fn is_repeat(response: Response) -> Bool { response.is_repeat }
+
 data NewTrip is Json { title: Title }
 
 fn create(caller: SignedIn<Text>, request: Request, new: NewTrip) -> Response {
-  allowance.write(request, caller, row_cost, (state, tx) => {
+  allowance.write(request, caller, row_cost, is_repeat, (state, tx) => {
     id = tx.new_id()
     people = Map.of_pairs([(tx.user_id, accounts.own_name(tx))])
     trip = Trip { title: new.title, organizer: tx.user_id, people }
@@ -80,38 +85,44 @@ fn page_for(state: State, member_id: Str, wanted: Wanted) -> TripPage {
   TripPage { trips: page.items.map(((id, trip)) => trip_view(id, trip)), next: page.next }
 }
 
-// Adding someone who is on the trip is a free repeat, unless its reply has to be kept under a key.
+// Adding someone who is on the trip stores nothing, so it's a repeat and is free. But under a new
+// idempotency key the reply has to be stored, so that costs as much as a person.
 fn add_person(caller: SignedIn<Text>, request: Request, trip: Str, name: Name) -> Response {
-  // A key that can't be read is left for the write to refuse.
-  has_key = (request.header("idempotency-key") is not none) catch _ { true }
-  if not has_key
-      and accounts.read(request, caller, state => has_added(state, caller.id, trip, name)) {
-    return http.empty(204)  // Even if the allowance is spent.
-  }
+  has_key = has_idempotency_key(request)
 
-  allowance.write(request, caller, row_cost, (state, tx) => {
-    var changed = access.viewer_for(state, tx.user_id, trip).trip_to_organize()
-    member = tx.members.by_name(name) else fail error.not_found("Nobody has that name.")
+  // A write gets 429 once the allowance is spent, even if it would be free, so look first.
+  is_free = not has_key and accounts.read(request, caller, state => {
+    access.find_viewer(state, caller.id, trip) is some(viewer) and viewer.has_added(name)
+  })
 
-    // Another request may have added them since that read.
-    if changed.people.has(member.id) {
-      return if has_key { http.empty(204) } else { http.empty(204).as_repeat() }
+  if is_free { return http.empty(204) }
+
+  allowance.write(request, caller, row_cost, is_repeat, (state, tx) => {
+    viewer = access.viewer_for(state, tx.user_id, trip)
+    if not viewer.has_added(name) {
+      state.trips.put(trip, Private(trip, with_person(viewer.trip_to_organize(), tx, name)))
+    } else if not has_key {
+      return http.empty(204).as_repeat()  // Another request has added them since that look.
     }
 
-    changed.people[member.id] = name
-    if changed.people.size > max_people {
-      fail error.conflict("A trip has at most {max_people} people.", code: "too_many_people")
-    }
-
-    state.trips.put(trip, Private(trip, changed))
     http.empty(204)
   })
 }
 
-// Whether the member organizes the trip, and the person with this name is on it.
-fn has_added(state: State, member_id: Str, trip: Str, name: Name) -> Bool {
-  organized = access.viewer_for(state, member_id, trip).trip_to_organize() catch _ { return false }
-  organized.people.values().has(name)
+// Whether a key was sent, valid or not. `header` has no value to give for one that was sent twice
+// or isn't UTF-8, and says so with a 400.
+fn has_idempotency_key(request: Request) -> Bool {
+  (request.header("idempotency-key") is not none) catch error.Error { status: 400, .. } { true }
+}
+
+fn with_person(take trip: Trip, tx: Tx, name: Name) -> Trip {
+  member = tx.members.by_name(name) else fail error.not_found("Nobody has that name.")
+  trip.people[member.id] = name
+  if trip.people.size > max_people {
+    fail error.conflict("A trip has at most {max_people} people.", code: "too_many_people")
+  }
+
+  trip
 }
 
 pub fn remove_person(caller: SignedIn<Text>, request: Request, trip: Str, name: Name) -> Response {
