@@ -244,7 +244,7 @@ An *instruction* is the value that one message sets for one detail, and it *stan
 - Routes can open a saved trip or message only through the check that a member is on that trip. That doesn't cover messages' ids, or the indexes that find a person's trips.
 - A trip's messages make no difference to the plan, thread, crossings or upload reply that anyone who isn't on it gets, for any trip, refusals included. That says nothing of how long a reply takes.
 
-**Where the proofs stop.** They take each message's `saw` at its word, trust the library's store and sign-in, and don't cover running out of memory or time. Apart from the plan's own work, they say nothing of a call that panics. Those about replies are of the functions that the handlers in src/thread.stet and src/trips.stet call, so they leave out reading the request, passing on the caller and writing the JSON.
+**Where the proofs stop.** They take each message's `saw` at its word, trust the library's store and sign-in, and don't cover running out of memory or time. Apart from the plan's own work, they say nothing of a call that panics. Those about replies are of the functions that the handlers call, so they leave out reading the request, passing on the caller and writing the JSON.
 
 The rules on who may write, sign for or dismiss a message go by a person's name on the trip. That this is their account's name is only tested, and so is finding which messages are theirs for the limit of 1,000.
 

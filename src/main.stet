@@ -13,10 +13,13 @@ import server/saved_state
 import ./access
 import ./accounts
 import ./allowance { Allowance }
+import ./crossings_route
+import ./plan_route
 import ./privacy
 import ./state { database }
 import ./thread
 import ./trips
+import ./uploads
 
 // A trip's rows can be read only for someone who is on it, or by the rules on stored data.
 claim never uses private_rows.read_as except [access.find_viewer, state.State.rules]
@@ -34,7 +37,10 @@ claim never uses saved_state.Database.write except [
 fn add_routes(edit router: http.Router<Text>) {
   accounts.add_routes(edit router)
   trips.add_routes(edit router)
+  uploads.add_routes(edit router)
   thread.add_routes(edit router)
+  crossings_route.add_routes(edit router)
+  plan_route.add_routes(edit router)
   router.health("/healthz", () => true)
 }
 

@@ -5,13 +5,16 @@ import error
 import server/http
 import server/private_rows { Private }
 import ./access
+import ./crossings_route { CrossedView }
 import ./history { arrival_order_is_ignored, waiting_ignores_order }
 import ./message { Message }
 import ./names { MessageId }
 import ./plan { Plan, upload_order_is_ignored }
+import ./plan_route
 import ./state { same_writer, State }
-import ./thread
+import ./thread { ThreadView }
 import ./trips
+import ./uploads
 
 // A message that's added to a trip, or put in place of another.
 pub data Secret { trip: Text, id: MessageId, message: Message }
@@ -95,11 +98,11 @@ fn replies(
   member_id: Str,
   trip: Str,
   id: MessageId,
-) -> (Outcome<Plan>, Outcome<thread.ThreadView>, Outcome<thread.CrossedView>) {
+) -> (Outcome<Plan>, Outcome<ThreadView>, Outcome<CrossedView>) {
   (
-    outcome(() => thread.plan_for(state, member_id, trip)),
+    outcome(() => plan_route.plan_for(state, member_id, trip)),
     outcome(() => thread.thread_for(state, member_id, trip)),
-    outcome(() => thread.crossings_for(state, member_id, trip, id)),
+    outcome(() => crossings_route.crossings_for(state, member_id, trip, id)),
   )
 }
 
@@ -132,8 +135,8 @@ pub fn upload_keeps_secret(
 
   prove if trip != secret.trip {
     identical(
-      thread.receipt_for(state, trip, id, sent),
-      thread.receipt_for(changed, trip, id, sent),
+      uploads.receipt_for(state, trip, id, sent),
+      uploads.receipt_for(changed, trip, id, sent),
     )
   }
 
@@ -159,5 +162,5 @@ fn upload(
   var scratch = copy state
 
   // allow(lost-edit): only the reply is compared.
-  outcome(() => thread.accept(edit scratch, member_id, trip, id, sent))
+  outcome(() => uploads.accept(edit scratch, member_id, trip, id, sent))
 }
