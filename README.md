@@ -156,6 +156,8 @@ All but `/join`, `/login` and `/healthz` need `Authorization: Bearer TOKEN`. An 
 | `GET /trips/:trip/messages/:id/crossed` | The messages that crossed this one, and the details that each disagrees on, even if they've been settled since |
 | `GET /trips/:trip/plan` | The plan, as above |
 
+**A well-formed upload that breaks several rules** gets the first of these: 404 if you aren't on the trip, 400 `dismisses_itself`, 403 `not_organizer`, 403 `not_your_id` for its own id, 400 `cites_itself`, 403 `not_your_id` for an id that it dismisses, and then 409 `id_used`, `trip_full` or `share_used`.
+
 **Leaving** is just like being removed. The trip goes from your list and is a 404 to you, but your messages still count. If the organizer adds you again, you see all of its past. The organizer can't leave (409 `is_organizer`).
 
 **A message's id** is your name, a colon and a label of your choice, so you can make one offline. Names, labels and details' names are 1 to 40 of `a-z`, `0-9`, `_` and `-`.

@@ -2,7 +2,7 @@
 // caller themselves.
 import error
 import server/private_rows { Reader }
-import ./message { Message }
+import ./message { Checkpoint, Message }
 import ./names { MessageId, Name, writer_of }
 import ./state { State, Trip }
 
@@ -74,11 +74,13 @@ pub fn Viewer.member_to_remove(self, name: Name) -> Text {
   member_id
 }
 
-pub fn Viewer.permit_writing(self, id: MessageId, sent: Message) {
-  if sent.checkpoint is not none and not @is_organizer() {
+pub fn Viewer.permit_checkpoint(self, checkpoint: Checkpoint?) {
+  if checkpoint is not none and not @is_organizer() {
     fail error.forbidden("Only the trip's organizer can set a checkpoint.", code: "not_organizer")
   }
+}
 
+pub fn Viewer.permit_using_id(self, id: MessageId) {
   if not (@trip.people.get(@member_id) is some(name) and name == writer_of(id)) {
     fail error.forbidden("A message's id has to start with your own name.", code: "not_your_id")
   }

@@ -78,18 +78,16 @@ pub fn accept(
 
   claim state.messages.differs_only_at((old state).messages, (trip, id))
 
-  viewer = access.viewer_for(state, member_id, trip)
-  if sent.dismissed().has(id) {
-    fail error.bad_request("A message can't dismiss itself.", code: "dismisses_itself")
-  }
+  // A message that breaks several rules gets the first of these refusals. README.md promises this
+  // order to apps, so the 400s and 403s have to stay interleaved.
+  viewer = access.viewer_for(state, member_id, trip)  // 404
+  refuse_dismissing_itself(id, sent)                  // 400 dismisses_itself
+  viewer.permit_checkpoint(sent.checkpoint)           // 403 not_organizer
+  viewer.permit_using_id(id)                          // 403 not_your_id
+  refuse_citing_itself(id, sent)                      // 400 cites_itself
+  viewer.permit_dismissing(sent.dismissed())          // 403 not_your_id
 
-  viewer.permit_writing(id, sent)
-  if sent.saw.has(id) {
-    fail error.bad_request("A message can't cite itself.", code: "cites_itself")
-  }
-
-  viewer.permit_dismissing(sent.dismissed())  // Either 400 comes before this 403.
-
+  // A repeat comes before the limits, so that a retry works on a full trip.
   receipt = receipt_for(state, trip, id, sent)
   if viewer.message(state, id) is some(saved) {
     if saved != sent {
@@ -99,6 +97,24 @@ pub fn accept(
     return http.json_of(200, receipt)
   }
 
+  refuse_past_limits(state, trip, id)  // 409 trip_full, and then share_used
+  state.messages.insert((trip, id), Private(trip, sent))
+  http.json_of(201, receipt)
+}
+
+fn refuse_dismissing_itself(id: MessageId, sent: Message) {
+  if sent.dismissed().has(id) {
+    fail error.bad_request("A message can't dismiss itself.", code: "dismisses_itself")
+  }
+}
+
+fn refuse_citing_itself(id: MessageId, sent: Message) {
+  if sent.saw.has(id) {
+    fail error.bad_request("A message can't cite itself.", code: "cites_itself")
+  }
+}
+
+fn refuse_past_limits(state: State, trip: Str, id: MessageId) {
   if state.messages.count_under(trip) >= max_messages {
     fail error.conflict("A trip has at most {max_messages} messages.", code: "trip_full")
   }
@@ -109,7 +125,4 @@ pub fn accept(
       code: "share_used",
     )
   }
-
-  state.messages.insert((trip, id), Private(trip, sent))
-  http.json_of(201, receipt)
 }
