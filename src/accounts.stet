@@ -6,11 +6,10 @@ import unicode
 import server/account
 import server/http { Anyone, NoLimit, Request, Response, SignedIn }
 import server/members
-import server/rules
 import server/saved_state { Tx }
 import server/verbs { Verbs }
 import ./names { Name }
-import ./state { database, State }
+import ./state { database }
 
 pub fn add_routes(edit router: http.Router<Text>) {
   router.write("POST /logout", log_out)
@@ -54,22 +53,6 @@ fn change_password(caller: SignedIn<Text>, request: Request, sent: Passwords) ->
 
   (from, to) = (sent.old_password, account.Password(sent.new_password))
   members.new_password(request, caller, from, to, database, (_, member) => member.to_response())
-}
-
-// Reads the state, or fails with 401 if the caller's token has ended since their request began. The
-// store does the same for each write.
-pub inline fn read<T: Copy + Owned>(
-  request: Request,
-  caller: SignedIn<Text>,
-  show: pure fn(State) -> T fails error.Error,
-) -> T {
-  state = database.state()  // This comes first, so that it has nothing from after the check.
-  sessions = database.members().list_sessions(rules.caller(caller))
-  if not sessions.any(session => session.is_current) {
-    fail error.new(401, "the session has ended", code: "bad_key")
-  }
-
-  saved_state.read(request, state, show)
 }
 
 // The name of the member that a change is made for.

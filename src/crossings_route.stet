@@ -4,11 +4,11 @@ import json { Json }
 import server/http { Request, SignedIn }
 import server/verbs { Verbs }
 import ./access
-import ./accounts
 import ./crossings { are_crossings, Crossing, crossings_of }
 import ./history { History }
 import ./message { Message }
 import ./names { MessageId }
+import ./sessions
 import ./state { State }
 
 pub fn add_routes(edit router: http.Router<Text>) {
@@ -23,7 +23,7 @@ fn list_crossings(
   trip: Str,
   id: MessageId,
 ) -> CrossedView {
-  accounts.read(request, caller, state => crossings_for(state, caller.id, trip, id))
+  sessions.read(request, caller, state => crossings_for(state, caller.id, trip, id))
 }
 
 pub fn crossings_for(state: State, member_id: Str, trip: Str, id: MessageId) -> CrossedView {

@@ -16,6 +16,7 @@ import ./allowance { Allowance }
 import ./crossings_route
 import ./plan_route
 import ./privacy
+import ./sessions
 import ./state { database }
 import ./thread
 import ./trips
@@ -25,7 +26,7 @@ import ./uploads
 claim never uses private_rows.read_as except [access.find_viewer, state.State.rules]
 
 // A route reads only for a caller whose token hasn't ended since their request began.
-claim never uses saved_state.Database.state except [accounts.read]
+claim never uses saved_state.Database.state except [sessions.read]
 
 // A route that adds data pays for it from the caller's allowance.
 claim never uses saved_state.Database.write except [

@@ -3,10 +3,10 @@ import error
 import server/http { Request, Response, SignedIn }
 import server/verbs { Verbs }
 import ./access
-import ./accounts
 import ./message { Message }
 import ./names { MessageId }
 import ./plan { Plan }
+import ./sessions
 import ./state { State }
 
 pub fn add_routes(edit router: http.Router<Text>) {
@@ -14,7 +14,7 @@ pub fn add_routes(edit router: http.Router<Text>) {
 }
 
 fn show_plan(caller: SignedIn<Text>, request: Request, trip: Str) -> Response {
-  accounts.read(request, caller, state => http.json_of(200, plan_for(state, caller.id, trip)))
+  sessions.read(request, caller, state => http.json_of(200, plan_for(state, caller.id, trip)))
 }
 
 // Everyone on the trip, and nobody else, gets the plan of all of its saved messages.

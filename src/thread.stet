@@ -4,10 +4,10 @@ import json { Json }
 import server/http { Request, Response, SignedIn }
 import server/verbs { Verbs }
 import ./access
-import ./accounts
 import ./history { Entry, History, Waiting }
 import ./message { Message }
 import ./names { MessageId, writer_of }
+import ./sessions
 import ./state { State }
 
 pub fn add_routes(edit router: http.Router<Text>) {
@@ -60,7 +60,7 @@ spec fn MessageView.shows(self, entry: Entry) -> Bool {
 // This isn't in pages, so that whoever cites `latest` has really been sent all that it stands for.
 fn list(caller: SignedIn<Text>, request: Request, trip: Str) -> Response {
   // A long one is slow to encode, and in here that holds nobody up.
-  accounts.read(request, caller, state => http.json_of(200, thread_for(state, caller.id, trip)))
+  sessions.read(request, caller, state => http.json_of(200, thread_for(state, caller.id, trip)))
 }
 
 pub fn thread_for(state: State, member_id: Str, trip: Str) -> ThreadView {

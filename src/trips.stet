@@ -10,6 +10,7 @@ import ./access
 import ./accounts
 import ./allowance { row_cost }
 import ./names { Name }
+import ./sessions
 import ./state { database, max_people, State, Title, Trip }
 
 pub fn add_routes(edit router: http.Router<Text>) {
@@ -44,7 +45,7 @@ fn create(caller: SignedIn<Text>, request: Request, new: NewTrip) -> Response {
 }
 
 fn show(caller: SignedIn<Text>, request: Request, trip: Str) -> TripView {
-  accounts.read(
+  sessions.read(
     request,
     caller,
     state => trip_view(trip, access.viewer_for(state, caller.id, trip).trip),
@@ -59,7 +60,7 @@ data TripPage { trips: List<TripView>, next: Text? }
 TripPage is Json { writes_null = true }
 
 fn list(caller: SignedIn<Text>, request: Request, wanted: Wanted) -> TripPage {
-  accounts.read(request, caller, state => page_for(state, caller.id, wanted))
+  sessions.read(request, caller, state => page_for(state, caller.id, wanted))
 }
 
 fn page_for(state: State, member_id: Str, wanted: Wanted) -> TripPage {
@@ -91,7 +92,7 @@ fn add_person(caller: SignedIn<Text>, request: Request, trip: Str, name: Name) -
   has_key = has_idempotency_key(request)
 
   // A write gets 429 once the allowance is spent, even if it would be free, so look first.
-  is_free = not has_key and accounts.read(request, caller, state => {
+  is_free = not has_key and sessions.read(request, caller, state => {
     access.find_viewer(state, caller.id, trip) is some(viewer) and viewer.has_added(name)
   })
 
