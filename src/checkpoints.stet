@@ -2,7 +2,9 @@
 part checkpoint_rules
 
 import json { Json }
-import ./clashes { has_open_clash, Instruction, instructions_for, is_one_each, judge, stands }
+import ./clashes {
+  are_instructions_of, has_open_clash, Instruction, instructions_for, is_one_each, judge, stands,
+}
 import ./history { History }
 import ./names { Name, writer_of }
 import ./plan { Agreed, ApprovalView }
@@ -27,10 +29,7 @@ pub fn list_checkpoints(
   agreed: Map<Name, Agreed>,
   approvals: [ApprovalView],
 ) -> Map<Name, CheckpointView> {
-  proved require every detail: Name {
-    (by_detail.get(detail) else []) == instructions_for(history, detail)
-  }
-
+  proved require are_instructions_of(history, by_detail)
   proved require every detail: Name { agreed.has(detail) == is_settled(history, detail) }
   proved require has_every_status(history, approvals)
   claim are_checkpoints_right(history, result)
@@ -58,10 +57,7 @@ fn show_checkpoint(
   roster: Roster,
   instructions: [Instruction<Terms>],
 ) -> CheckpointView {
-  proved require every detail: Name {
-    (by_detail.get(detail) else []) == instructions_for(history, detail)
-  }
-
+  proved require are_instructions_of(history, by_detail)
   proved require every detail: Name { agreed.has(detail) == is_settled(history, detail) }
   proved require roster.is_of(history) and instructions.size > 0 and is_one_each(instructions)
   proved require every given in instructions {

@@ -35,11 +35,15 @@ pub spec fn instructions_for(history: History, detail: Name) -> [Instruction] {
   instructions_in(history, detail, history.entries.size)
 }
 
-pub fn instructions_by_detail(history: History) -> Map<Name, List<Instruction>> {
-  claim every detail: Name {
-    (result.get(detail) else []) == instructions_for(history, detail)
+// Whether each detail has just the instructions that the history gives for it.
+pub spec fn are_instructions_of(history: History, by_detail: Map<Name, List<Instruction>>) -> Bool {
+  every detail: Name {
+    (by_detail.get(detail) else []) == instructions_for(history, detail)
   }
+}
 
+pub fn instructions_by_detail(history: History) -> Map<Name, List<Instruction>> {
+  claim are_instructions_of(history, result)
   claim every _, instructions in result { instructions.size > 0 }
 
   var by_detail = Map<Name, List<Instruction>>()

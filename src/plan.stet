@@ -5,8 +5,9 @@ import json { Json }
 import ./approvals { Approval, verdict }
 import ./checkpoints { are_checkpoints_right, CheckpointView, is_settled, list_checkpoints }
 import ./clashes {
-  has_open_clash, Instruction, instructions_by_detail, instructions_for, is_disputed, is_one_each,
-  is_open_clash, last_word, judge, Outcome, overrules_nobody_unheard, stands,
+  are_instructions_of, has_open_clash, Instruction, instructions_by_detail, instructions_for,
+  is_disputed, is_one_each, is_open_clash, last_word, judge, Outcome, overrules_nobody_unheard,
+  stands,
 }
 import ./history { arrival_order_is_ignored, Entry, History, Waiting, waiting_ignores_order }
 import ./message { Message, Value }
@@ -79,10 +80,7 @@ fn sort_out(
   history: History,
   by_detail: Map<Name, List<Instruction>>,
 ) -> (Map<Name, Agreed>, Map<Name, List<Side>>) {
-  proved require every detail: Name {
-    (by_detail.get(detail) else []) == instructions_for(history, detail)
-  }
-
+  proved require are_instructions_of(history, by_detail)
   proved require every _, instructions in by_detail { instructions.size > 0 }
 
   claim every detail: Name {
@@ -174,9 +172,7 @@ fn list_approvals(
   by_detail: Map<Name, List<Instruction>>,
   agreed: Map<Name, Agreed>,
 ) -> List<ApprovalView> {
-  proved require every detail: Name {
-    (by_detail.get(detail) else []) == instructions_for(history, detail)
-  }
+  proved require are_instructions_of(history, by_detail)
 
   claim are_approvals_right(history, agreed, result)
 

@@ -2,7 +2,9 @@
 part signer_rules
 
 import json { Json }
-import ./clashes { has_open_clash, Instruction, instructions_for, last_word, stands }
+import ./clashes {
+  are_instructions_of, has_open_clash, Instruction, instructions_for, last_word, stands,
+}
 import ./history { Entry, History }
 import ./message { Value }
 import ./names { MessageId, Name, writer_of }
@@ -104,9 +106,7 @@ pub fn Roster.show(
   details: [Name],
 ) -> SignerView {
   proved require @is_of(history) and @has(name)
-  proved require every detail: Name {
-    (by_detail.get(detail) else []) == instructions_for(history, detail)
-  }
+  proved require are_instructions_of(history, by_detail)
 
   claim is_signer_right(history, name, details, result)
   claim (result.status is :signed) == has_signed(history, name, details)
