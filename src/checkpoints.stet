@@ -5,12 +5,12 @@ import json { Json }
 import ./clashes {
   are_instructions_of, has_open_clash, Instruction, instructions_for, is_one_each, judge, stands,
 }
+import ./details { Agreed, is_agreed_value }
 import ./history { History }
 import ./names { Name, writer_of }
-import ./plan { Agreed, ApprovalView }
+import ./plan { ApprovalView }
 import ./signers {
-  approval_status, has_every_status, has_signed, is_agreed_value, is_signer_right, Roster,
-  SignerView,
+  approval_status, has_every_status, has_signed, is_signer_right, Roster, SignerView,
 }
 import ./terms { are_terms_right, show_terms, Terms, terms_by_checkpoint, terms_for, TermsView }
 

@@ -2,13 +2,6 @@
 // mustn't share them.
 part of signers
 
-pub spec fn is_agreed_value(history: History, detail: Name, value: Value) -> Bool {
-  instructions = instructions_for(history, detail)
-  not has_open_clash(history, instructions) and any given in instructions {
-    stands(history, instructions, given) and given.value == value
-  }
-}
-
 // The message at `other` gives the detail another value, after the one at `at` or crossing it.
 spec fn changes(history: History, other: Size, at: Size, detail: Name, value: Value) -> Bool {
   history.entries.get(other)?.message.set.get(detail) is some(given)

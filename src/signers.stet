@@ -2,9 +2,8 @@
 part signer_rules
 
 import json { Json }
-import ./clashes {
-  are_instructions_of, has_open_clash, Instruction, instructions_for, last_word, stands,
-}
+import ./clashes { are_instructions_of, Instruction, instructions_for, last_word, stands }
+import ./details { is_agreed_value }
 import ./history { Entry, History }
 import ./message { Value }
 import ./names { MessageId, Name, writer_of }
