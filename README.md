@@ -210,7 +210,7 @@ A trip has at most 100 people and 2,000 messages (409 `trip_full`), of which one
 ## What's proved, and what's tested
 An *instruction* is the value that one message sets for one detail, and it *stands* until it's replaced. Two messages *crossed* if neither's writer had seen the other.
 
-**Proved of the plan,** for any messages. src/plan_rules.stet says what a plan has to show, with src/checkpoint_rules.stet and src/signer_rules.stet.
+**Proved of the plan,** for any messages. src/plan_rules.stet says what a plan has to show, with the other files named src/*_rules.stet.
 - The plan is worked out from all of the trip's saved messages and no others, and no messages can make that work panic or run forever.
 - A message *counts* once all that its writer had seen has arrived, and never before. Until then it's *stuck*. Messages that cite each other in a circle stay stuck.
 - `waiting` lists each stuck message, with what it waits for, unless a message that counts has dismissed it. It lists nothing else.

@@ -2,13 +2,13 @@
 part checkpoint_rules
 
 import json { Json }
+import ./approvals { ApprovalView }
 import ./clashes {
   are_instructions_of, has_open_clash, Instruction, instructions_for, is_one_each, judge, stands,
 }
 import ./details { Agreed, is_agreed_value }
 import ./history { History }
 import ./names { Name, writer_of }
-import ./plan { ApprovalView }
 import ./signers {
   approval_status, has_every_status, has_signed, is_signer_right, Roster, SignerView,
 }

@@ -1,7 +1,8 @@
 import random
+import ./approvals { Status }
 import ./message { Message }
 import ./names { MessageId }
-import ./plan { Plan, Status }
+import ./plan { Plan }
 import ./samples {
   Choice, complete, Draft, DraftCheckpoint, is_dismissed, Messages, model_value, seen_by,
   with_checkpoint, written, wrote,

@@ -1,4 +1,5 @@
 import random
+import ./approvals { Status }
 import ./samples { complete, Draft, is_dismissed, Messages, model_value, seen_by, written, wrote }
 
 test "a clash shows each side, and leaves the other details agreed" {

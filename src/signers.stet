@@ -2,12 +2,12 @@
 part signer_rules
 
 import json { Json }
+import ./approvals { ApprovalView, Status }
 import ./clashes { are_instructions_of, Instruction, instructions_for, last_word, stands }
 import ./details { is_agreed_value }
 import ./history { Entry, History }
 import ./message { Value }
 import ./names { MessageId, Name, writer_of }
-import ./plan { ApprovalView, Status }
 
 pub type Signing = signed | lapsed | unsigned
 

@@ -2,10 +2,10 @@
 // words.
 import json
 import server/scenarios { Reply, TestClient }
+import ../../approvals { ApprovalView }
 import ../../checkpoints { CheckpointView }
 import ../../history { Waiting }
 import ../../names { writer_of }
-import ../../plan { ApprovalView }
 import ./bodies { citing }
 import ./calls { sign_up, start_trip }
 
