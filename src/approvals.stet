@@ -38,7 +38,7 @@ pub fn list_approvals(
 
   dismissed = history.dismissed()
   var views = List<ApprovalView>()
-  for at, entry in history.entries {
+  for at in 0..history.entries.size {
     invariant every view in views {
       is_approval_right(history, agreed, view)
         and history.position(view.given_in) is some(given_at)
@@ -48,25 +48,37 @@ pub fn list_approvals(
     invariant lists_approvals_of(history.entries[..at], views)
     invariant repeats_no_approval(views)
 
-    details = entry.message.approve.keys().sorted()
-    added = details.map(detail => {
-      show_approval(history, by_detail.get(detail) else [], agreed, dismissed, at, detail)
-    })
-
-    prove every i, view in added {
-      view.given_in == entry.id
-        and view.detail == details[i]
-        and is_approval_right(history, agreed, view)
-    }
-
-    prove repeats_no_approval(added)
-    prove every detail, _ in entry.message.approve {
-      any view in added { view.given_in == entry.id and view.detail == detail }
-    }
-
-    views.append(added)
+    views.append(approvals_in(history, by_detail, agreed, dismissed, at))
   }
 
+  views
+}
+
+// The approvals that the message at `at` gives, in order of detail.
+fn approvals_in(
+  history: History,
+  by_detail: Map<Name, List<Instruction>>,
+  agreed: Map<Name, Agreed>,
+  dismissed: Set<MessageId>,
+  at: Size,
+) -> List<ApprovalView> {
+  proved require are_instructions_of(history, by_detail) and at < history.entries.size
+  proved require every id: MessageId { dismissed.has(id) == history.has_dismissed(id) }
+  claim every view in result {
+    view.given_in == history.entries[at].id and is_approval_right(history, agreed, view)
+  }
+
+  claim repeats_no_approval(result)
+  claim every detail, _ in history.entries[at].message.approve {
+    any view in result { view.detail == detail }
+  }
+
+  details = history.entries[at].message.approve.keys().sorted()
+  views = details.map(detail => {
+    show_approval(history, by_detail.get(detail) else [], agreed, dismissed, at, detail)
+  })
+
+  prove every i, detail in details { views[i].detail == detail }
   views
 }
 
