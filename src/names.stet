@@ -13,25 +13,6 @@ pub type Name = Text where is_word(it), "must be 1 to 40 of a-z, 0-9, _ and -"
 expect Name.of("handover_time") is not none
 expect Name.of(each("", "Truck", "a b", "a:b", "é", "a".repeat(41))) is none
 
-// A few different names. They may be sent in any order, and are kept sorted, so that the order
-// changes neither `==` nor what's shown.
-pub data NameList { sorted: List<Name> } where 1 <= sorted.size <= 10 and is_rising(sorted)
-
-fn is_rising<T: Ordered>(names: [T]) -> Bool {
-  every i in 1..names.size { names[i - 1] < names[i] }
-}
-
-pub NameList is StandIn {
-  is_lossless = true
-  rejection = "must have 1 to 10 different names"
-  fn stand_in(self) -> List<Name> { @sorted }
-
-  fn from_stand_in(take names: List<Name>) -> NameList? {
-    names.sort()
-    if 1 <= names.size <= 10 and is_rising(names) { NameList { sorted: names } } else { none }
-  }
-}
-
 fn is_message_id(text: Str) -> Bool {
   (writer, label) = text.cut(':')
   is_word(writer) and is_word(label else return false)
@@ -53,16 +34,41 @@ pub fn writer_of(id: Str) -> Str {
 expect MessageId.of("ann:7") is not none and writer_of("ann:7") == "ann"
 expect MessageId.of(each("", "ann", "ann:", ":7", "ann:7:8", "Ann:7")) is none
 
-// Different ids, which are kept sorted as a NameList's names are.
-pub data IdList { sorted: List<MessageId> } where 1 <= sorted.size <= 100 and is_rising(sorted)
+const max_listed_names = 10
+const max_listed_ids = 100
+
+// A few different names, or ids. They may be sent in any order, and are kept sorted, so that the
+// order changes neither `==` nor what's shown. These are two types because each is saved under its
+// own name, and is refused in its own words.
+pub data NameList { sorted: List<Name> } where is_sorted_set(sorted, max_listed_names)
+pub data IdList { sorted: List<MessageId> } where is_sorted_set(sorted, max_listed_ids)
+
+fn is_sorted_set<T: Ordered>(items: [T], max_size: Int) -> Bool {
+  1 <= items.size <= max_size and every i in 1..items.size { items[i - 1] < items[i] }
+}
+
+pub NameList is StandIn {
+  is_lossless = true
+  rejection = "must have 1 to {max_listed_names} different names"
+  fn stand_in(self) -> List<Name> { @sorted }
+
+  fn from_stand_in(take names: List<Name>) -> NameList? {
+    NameList { sorted: try to_sorted_set(names, max_listed_names) }
+  }
+}
 
 pub IdList is StandIn {
   is_lossless = true
-  rejection = "must have 1 to 100 different ids"
+  rejection = "must have 1 to {max_listed_ids} different ids"
   fn stand_in(self) -> List<MessageId> { @sorted }
 
   fn from_stand_in(take ids: List<MessageId>) -> IdList? {
-    ids.sort()
-    if 1 <= ids.size <= 100 and is_rising(ids) { IdList { sorted: ids } } else { none }
+    IdList { sorted: try to_sorted_set(ids, max_listed_ids) }
   }
+}
+
+// Returns none if there are no items, too many or two the same.
+fn to_sorted_set<T: Ordered + Owned>(take items: List<T>, max_size: Int) -> List<T>? {
+  items.sort()
+  if is_sorted_set(items, max_size) { items } else { none }
 }
