@@ -1,29 +1,19 @@
 // Backs up and restores the built server's data, with the commands that README.md gives.
 import exec
 import json { Json }
-import settings
 import web
+import ./harness { password, sign_up, start, start_trip, upload }
 
 const readme: [u8] = embed "../README.md"
 
-data Joined is Json { token: Text }
 data WithId is Json { id: Text }
 data Thread is Json { messages: List<WithId> }
-
-fn start() -> exec.Child {
-  program = settings.program("PROGRAM") else panic("PROGRAM isn't set")
-  options = exec.Start { output: :pipe, overrides: exec.any_environment() }
-  :started(server) = exec.start(program, options) else panic("the server didn't start")
-  if Exec.stream(server, :output)?.next() is none { panic("the server didn't start") }
-  server
-}
 
 const back_up = `mkdir backup && cp -a data/. backup`
 const restore = `mv data "data-replaced-$(date +%Y%m%d-%H%M%S)" && cp -a backup data`
 
-fn upload(api: web.Client, trip: Str, id: Str, body: Str) {
-  request = web.Request { method: "PUT", body: :bytes("application/json", copy body.bytes) }
-  status = api.request("/trips/{trip}/messages/{id}", request).status
+fn expect_saved(api: web.Client, trip: Str, id: Str, body: Str) {
+  status = upload(api, trip, id, body)
   if status != 201 { panic("{id} got {status}") }
 }
 
@@ -37,28 +27,25 @@ fn main() {
     panic("README.md gives other commands")
   }
 
-  url = settings.url("URL") else panic("URL isn't set")
-  var api = web.Client { site: web.site(url) }, server = start()
-  token = api.post_json<Joined>("/join", `{"name":"museum","password":"a long password"}`).token
-  api.auth = web.bearer_from_secret(copy token, url)
-  trip = api.post_json<WithId>("/trips", `{"title":"A loan"}`).id
-  upload(api, trip, "museum:1", `{"saw":[]}`)
+  var server = start()
+  api = sign_up("museum")
+  trip = start_trip(api).id
+  expect_saved(api, trip, "museum:1", `{"saw":[]}`)
 
   _ = exec.stop(server, :term, 10s)
   _ = exec.run(exec.any_shell("sh", back_up)).output_if_ok() else panic("the backup failed")
   server = start()
-  upload(api, trip, "museum:2", `{"saw":["museum:1"]}`)
-  _ = api.post_json<Joined>(
-    "/password",
-    `{"old_password":"a long password","new_password":"another password"}`,
-  )
+  expect_saved(api, trip, "museum:2", `{"saw":["museum:1"]}`)
+  passwords = json.object().put("old_password", password).put("new_password", "another password")
+  body = web.Body.bytes("application/json", passwords.finish().into_bytes())
+  _ = api.request("/password", web.Request { method: "POST", body })
 
   // The change of password goes too, so the token that it ended works again.
   _ = exec.stop(server, :term, 10s)
   _ = exec.run(exec.any_shell("sh", restore)).output_if_ok() else panic("the restore failed")
   server = start()
   expect_thread(api, trip, "museum:1")
-  upload(api, trip, "museum:2", `{"saw":["museum:1"]}`)
+  expect_saved(api, trip, "museum:2", `{"saw":["museum:1"]}`)
 
   _ = exec.stop(server, :kill, 0s)
   server = start()

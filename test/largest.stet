@@ -2,16 +2,13 @@
 // one back by every route. Then does the same for a page of the list of trips.
 import exec
 import json { Json }
-import settings
 import tasks
 import web
+import ./harness { sign_up, start, start_trip, upload }
 
 const max_messages = 2_000
 const max_cited = 100
 
-data Login is Json { name: Text, password: Text }
-data Joined is Json { token: Text }
-data Trip is Json { id: Text }
 data Checkpoint { name: Text, details: List<Text>, signers: List<Text> }
 
 data Sent is Json {
@@ -110,14 +107,8 @@ fn checkpoint_in(shape: Shape, n: Int, details: [Text]) -> Checkpoint? {
 }
 
 fn put(writers: [web.Client], trip: Str, shape: Shape, n: Int) -> Int {
-  request = web.Request {
-    method: "PUT",
-    body: :bytes("application/json", json.encode(message(shape, n)).into_bytes()),
-  }
-
-  path: Url = "/trips/{trip}/messages/{message_id(shape, n)}"
-  :response(response) = writers[writer_of(shape, n)].send(path, request) else panic("no response")
-  response.status
+  writer = writers[writer_of(shape, n)]
+  upload(writer, trip, message_id(shape, n), json.encode(message(shape, n)))
 }
 
 fn read(api: web.Client, path: Url) -> json.Doc {
@@ -131,19 +122,12 @@ fn expect_count(what: Str, count: Int, expected: Int) {
   if count != expected { panic("{what}: {count}, and not {expected}") }
 }
 
-fn join(url: Url, name: Str) -> web.Client {
-  var api = web.Client { site: web.site(url) }
-  login = Login { name, password: "a long password" }
-  api.auth = web.bearer_from_secret(api.post_json<Joined>("/join", json.encode(login)).token, url)
-  api
-}
-
-fn fill_and_read(url: Url, shape: Shape) {
+fn fill_and_read(shape: Shape) {
   Console.print(shape.name)
   writers =
-    List.filled_by(writer_of(shape, max_messages) + 1, writer => join(url, name_of(shape, writer)))
+    List.filled_by(writer_of(shape, max_messages) + 1, writer => sign_up(name_of(shape, writer)))
   api = writers[0]
-  trip = api.post_json<Trip>("/trips", `{"title":"The largest"}`).id
+  trip = start_trip(api).id
   for writer in 1..writers.size {
     _ = api.request("/trips/{trip}/people/{name_of(shape, writer)}", web.Request { method: "PUT" })
   }
@@ -196,15 +180,14 @@ fn fill_and_read(url: Url, shape: Shape) {
 }
 
 // A page is full even if each of its trips has the longest title and 100 of the longest names.
-fn fill_and_list(url: Url) {
+fn fill_and_list() {
   Console.print("a page of trips")
   names = List.filled_by(100, n => n.zero_pad(40))
-  people = names.map(name => join(url, name))
+  people = names.map(name => sign_up(name))
   (organizer, courier) = (people[0], people[1])
-  new_trip = json.object().put("title", "🖼".repeat(200)).finish()
   _ = tasks.map_index(26, _ => {
     for _ in 0..8 {
-      trip = organizer.post_json<Trip>("/trips", new_trip).id
+      trip = start_trip(organizer, "🖼".repeat(200)).id
       for name in names[1..] {
         _ = organizer.request("/trips/{trip}/people/{name}", web.Request { method: "PUT" })
       }
@@ -218,30 +201,17 @@ fn fill_and_list(url: Url) {
   expect_count("a page", read(courier, "/trips?limit=200").at("trips").items().count(), 200)
 }
 
-fn start(variables: [exec.EnvVar]) -> exec.Child {
-  program = settings.program("PROGRAM") else panic("PROGRAM isn't set")
-  options = exec.Start { output: :pipe, settings: variables, overrides: exec.any_environment() }
-  :started(server) = exec.start(program, options) else panic("the server didn't start")
-  if Exec.stream(server, :output)?.next() is none { panic("the server didn't start") }
-  server
-}
-
 fn main() {
-  url = settings.url("URL") else panic("URL isn't set")
-  var server = start([])
+  var server = start()
   for shape in Shape.all {
-    if shape is not :dismissing { fill_and_read(url, shape) }
+    if shape is not :dismissing { fill_and_read(shape) }
   }
 
-  fill_and_list(url)
+  fill_and_list()
   _ = exec.stop(server, :term, 10s)
 
   // A whole share of these costs more than the default allowance.
-  server = start([
-    exec.EnvVar { name: "DAILY_ALLOWANCE", value: "36M" },
-    exec.EnvVar { name: "DATA", value: "dismissing" },
-  ])
-
-  fill_and_read(url, :dismissing)
+  server = start([("DAILY_ALLOWANCE", "36M"), ("DATA", "dismissing")])
+  fill_and_read(:dismissing)
   _ = exec.stop(server, :term, 10s)
 }

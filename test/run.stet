@@ -1,35 +1,16 @@
-// Tries the built server on real sockets and files. It starts in an empty folder, with the
-// program's path in PROGRAM, a free port in PORT, and its address in URL.
+// Tries the built server on real sockets and files.
 import exec
-import json { Json }
-import settings
 import unix
-import web
-
-data Login is Json { name: Text, password: Text }
-data Joined is Json { token: Text }
-data Trip is Json { id: Text, title: Text }
-
-// Starts the server, and waits until it says that it's ready.
-fn start() -> exec.Child {
-  program = settings.program("PROGRAM") else panic("PROGRAM isn't set")
-  options = exec.Start { output: :pipe, error: :inherit, overrides: exec.any_environment() }
-  :started(server) = exec.start(program, options) else panic("the server didn't start")
-  if Exec.stream(server, :output)?.next() is none { panic("the server didn't start") }
-  server
-}
+import ./harness { sign_up, start, start_trip, Trip }
 
 fn main() {
-  url = settings.url("URL") else panic("URL isn't set")
-  var api = web.Client { site: web.site(url) }, server = start()
-  login = Login { name: "ann", password: "a long password" }
-  token = api.post_json<Joined>("/join", json.encode(login)).token
-  api.auth = web.bearer_from_secret(copy token, url)
-  trip = api.post_json<Trip>("/trips", `{"title":"Vermeer to Vienna"}`)
+  var server = start(shows_log: true)
+  api = sign_up("ann")
+  trip = start_trip(api)
 
   // The trip is really on the disk.
   _ = exec.stop(server, :kill, 0s)
-  server = start()
+  server = start(shows_log: true)
   if api.get_json<Trip>("/trips/{trip.id}") != trip { panic("the trip is lost") }
 
   // On Windows, :term is a kill.
