@@ -1,41 +1,16 @@
 # Messages That Crossed in Transit
 
-An HTTP messaging service for art couriers. Each message says which messages its writer had seen, and may set or approve details such as the truck or the receiver. The service works out which messages crossed, and shows everyone on the trip the agreed plan, the open clashes, the approvals that no longer hold and whether a handover may go ahead.
+This is an HTTP messaging service for art couriers. A courier writes messages offline during a flight, while the museum and the shipping office keep changing the plan. The service finds the instructions that were written without knowledge of each other, and keeps any disagreement visible until someone settles it. It also shows whether everyone has signed for a handover.
 
-## Running it
+## A first trip
+Build the service and start it:
 
     stet build
     tmp/main
 
-It listens on 127.0.0.1:8080 and saves its data in data/. Set `HOST`, `PORT` and `DATA` to change those, and `DAILY_ALLOWANCE` (32MB) to change how much one account may add.
+A *trip* is one journey of an artwork, and whoever starts it is its *organizer*. Each message on a trip *cites* the messages that its writer had seen, in `saw`. It may set or approve *details*, such as the truck. The service works out the trip's *plan* from those messages.
 
-**Let only people you trust reach it,** as by a private network or a proxy that checks who they are. Anyone who can reach it may sign up, nothing is ever deleted, and all data stays in memory. The allowance stops one account from filling the server quickly, but not many accounts, or years of use. Once it's full, everyone's messages get 507. Any account can also add anyone to its trips, under a name that looks like a museum's.
-
-### Backing up
-1. Stop the service, with Ctrl-C or SIGTERM, and wait until it has exited.
-2. Copy its data folder (`data`, or the one that `DATA` names) to a new one:
-   ```sh
-   mkdir backup && cp -a data/. backup
-   ```
-3. Start it again, and keep the copy on another machine. It has every message and each password's hash, so keep it private.
-
-### Restoring
-**The service has to be stopped for a restore.** If its folder is swapped while it runs, it can reply 201 to uploads that are gone after a restart.
-1. Stop the service, and wait until it has exited.
-2. Move its data folder aside, and put a copy of the backup in its place. If the folder is lost, just make the copy.
-   ```sh
-   mv data "data-replaced-$(date +%Y%m%d-%H%M%S)" && cp -a backup data
-   ```
-3. Start it again, as `DATA_THERE=1 tmp/main`, which refuses to start if the data is missing.
-4. Tell everyone when the backup was made.
-
-**Whatever was accepted after the copy is gone, password changes included.** So before any painting moves:
-- Whoever changed their password since has to log in with the old one and change it again. Until then a lost phone's token works again.
-- Everyone has to upload their later messages again, under the same ids. Until then a signature that they had taken back counts again, and a handover can be `clear` on it.
-- Later accounts, trips and changes to a trip's people have to be made again. Anyone who was removed since is back on the trip.
-
-## An example
-The museum books a truck, which the courier approves before boarding. During the flight, both change it.
+Run this in another terminal. The museum books a truck, which the courier approves before boarding. During the flight, both of them change it.
 
 ```sh
 api=http://127.0.0.1:8080
@@ -53,6 +28,7 @@ call $museum PUT $trip/messages/museum:2 '{"saw": ["courier:1"], "set": {"truck"
 call $courier PUT $trip/messages/courier:2 '{"saw": ["courier:1"], "set": {"truck": "C"}, "text": "A is too low."}'
 call $courier GET $trip/plan
 ```
+The last call prints the plan, which is spaced out here:
 ```json
 {"agreed": {"receiver": {"value": "Kim", "set_by": ["museum:1"]}},
  "clashes": {"truck": [{"value": "C", "set_by": "courier:2", "is_replaced": false},
@@ -62,209 +38,173 @@ call $courier GET $trip/plan
  "latest": ["courier:2", "museum:2"],
  "checkpoints": {}}
 ```
-To settle the clash, cite both sides, which `latest` always does, and set the detail:
+The last two messages *crossed*, because neither writer had seen the other's. They disagree, so the truck is in a *clash*. To settle it, cite both sides and set the truck again. The plan then agrees on truck C.
 ```sh
 call $museum PUT $trip/messages/museum:3 '{"saw": ["courier:2", "museum:2"], "set": {"truck": "C"}}'
+call $courier GET $trip/plan
 ```
 
-### Clearing a handover
-The organizer sets a checkpoint, which says who has to sign for which details. People sign by approving all of those in one message.
+## Writing an app
+The examples here carry on from the one above.
+
+### Messages
+A message's id is your name, a colon and a label of your choice, so you can make one offline. Names of all kinds, and labels, are 1 to 40 of `a-z`, `0-9`, `_` and `-`. **Make labels at random,** because a citation is taken on trust. Whoever guesses an id, or cites one that two desks both used, is taken to have seen the message that's saved under it.
+
+| Field | What it holds |
+|-|-|
+| `saw` | It's required, and cites up to 100 ids. |
+| `set` | It sets up to 10 details, each to a value of 1 to 200 bytes. |
+| `approve` | It approves up to 10 details, each with the value that you approve. |
+| `text` | It has up to 4,000 bytes. |
+| `written_at` | It's an RFC 3339 time, which is shown in UTC and decides nothing. |
+| `checkpoint`, `dismiss` | These have their own sections below. |
+
+A writer has *seen* the messages that they cite, and all that those had seen. A message *counts* once all of those have arrived. Until then it's *stuck*, which means that it's saved but nobody can read it. The *thread* has the messages that count, each after all that its writer had seen.
+
+Both the plan and the thread list the stuck messages in `waiting`, and those that no other has seen in `latest`. Cite the `latest` of your last download, or your own last message if you've written one since.
+
+### The plan
+An *instruction* is the value that one message sets for one detail. It *stands* until it's replaced by another whose writer had seen it. Two instructions that crossed and disagree are a clash, until a message that has seen both sets the detail. A clash lists the instructions that stand, and any replaced one that crossed one of those and disagrees with it (`is_replaced`). A detail that has been set, and isn't in a clash, is `agreed`.
+
+An approval has the first status that fits:
+- It's `withdrawn`, for good, if its writer has taken it back, as described under Dismissing a message.
+- It's `changed`, for good, if a message that its writer hadn't seen gives the detail another value. `changed_by` names the first in the thread.
+- It `holds` if its value is the agreed one.
+- Otherwise it's `not_agreed`, as during a clash.
+
+### Checkpoints
+A *checkpoint* says who has to sign for which details before something, such as a handover, may go ahead. Only the organizer can set one, in a message's `checkpoint`. Its *terms* are its `details` and its `signers`, which each list 1 to 10 different names. Terms are replaced, agree and clash just as a detail's values do. A signer *signs* by approving all of those details in one message.
 ```sh
 both='"approve": {"truck": "C", "receiver": "Kim"}'
 call $museum PUT $trip/messages/museum:4 '{"saw": ["museum:3"], '"$both"',
   "checkpoint": {"name": "handover", "details": ["truck", "receiver"], "signers": ["museum", "courier"]}}'
-call $museum GET $trip/plan
-```
-```json
-"checkpoints": {"handover": {
-  "status": "needs_signing",
-  "terms": [{"details": ["receiver", "truck"], "signers": ["courier", "museum"], "set_by": "museum:4", "is_replaced": false}],
-  "signers": {"courier": {"status": "unsigned", "unseen": ["truck"]},
-              "museum": {"status": "signed", "signed_in": "museum:4", "unseen": []}}}}
-```
-The courier has yet to be told how the truck was settled. They land, catch up and sign:
-```sh
 call $courier PUT $trip/messages/courier:3 '{"saw": ["museum:4"], '"$both"'}'
 call $museum GET $trip/plan
 ```
+The plan's `checkpoints` is now:
 ```json
-"checkpoints": {"handover": {
+{"handover": {
   "status": "clear",
   "terms": [{"details": ["receiver", "truck"], "signers": ["courier", "museum"], "set_by": "museum:4", "is_replaced": false}],
   "signers": {"courier": {"status": "signed", "signed_in": "courier:3", "unseen": []},
               "museum": {"status": "signed", "signed_in": "museum:4", "unseen": []}}}}
 ```
-**`clear` can't know of messages that are waiting or unsent.** A change that's still on someone's phone, or is stuck, can undo it once it counts, even if it has been dismissed. So before a painting changes hands, have everyone upload, read the plan again and look at `waiting`.
+A signer is `signed` if one of their messages approves all of the details and those approvals hold, and `signed_in` names the first in the thread. Otherwise they're `lapsed` if one approves them all but an approval in it has `changed`, and `unsigned` if not. Until they have signed, `unseen` lists each detail with a standing instruction that they neither wrote nor have seen.
 
-### Recovering from a stuck message
-The courier's phone dies before `courier:4` has uploaded. `courier:5` cites it, and so is stuck:
+A checkpoint has the first status that fits:
+- It's `terms_clash` if its terms are in a clash. It then shows no signers.
+- It's `not_agreed` if one of its details is unset or in a clash.
+- It's `needs_signing` if some signer isn't `signed`.
+- Otherwise it's `clear`, and may go ahead.
+
+**`clear` can't know of messages that are stuck or unsent,** and one of those can undo it later. So before a painting changes hands, have everyone upload, read the plan again and look at `waiting`.
+
+### Dismissing a message
+A message can *dismiss* other messages of your own, by listing 1 to 100 different ids in `dismiss`. Once it counts, `waiting` leaves them out, and their approvals are `withdrawn`. **Cite `latest` when you dismiss,** because a dismissal does nothing while it's stuck itself.
+
+**To recover from a stuck message,** upload the one that it waits for. If that's lost, send the instruction again under a new id, and dismiss the stuck copy. Here `courier:4` was lost:
 ```sh
 call $courier PUT $trip/messages/courier:5 '{"saw": ["courier:4"], "set": {"time": "10:00"}}'
-call $courier GET $trip/plan
-```
-```json
-"waiting": [{"id": "courier:5", "waits_for": ["courier:4"]}],
-"latest": ["courier:3"]
-```
-If the missing message can still be uploaded, that's all it takes. If not, the stuck one's writer reads the thread, sends the instruction again under a new id, and dismisses the dead copy. **Cite `latest`, and not the stuck message,** or the new one will be stuck too, and will dismiss nothing.
-```sh
 call $courier PUT $trip/messages/courier:6 '{"saw": ["courier:3"], "set": {"time": "10:00"}, "dismiss": ["courier:5"]}'
-call $courier GET $trip/plan
 ```
-```json
-"waiting": [],
-"latest": ["courier:6"]
-```
-Other messages that wait for a dismissed one are still listed, until their own writers do the same. Only its writer can dismiss a message, so do that before you leave the trip.
+Dismissing takes back only approvals. If `courier:4` turns up after all, the rest of `courier:5` counts, and can change the plan. So never give a lost message's id to a new one.
 
-**Dismissing takes back a message's approvals, and nothing else in it.** If `courier:4` turns up after all, `courier:5` counts, and clashes with any instruction that crossed it and disagrees. So don't give a lost message's id to a new one.
-
-### Taking a signature back
-Dismiss the message that you signed in, which `signed_in` names, whether it counts or is stuck. Cite `latest`, since a dismissal does nothing while it's stuck itself.
+**To take a signature back,** dismiss every message of yours that approves those details, or another may become your signature. After this, the handover is `needs_signing` until the courier signs again:
 ```sh
 call $courier PUT $trip/messages/courier:7 '{"saw": ["courier:6"], "text": "Do not go.", "dismiss": ["courier:3"]}'
-call $courier GET $trip/plan
 ```
-Each approval in `courier:3` is now `withdrawn`, for good, and the handover `needs_signing`. **Dismiss every message of yours that approves those details,** or another may become your signature, and then read the plan to be sure. To sign again, or to keep some of those approvals, give them in another message, which may be the one that dismisses.
 
-### After losing a phone
-Logging out ends only the token that you send. So log in on another phone, and change your password there:
-```sh
-courier=$(curl -s $api/login --json '{"name": "courier", "password": "another password"}' | field token)
-courier=$(call $courier POST /password '{"old_password": "another password", "new_password": "a new password"}' | field token)
-```
-Every earlier token of your account then gets 401, so your other phones have to log in again. **What the lost phone sent before that still counts.** So on each of your trips:
-1. Read the thread, and its `waiting`, for messages in your name that you didn't write.
-2. Dismiss them all, which withdraws whatever they signed. Include those that are waiting, since they can count later.
-3. Set again any detail or checkpoint that they changed, citing `latest`, since dismissing doesn't undo those.
-4. If you organize the trip, check its people. If it's gone from your list, ask its organizer to add you again, so that you can do the rest.
-
-## Routes
-All but `/join`, `/login` and `/healthz` need `Authorization: Bearer TOKEN`. An error is `{"error": CODE, "message": WORDS}`, and a trip that you aren't on is a 404.
+### Routes
+Joining or logging in gives you a *token*, which lasts 30 days. Send it as `Authorization: Bearer TOKEN` to every other route here. An error is `{"error": CODE, "message": WORDS}`, and a trip that you aren't on gets 404.
 
 | Route | What it does |
 |-|-|
-| `POST /join`, `POST /login` | Take a `name` and a `password`, and return a `token` |
-| `POST /logout` | Ends the token |
-| `POST /password` | Takes your `old_password` and a `new_password`, ends all of your tokens, and replies as `/login` does, with a new one. A wrong old password gets 403 `bad_password`. After five, guesses are slowed, and after ten they get 429 but for one every 30 s. A new password that `/join` would refuse gets 400 |
-| `POST /trips` | Starts a trip with this `title`. You're its organizer |
-| `GET /trips`, `GET /trips/:trip` | Your trips, in pages (`?limit=`, and `?from=` the last page's `next`), or one of them |
-| `GET /trips?organizer=NAME` | Just those of your trips that NAME organizes, in the same order and in pages of their own, so send `organizer` with each `from`. An unknown name gives an empty list, and what can't be a name is a 400 |
-| `PUT`, `DELETE /trips/:trip/people/:name` | The organizer adds or removes someone, with no invitation. Anyone else on the trip may `DELETE` their own name, to leave, and otherwise gets 403 `not_organizer` |
-| `PUT /trips/:trip/messages/:id` | Uploads a message: 201, or 200 for a repeat, or 409 if the id has another message. A checkpoint from anyone but the organizer gets 403 `not_organizer`, and dismissing someone else's message gets 403 `not_your_id`. The reply's `missing` lists those it cites that haven't been uploaded |
-| `GET /trips/:trip/messages` | The whole thread, each message after those its writer had seen, with `waiting` and `latest` |
-| `GET /trips/:trip/messages/:id/crossed` | The messages that crossed this one, and the details that each disagrees on, even if they've been settled since |
-| `GET /trips/:trip/plan` | The plan, as above |
+| `POST /join`, `POST /login` | These take a `name` and a `password`, and return a `token`. |
+| `POST /logout` | It ends just the token that you send. |
+| `POST /password` | It takes your `old_password` and a `new_password`, ends all of your tokens and returns a new one. |
+| `POST /trips` | It starts a trip, with a `title` of 1 to 200 characters. |
+| `GET /trips` | It lists your trips in pages, of 50 or a `limit` of 1 to 200. Send a page's `next` as `from` to get the one after. Add `organizer=NAME` to each request for just that organizer's. |
+| `GET /trips/:trip` | It shows a trip and its people. |
+| `PUT /trips/:trip/people/:name` | The organizer adds someone, with no invitation. They see all of the trip's past. |
+| `DELETE /trips/:trip/people/:name` | The organizer removes someone, or anyone else leaves by their own name. Their messages still count. The organizer can't leave. |
+| `PUT /trips/:trip/messages/:id` | It uploads a message, and replies 201, or 200 for a repeat. The reply's `missing` lists the cited messages that haven't arrived. |
+| `GET /trips/:trip/messages` | It shows the whole thread. |
+| `GET /trips/:trip/messages/:id/crossed` | It lists this message's *crossings*, which are the messages that crossed it, with the details that each disagrees on, even if those have been settled. |
+| `GET /trips/:trip/plan` | It shows the plan. |
 
-**A well-formed upload that breaks several rules** gets the first of these: 404 if you aren't on the trip, 400 `dismisses_itself`, 403 `not_organizer`, 403 `not_your_id` for its own id, 400 `cites_itself`, 403 `not_your_id` for an id that it dismisses, and then 409 `id_used`, `trip_full` or `share_used`.
+An upload is always safe to send again. To retry any other write to a trip, send an `Idempotency-Key` header with a value of your choice. For a day, a repeat under that key gets the first reply and does nothing.
 
-**Leaving** is just like being removed. The trip goes from your list and is a 404 to you, but your messages still count. If the organizer adds you again, you see all of its past. The organizer can't leave (409 `is_organizer`).
+A well-formed upload to one of your trips gets the first refusal that fits:
+1. It gets 400 `dismisses_itself` if it dismisses its own id.
+2. It gets 403 `not_organizer` if it has a checkpoint and you aren't the organizer.
+3. It gets 403 `not_your_id` if its id has someone else's name.
+4. It gets 400 `cites_itself` if it cites its own id.
+5. It gets 403 `not_your_id` if it dismisses someone else's message.
+6. It gets 409 `id_used` if another message has its id. Give it a new one, and change your citations of it before you upload the rest.
+7. It gets 409 `trip_full` if it's new and the trip has 2,000 messages, or else 409 `share_used` if you wrote 1,000 of them.
 
-**A message's id** is your name, a colon and a label of your choice, so you can make one offline. Names, labels and details' names are 1 to 40 of `a-z`, `0-9`, `_` and `-`.
+### Limits
+Past either limit on messages, even one that would settle a clash is refused, and a full trip's people have to start a new one. A trip has at most 100 people, and an account organizes at most 10,000 trips. An upload's body may be 72 KiB, and any other 64 KiB.
 
-**An app should make labels at random,** such as UUIDs. The example numbers them only to be easy to read. A citation is just an id, taken on trust. So whoever guesses an id and cites it before it's written is taken to have seen it, and if two desks on one account both write `museum:2`, whatever cites either is taken to have seen the one that was uploaded first. After a 409 `id_used`, give that message a new id, and change the citations of it before you upload the rest.
+**Someone who is off the trip, or at a limit on messages, can't take a signature back,** because a dismissal is a message too. The organizer can add someone again who is off the trip. Otherwise, anyone who can still write can give one of the checkpoint's details another value, which makes the signature lapse, or the organizer can name other signers. On a full trip nobody can write, so a checkpoint that's `clear` stays so.
 
-| A message's field | Meaning |
+Each account has an *allowance* of 32 MB to add, and gets it back in the course of a day. A new trip or person costs 1 KB, and a message costs 1 KB more than its contents. When too little is left, those writes get 429 with `Retry-After`. The other routes are free, and work when it's spent. Repeats and refusals cost nothing, and nor does adding someone who is already on the trip, except under a new `Idempotency-Key`, whose reply has to be stored.
+
+### After losing a phone
+Log in on another phone, and change your password there, which ends the lost phone's token. **What it sent before that still counts.** So on each of your trips:
+1. Look through the thread and `waiting` for messages in your name that you didn't write, and dismiss them all.
+2. Set again any detail or checkpoint that they changed.
+3. If you organize the trip, check its people. If it's gone from your list, ask its organizer to add you again.
+
+**Whoever has the lost phone can hold up your change of password** by guessing at the old one. After ten wrong guesses, `/password` gets 429 but for one try every 30 s, and they can keep taking that try. Meanwhile your account can be taken off any trip that it doesn't organize, so ask each organizer to remove you until you have changed it.
+
+## Operating it
+| Variable | What it sets |
 |-|-|
-| `saw` | Required. Up to 100 ids. Citing a message also cites all that it had seen, so send the `latest` of your last download, or your own last message if you've written one since |
-| `set` | Up to 10 details, each with a value of 1 to 200 bytes |
-| `approve` | Up to 10 details, each with the value that you approve |
-| `text` | Up to 4,000 bytes |
-| `written_at` | An RFC 3339 time, which is only shown, in UTC. If that's outside the years 0 to 9999, it's left out |
-| `checkpoint` | Only from the organizer. A `name`, its `details` and its `signers`, all required. Each list has 1 to 10 different names, in any order, and is shown sorted. Signers needn't be on the trip, or have accounts |
-| `dismiss` | 1 to 100 different ids, in any order, which are shown sorted. Each has to have your own name, and none can be this message's. Once this message counts, `waiting` leaves them out, and their approvals are `withdrawn` |
+| `HOST`, `PORT` | The service listens here, by default on 127.0.0.1:8080. |
+| `DATA` | It saves its data in this folder, by default `data`. |
+| `DAILY_ALLOWANCE` | Each account has this allowance, by default `32MB`. A restart refills it. |
+| `STET_MEMORY` | It may use this much memory, such as `2G`. By default, that's all that its machine or container has. |
 
-**A message that arrives before one that it cites** is saved, and is listed in `waiting` unless it's dismissed. It's read and counted only once all that its writer had seen has arrived.
+**Let only people you trust reach it,** as by a private network. Anyone who can reach it may sign up, under a name that looks like a museum's, and add anyone to their trips.
 
-**A clash** lists the instructions that stand, and any replaced one that crossed one of those and disagrees with it (`is_replaced`).
+Nothing is ever deleted, and all data stays in memory, so many accounts or years of use can fill the server. Everyone's messages then get 507. **A full server can also refuse a long trip's plan and thread with 503,** until you raise `STET_MEMORY`.
 
-**An approval's status** is `withdrawn`, `holds`, `changed` or `not_agreed`. It's `withdrawn`, for good, once a message that counts has dismissed the one that it's in, whichever arrived first. That comes before the other three, has no `changed_by`, and makes nobody `signed` or `lapsed`. Otherwise it's `changed` once the detail is given another value by a message that the approver hadn't seen. It's `not_agreed` if nothing has changed, but the plan doesn't give that value, as during a clash.
+`GET /healthz` shows only that the service is running. **It says `ok` even while nothing can be saved,** so also watch for uploads that get 503 or 507.
 
-**A checkpoint's terms** are its two lists. They're replaced, agree, clash and are settled just as a detail's values are, and `terms` lists those that stand, or a clash's sides, in the thread's order. A checkpoint can't be removed. Its status, and each signer's, is the first that fits:
+### Backing up and restoring
+For either job, stop the service with Ctrl-C or SIGTERM, and wait until it has exited. **If its folder is swapped while it runs, it can lose uploads that it has accepted.**
 
-| A checkpoint is | If |
-|-|-|
-| `terms_clash` | Its terms have an open clash. `signers` is then `{}` |
-| `not_agreed` | One of its details is unset, or in a clash |
-| `needs_signing` | Some signer isn't `signed` |
-| `clear` | None of those is so, and it may go ahead |
+To back up, copy the data folder and start the service again. Keep the copy on another machine, and keep it private, since it has every message and each password's hash.
+```sh
+mkdir backup && cp -a data/. backup
+```
+To restore, move any data folder aside, and put a copy of the backup in its place. Then start the service as `DATA_THERE=1 tmp/main`, which refuses to start if the data is missing.
+```sh
+mv data "data-replaced-$(date +%Y%m%d-%H%M%S)" && cp -a backup data
+```
+**Whatever was accepted after the backup is gone,** so tell everyone when it was made. Before any painting moves:
+- Whoever has changed their password since has to change it again, from the old one. Until then a lost phone's token works again.
+- Later accounts, trips and changes to a trip's people have to be made again. Until then anyone who was removed is back on the trip.
+- Everyone has to upload their later messages again, under the same ids. Until then a signature that they took back counts again.
 
-| A signer is | If |
-|-|-|
-| `signed` | One message of theirs approves all of its details, and each of those approvals `holds`. `signed_in` names the first in the thread |
-| `lapsed` | One message of theirs approves all of its details, and one of those approvals is `changed` |
-| `unsigned` | Neither is so. Approvals in separate messages don't add up, and setting a value isn't approving it |
+## What's proved, and what's only tested
+These follow the numbered rules in [NOTES.md](NOTES.md), which must always hold.
 
-A signer's `unseen` lists each of the checkpoint's details that has a standing instruction which they didn't write, and which none of their messages had seen. It's empty once they're `signed`.
+1. **Replacing.** It's proved that an instruction is replaced just when the writer of another for that detail had seen it, going by citations alone.
+2. **Clashes.** It's proved that the agreed details, the clashes and a message's crossings are as described above. That no id comes twice in `set_by`, `latest` or the crossings is only tested.
+3. **One plan.** It's proved that the plan comes from all of the trip's saved messages, is the same whatever order they arrived in, and can't panic or hang. The order can still decide which messages are saved, as at a limit. That the clocks, and the order inside a message, change no byte of it is only tested.
+4. **Approvals.** It's proved that each approval in a message that counts is listed once, with the right status. That `changed_by` names the first change, and not just some change, is only tested.
+5. **Checkpoints.** It's proved that each checkpoint and signer is shown as described above. So when one is `clear`, each signer has approved its agreed values in a message that they haven't dismissed, having seen every other value in the messages that count.
+6. **Stuck messages.** It's proved that the thread has just the messages that count, and that `waiting` lists just the others that haven't been dismissed.
+7. **Keeping messages.** It's proved that a well-formed upload to your trip, within your allowance, is accepted unless a refusal above fits, that it's saved as it was sent, and that no route changes or removes it. The order of refusals is only tested, and so is surviving crashes, disk faults, races and a restore.
+8. **Privacy.** It's proved that just the people on a trip get its plan and thread or can write to it, and that its messages change no plan, thread, crossings or upload reply for anyone else. It's also proved that your list has only your trips. That it leaves none out, and that outsiders learn nothing in other ways, are only tested.
+9. **Names.** It's proved that nobody writes, signs or dismisses under another person's name on the trip. That this is their account's name is only tested.
+10. **Organizers.** It's proved that only the organizer sets a checkpoint or changes a trip, except that anyone else can leave, which changes no plan or thread for the others. That adding or removing someone affects just that person is only tested.
+11. **Room.** It's proved that one person can't write over half of a trip's messages, but finding which are theirs is only tested. The limit of 10,000 trips is checked on every write, and the limits on people and bodies are only tested.
+12. **The allowance.** The compiler refuses a write that skips it, except to an account or to take someone off a trip. What each write costs, and repeats under a key, are only tested.
+13. **Passwords.** The compiler refuses a read that doesn't check its token again. That check, and all that `/password` does, are only tested.
 
-**An account may add 32 MB at once,** and gets that back in the course of a day. A new trip or person counts as 1 KB, and a message as 1 KB more than its contents, so that's about 25,000 short messages or 900 of the largest. Past it, those three routes reply 429 with `Retry-After`. Repeats and refusals use none of it, and a restart gives it all back. Leaving, removing someone and changing your password are free, and work when it's spent. So is adding someone who is already on the trip, except under a new `Idempotency-Key`, which costs 1 KB because its reply is kept.
+The proofs take each `saw` at its word, and trust the library's store and sign-in. They don't cover running out of memory or time, how long a reply takes, or a panic outside the plan's own work. Reading a request, passing on its caller and writing the reply's JSON are only tested. The tests also compare plans and lists of trips with slow models.
 
-A trip has at most 100 people and 2,000 messages (409 `trip_full`), of which one person may write 1,000 (409 `share_used`). Past either limit on messages, even one that would settle a clash is refused, so the order of uploads decides which are accepted. A full trip's people have to start a new one. A member organizes at most 10,000 trips. Each read works the plan out afresh. On a full trip of the largest messages, with 1,000 checkpoints, that took 0.4 to 2 s, by how the messages crossed.
-
-## Known limits
-- **Someone who is off the trip, or at a limit on messages, can't take a signature back,** because a dismissal is a message too. The checkpoint stays `clear` until someone else acts. The organizer can add a person who is off the trip again. Anyone who can still write can give one of the checkpoint's details another value, which makes the signature lapse for good, and the organizer can name other signers. On a full trip nobody can write, so its people have to start a new one.
-- **Whoever has a lost phone can hold up a change of password** by guessing at the old one. After ten wrong guesses the whole account gets one try every 30 s, and they can keep taking it. Meanwhile the account can be taken off any trip that it doesn't organize, so ask each organizer to remove you, which shuts the phone out of that trip.
-- **A full server can refuse a long trip's plan and thread with 503,** even after a restart, until `STET_MEMORY` is raised.
-- **`/healthz` says `ok` even while nothing can be saved,** as when memory is full or the data folder is gone. So watch for uploads that get 503 or 507 too.
-
-## What's proved, and what's tested
-An *instruction* is the value that one message sets for one detail, and it *stands* until it's replaced. Two messages *crossed* if neither's writer had seen the other.
-
-**Proved of the plan,** for any messages. src/plan_rules.stet says what a plan has to show, with the other files named src/*_rules.stet.
-- The plan is worked out from all of the trip's saved messages and no others, and no messages can make that work panic or run forever.
-- A message *counts* once all that its writer had seen has arrived, and never before. Until then it's *stuck*. Messages that cite each other in a circle stay stuck.
-- `waiting` lists each stuck message, with what it waits for, unless a message that counts has dismissed it. It lists nothing else.
-- Dismissing takes back only approvals. If what a dismissed message waits for arrives, its instructions, checkpoint, citations and dismissals count, so it can still change whether a checkpoint is `clear`.
-- A writer has seen just the messages that they cite, and whatever those had seen. An instruction is replaced just when the writer of another for that detail had seen it, so clocks play no part.
-- A detail that has been set is among the clashes just when two instructions for it crossed and disagree, and none was written after seeing both. Otherwise it's agreed, `set_by` names just the instructions that stand, and whoever asked for a different value was seen by someone who asked for the agreed one. No other detail is shown.
-- A clash lists just the sides described above, each once, with its own value and whether it's replaced. At least two of them differ, and whoever cites them all has seen every instruction that counts for that detail.
-- Every approval in a message that counts is listed once, and no other. It's `withdrawn` just when a message that counts has dismissed its own, and then has no `changed_by`. Otherwise it's `changed` just when a different value came after it or crossed it, and `changed_by` names such a message. Otherwise it `holds` just when its value is the agreed one.
-- A checkpoint is listed just when a message that counts has set it. Its terms clash by the same rule as a detail's values, and `terms` is just those that stand or are a clash's sides, in the thread's order.
-- A checkpoint's status, and each signer's status, `signed_in` and `unseen`, are just as described above.
-- So a checkpoint is `clear` just when its terms are agreed, and each signer has approved all of its agreed values in one message of their own, and those approvals hold. Each signer had then seen every other value that those details have been given, in the messages that count. No message that counts has dismissed any of those signatures.
-- `latest` is just the messages that no other has seen, and to cite them is to cite all that count.
-- The same messages, in any order, give the same plan, down to the order of its lists. The order can still decide which messages are saved: at a limit on messages, when two share an id, and when their writer is removed in between.
-
-**Also proved:**
-- Everyone on a trip can get its thread. It has just the messages that count, each after all that its writer had seen, with its citations, text, details, checkpoint and dismissals as they were sent. Its `waiting` and `latest` follow the plan's rules, and each time that it shows is in the years 0 to 9999.
-- Everyone on a trip can get the crossings of a message that counts. They're just the messages that count and were written without knowledge either way, each with just the details that both set differently.
-- A well-formed upload that the allowance lets through is accepted just when all of these are so. It's then saved as it was sent, and only its first upload gets 201.
-  - Its writer is on the trip, and is the organizer if it has a checkpoint.
-  - Its id has their name, and so does each id that it dismisses.
-  - It doesn't cite or dismiss itself.
-  - It's an exact repeat, or has a new id and is within both limits on messages.
-- A receipt's `missing` is just the cited messages that haven't been uploaded.
-- No route changes or removes a message, or adds one unless its writer is on the trip and its id has their name there.
-- No route adds a message with a checkpoint for anyone but the trip's organizer.
-- No route adds a message that dismisses an id with anyone's name but its writer's. So a saved message counts, is listed in `waiting`, or was dismissed by its own writer in a message that counts. And an approval is `withdrawn` only if its own writer dismissed it.
-- No route lets one person write over half of a trip's 2,000 messages.
-- No route removes a trip, replaces its organizer or takes them off it.
-- Only its organizer can change a trip, except that anyone else may take themself off it, which changes nothing more of it.
-- Anyone on a trip but its organizer can leave it, and is then off it, while everyone else stays. Leaving changes no message and no other trip, nor the plan, thread or crossings that anyone else gets.
-- Each trip in your list is one that you're on, and in a narrowed list it has the organizer that you asked for. That none is left out is only tested.
-- Everyone on a trip can get its plan. Anyone else is refused it just as if there were no such trip.
-- Routes can open a saved trip or message only through the check that a member is on that trip. That doesn't cover messages' ids, or the indexes that find a person's trips.
-- A trip's messages make no difference to the plan, thread, crossings or upload reply that anyone who isn't on it gets, for any trip, refusals included. That says nothing of how long a reply takes.
-
-**Where the proofs stop.** They take each message's `saw` at its word, trust the library's store and sign-in, and don't cover running out of memory or time. Apart from the plan's own work, they say nothing of a call that panics. Those about replies are of the functions that the handlers call, so they leave out reading the request, passing on the caller and writing the JSON.
-
-The rules on who may write, sign for or dismiss a message go by a person's name on the trip. That this is their account's name is only tested, and so is finding which messages are theirs for the limit of 1,000.
-
-**Checked on every write:** a member organizes at most 10,000 trips. The compiler also refuses a `database.write` that skips the allowance, except in the account routes and in leaving or removing a person. What a write is charged, and when it gets 429, are only tested. It also refuses a `database.read` that skips checking the caller's token again, and that check is only tested.
-
-**Only tested:**
-- That the handlers pass on the right caller and inputs and send the answer, on drawn messages with shuffled and repeated uploads and a restart.
-- That the thread shows the time that was sent, that an upload replies with its receipt, and that no id comes twice in `set_by`, `latest` or the crossings.
-- That no byte of the plan changes with the clocks, or with the order of the citations and details inside a message.
-- That a checkpoint's lists are read in any order and refused if they break the limits, that a checkpoint from anyone else is refused as `not_organizer`, and that the plan gives checkpoints and their signers in order of name.
-- That `dismiss` is read in any order and refused if it breaks the limits, that its refusals have the right codes and order, and that the thread leaves it out of a message that has none.
-- That the organizer's adding or removing someone puts just that person on the trip, or takes them off it.
-- That the other routes tell an outsider nothing, and the other limits.
-- A list's order and pages, and that its `next` tells nothing of a trip that you aren't on.
-- That a write that's repeated under its `Idempotency-Key` is free and gets its first reply, whoever has been added, been removed or left since.
-- That an account pays just for the new trips and adds that store something, on drawn steps with and without keys, and pays once when adds race.
-- That changing a password ends every earlier token, even for a request that had already begun or a login that races it, and all else that's said of `/password`.
-- That the steps for backing up and restoring work, on the built server.
-- That an accepted message survives crashes, power losses and disk faults, and is saved once when uploads race or repeat.
-
-The tests also compare the plan with a slow model, on drawn messages and on every way that four can cite each other and set one detail. They check `waiting` against it on every way that three messages can each cite at most one and dismiss the others. A second model checks the lists of trips, and who may add or remove whom, on drawn steps.
+To check it all, run `stet prove --thorough`, and then `stet test --thorough --scripts`.
